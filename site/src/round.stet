@@ -1,0 +1,90 @@
+// One stone, from the first cut to the report.
+import ./grid { Plane }
+import ./report { Percent, Report }
+import ./stone { Stone }
+import ./tally { Tally }
+
+pub const cuts_allowed = 3
+
+// A smaller face than this is only a chip of rind, and isn't worth a cut.
+pub const smallest_face = 50
+
+pub data Cut { plane: Plane, face: Tally }
+
+pub type Refusal = no_cuts_left | already_cut | misses_stone
+
+pub type Round {
+  pub readonly stone: Frozen<Stone>,
+  pub readonly cuts: List<Cut>,
+  pub readonly estimate: Percent?,
+}
+  // The stone is fixed before the first cut. Neither a cut nor an estimate can be taken back.
+  claim every method { identical(@stone, old @stone) }
+  claim every method { @cuts.starts_with(old @cuts) }
+  claim every method {
+    if old @estimate is not none { @estimate == old @estimate }
+  }
+  // There are three cuts before an estimate, and each shows what is really in the stone.
+  claim @cuts.size <= cuts_allowed
+  claim if @estimate is not none { @cuts.size == cuts_allowed }
+  claim every cut in @cuts { cut.face == @stone.face(cut.plane) }
+  claim every cut in @cuts { smallest_face <= cut.face.cells <= @stone.whole.cells }
+
+pub fn Round.new(take stone: Stone) -> Round {
+  claim result.stone.cells == stone.cells and result.cuts.is_empty()
+
+  Round { stone: Frozen.of(stone), cuts: [], estimate: none }
+}
+
+pub fn Round.is_cut_at(self, plane: Plane) -> Bool {
+  @cuts.any(cut => cut.plane == plane or cut.plane == plane.flipped())
+}
+
+pub fn Round.saw(edit self, plane: Plane) {
+  spec is_worthwhile = not old @is_cut_at(plane) and old @stone.face(plane).cells >= smallest_face
+  claim succeeds == (old @cuts.size < cuts_allowed and is_worthwhile)
+  claim if succeeds {
+    @cuts == old @cuts + [Cut { plane, face: @stone.face(plane) }]
+  }
+
+  // A cut that's refused costs nothing.
+  claim if fails { identical(self, old self) }
+
+  if @cuts.size == cuts_allowed { fail Refusal.no_cuts_left }
+  if @is_cut_at(plane) { fail Refusal.already_cut }
+  face = @stone.face(plane)
+  if face.cells < smallest_face { fail Refusal.misses_stone }
+  @cuts.push(Cut { plane, face })
+}
+
+// Returns false if it's too early for an estimate, or too late.
+pub fn Round.commit(edit self, estimate: Percent) -> Bool {
+  claim result == (old @cuts.size == cuts_allowed and old @estimate is none)
+  claim if result { @estimate == some(estimate) } else { identical(self, old self) }
+
+  if @cuts.size < cuts_allowed or @estimate is not none { return false }
+  @estimate = estimate
+  true
+}
+
+// The faces taken together, so that a large face counts for more than a small one.
+pub fn Round.exposed(self) -> Tally {
+  claim result.green == @cuts.sum(cut => cut.face.green)
+  claim result.cells == @cuts.sum(cut => cut.face.cells)
+
+  var total = Tally {}
+  for cut in @cuts { total = total.plus(cut.face) }
+  total
+}
+
+// There's no report until the player has committed to an estimate.
+pub fn Round.report(self) -> Report? {
+  claim (result is none) == (@estimate is none)
+  claim if result is some(report) {
+    some(report.estimate) == @estimate
+      and report.faces == @exposed().share()
+      and report.truth == @stone.whole.share()
+  }
+
+  Report { estimate: try @estimate, faces: @exposed().share(), truth: @stone.whole.share() }
+}

@@ -1,0 +1,32 @@
+import ./samples { at_x, at_y, at_z, green_ended_block }
+
+test "the faces are weighed by their size, and compared with the whole" {
+  var round = Round(green_ended_block())
+  for plane in [at_x(8), at_y(0), at_z(0)] { round.saw(plane) }
+  expect round.exposed() == Tally { green: 55 + 25 + 55, cells: 55 + 105 + 231 }
+  expect round.report() is none
+  expect round.commit(40)
+
+  // 135 of 391 is 34.5%, and 5 of 21 is 23.8%. The mean of the faces' shares would be 49.2%.
+  expect round.report() == some(Report { estimate: 40, faces: 345, truth: 238 })
+}
+
+test "a cut that would be wasted is refused, and costs nothing" {
+  var round = Round(green_ended_block())
+  round.saw(at_x(3))
+  expect round.saw(at_x(3)) fails Refusal.already_cut
+  expect round.saw(at_x(3).flipped()) fails Refusal.already_cut
+  expect round.saw(at_x(11)) fails Refusal.misses_stone
+  expect round.cuts.size == 1
+}
+
+test "there are three cuts and then one estimate" {
+  var round = Round(green_ended_block())
+  round.saw(at_x(0))
+  round.saw(at_x(1))
+  expect not round.commit(10)
+  round.saw(at_x(2))
+  expect round.saw(at_x(3)) fails Refusal.no_cuts_left
+  expect round.commit(0) and not round.commit(24)
+  expect round.report() == some(Report { estimate: 0, faces: 0, truth: 238 })
+}
