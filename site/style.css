@@ -36,6 +36,7 @@ main { display: grid; grid-template-columns: minmax(0, 1fr) 26rem; gap: 0.9rem }
 #stage {
   /* The stage leaves room in the window for the faces below it. */
   width: min(100%, max(38rem, (100dvh - 20.5rem) * 1.5));
+  aspect-ratio: 3 / 2;
   cursor: grab;
   touch-action: none;
 }

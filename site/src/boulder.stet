@@ -2,6 +2,7 @@
 import random { Rng }
 import ./deposit { Deposit, Habit }
 import ./field { Field }
+import ./grid
 import ./noise { noise, ragged_noise }
 import ./stone { Cell, Stone }
 import ./vector { Vector, random_direction, vector }
@@ -24,7 +25,7 @@ export fn quarry(number: StoneNumber) -> Boulder {
   deposit = Deposit.random(edit rng)
   depth = Field.of((_, point) => shape.depth_at(point))
   jade = Field.of((index, point) => {
-    below_rind = F64(depth.values[index]) - rind_thickness
+    below_rind = depth.in_cell(index) - rind_thickness
     if below_rind < -4.0 { below_rind } else { min(below_rind, deposit.jade_at(point, below_rind)) }
   })
 
@@ -32,9 +33,9 @@ export fn quarry(number: StoneNumber) -> Boulder {
 }
 
 pub fn Boulder.stone(self) -> Stone {
-  Stone(List.filled_by(@depth.values.size, index => {
-    if @depth.values[index] <= 0.0 { return Cell.air }
-    if @jade.values[index] > 0.0 { Cell.jade } else { Cell.rock }
+  Stone(List.filled_by(grid.cell_count, index => {
+    if @depth.in_cell(index) <= 0.0 { return Cell.air }
+    if @jade.in_cell(index) > 0.0 { Cell.jade } else { Cell.rock }
   }))
 }
 

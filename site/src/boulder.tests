@@ -1,5 +1,3 @@
-import ./grid
-
 test "a number always gives the same stone, and the next number gives another" {
   expect quarry(7).stone() == quarry(7).stone()
   expect quarry(7).stone().whole != quarry(8).stone().whole

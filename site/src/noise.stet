@@ -35,7 +35,7 @@ fn square(key: u32, across: F64, up: F64) -> F64 {
 }
 
 fn corner(key: u32) -> F64 {
-  F64(((key ^ (key >> 15)) *% 0x2c1b3c6d) >> 16) / 32767.5 - 1.0
+  F64(((key ^ (key >> 15)) *% 0x2c1b3c6d) >> 16) * (1.0 / 32768.0) - 1.0
 }
 
 pub fn blend(from: F64, to: F64, part: F64) -> F64 { from + (to - from) * part }

@@ -15,13 +15,19 @@ pub fn Ray.toward_boulder(origin: Vector, direction: Vector) -> Ray? {
 
 pub fn Ray.at(self, distance: F64) -> Vector { @origin + @direction * distance }
 
-// How far along the ray the boulder begins.
+// How far along the ray the boulder begins. Each step overshoots a little, and the surface is then
+// found between the last two, which takes far fewer steps than creeping up on it.
 pub fn Ray.meets(self, boulder: Boulder) -> F64? {
-  var distance = @near
-  while distance < @far {
+  var distance = @near, last_gap = 0.0, step = 0.0
+  while distance - step < @far {
     gap = -boulder.depth.at(@at(distance))
-    if gap < 0.06 { return distance + gap }
-    distance += max(gap, 0.2)
+    if gap < 0.0 {
+      surface = distance - step * gap / (gap - last_gap)
+      return if surface < @far { surface } else { none }
+    }
+
+    (last_gap, step) = (gap, 1.1 * gap + 1.0)
+    distance += step
   }
 
   none

@@ -6,22 +6,24 @@ import ./ray { Ray }
 import ./scene { Scene, Turn, center_drop, stage_width }
 import ./vector { Vector, vector }
 
-// Some rows of a picture of the stage that's `width` pixels across.
-pub data Band { width: Int, top: Int, rows: Int }
+// Every `stride`th row of a picture of the stage, beginning with row `first`. Rows that are shared
+// out in this way give each worker as much of the stone as the others.
+pub data Rows { width: Int, first: Int, stride: Int }
 
 // Gives four bytes for each pixel, which are red, green, blue and alpha.
-export fn paint_band(boulder: Boulder, scene: Scene, band: Band) -> List<u8> {
+export fn paint_rows(boulder: Boulder, scene: Scene, rows: Rows) -> List<u8> {
   camera = Camera(scene.turn)
-  cells_per_pixel = stage_width / F64(band.width)
-  var pixels = List.filled(4 * band.width * band.rows, u8(0))
-  for row in 0..band.rows {
-    y = center_drop - (F64(band.top + row) + 0.5) * cells_per_pixel
-    for column in 0..band.width {
+  cells_per_pixel = stage_width / F64(rows.width)
+  count = rows.width * 2 / 3 / rows.stride
+  var pixels = List.filled(4 * rows.width * count, u8(0))
+  for row in 0..count {
+    y = center_drop - (F64(rows.first + row * rows.stride) + 0.5) * cells_per_pixel
+    for column in 0..rows.width {
       x = (F64(column) + 0.5) * cells_per_pixel - stage_width / 2.0
       ray = camera.ray(x, y) else continue
       distance = ray.meets(boulder) else continue
       color = colors.rind_color(boulder, ray.at(distance), camera.lighting)
-      put(edit pixels, row * band.width + column, color, 1.0)
+      put(edit pixels, row * rows.width + column, color, 1.0)
     }
   }
 

@@ -11,7 +11,7 @@ pub fn random_direction(edit rng: Rng) -> Vector {
 }
 
 // Rises smoothly from 0 to 1 as `value` goes from `low` to `high`.
-pub fn ramp(low: F64, high: F64, value: F64) -> F64 {
+pub inline fn ramp(low: F64, high: F64, value: F64) -> F64 {
   part = ((value - low) / (high - low)).clamp(0.0, 1.0)
   part * part * (3.0 - 2.0 * part)
 }
