@@ -1,9 +1,14 @@
 // Three Cuts in Jade: saw a boulder three times, and estimate how much of it is green.
 import site
+import ./faces { Faces }
 import ./game
+import ./sawing { SawPanel }
 import ./stage { Stage }
 
-const config = site.Config { base: "./", wasm: ["site/src/boulder", "site/src/render"] }
+const config = site.Config {
+  base: "./",
+  wasm: ["site/src/boulder", "site/src/polish", "site/src/render"],
+}
 
 view Page() {
   <div class="workshop dark">
@@ -13,6 +18,8 @@ view Page() {
     </header>
     <main>
       <section class="bench" aria-label="The bench"><Stage/></section>
+      <section class="panel"><SawPanel/></section>
+      <Faces/>
     </main>
   </div>
 }

@@ -11,7 +11,7 @@ test "a dull stone is drawn, which a drag turns" {
   tab = open_tab("/?stone=4")
   wait(1s)
   expect tab.is_visible("Stone no. 4")
-  before = stage_color(tab, 0.45, 0.5)
+  before = stage_color(tab, 0.4, 0.5)
   expect before.a == 255 and before.g < before.r + 30
   expect stage_color(tab, 0.05, 0.5).a == 0
 
@@ -20,11 +20,25 @@ test "a dull stone is drawn, which a drag turns" {
   tab.point_at(css("#stage"), 300.0, 240.0)
   tab.pointer_up()
   wait(1s)
-  after = stage_color(tab, 0.45, 0.5)
+  after = stage_color(tab, 0.4, 0.5)
   expect after != before
 
   // The stone stays put once it has been let go.
   tab.point_at(css("#stage"), 100.0, 100.0)
   wait(1s)
-  expect stage_color(tab, 0.45, 0.5) == after
+  expect stage_color(tab, 0.4, 0.5) == after
+}
+
+test "a cut shows its face, and one that would be wasted is explained" {
+  tab = open_tab("/?stone=4")
+  tab.click("Saw here")
+  expect tab.count(css(".face canvas")) == 1 and tab.is_visible("Cut 2 of 3")
+  tab.click("Saw here")
+  expect tab.has_text(css(".refusal"), "You've already cut there.")
+  tab.click("Quarter turn")
+  expect not tab.has_text(css(".refusal"), "already")
+  tab.type("Slide the saw", "-32")
+  tab.click("Saw here")
+  expect tab.has_text(css(".refusal"), "barely touch")
+  expect tab.count(css(".face canvas")) == 1
 }

@@ -1,5 +1,7 @@
 // What the stage shows at one moment. Here x is to the right, y is up and z is toward the viewer.
 import extra/space { Quat }
+import ./saw
+import ./sheet { Sheet }
 import ./vector { Vector, vector }
 
 // The stage is measured in cells, and the middle of the stone is this far below its top.
@@ -18,7 +20,8 @@ pub fn rolled(turn: Turn, across: F64, down: F64) -> Turn {
   turn_about(vector(down, across, 0.0), across.hypot(down)).times(turn).normalize() else turn
 }
 
-pub data Scene { turn: Turn }
+// `kerfs` are the cuts that have been made, and `aim` is where the saw is lined up for the next.
+pub data Scene { turn: Turn, kerfs: List<Sheet> = [], aim: saw.Position? = none }
 
 test "a drag takes the front of the stone along with it" {
   front = vector(0.0, 0.0, 1.0)

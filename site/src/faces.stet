@@ -1,0 +1,39 @@
+// The three faces, side by side and to the same scale.
+import browser
+import ./canvas { show_pixels }
+import ./game
+import ./grid { Plane }
+import ./polish
+import ./round { cuts_allowed }
+
+const picture_width = 420
+
+pub view Faces() {
+  <ol class="faces" aria-label="The faces">
+    for place in 0..cuts_allowed {
+      <li class="face cut-{place + 1}">
+        if game.planes.get(place) is some(plane) {
+          <FacePicture plane={plane} label="The face of cut {place + 1}"/>
+          <div class="face-notes"><h3>"Cut {place + 1}"</h3></div>
+        } else {
+          <div class="uncut"></div>
+          <div class="face-notes"><h3>"Cut {place + 1}"</h3><p>"Not sawn yet"</p></div>
+        }
+      </li>
+    }
+  </ol>
+}
+
+pub view FacePicture(plane: Plane, label: Str) {
+  fn paint(element: HTMLCanvasElement) {
+    pixels = polish.paint_face(game.rough, game.face_at(plane), picture_width)
+    show_pixels(element, pixels, picture_width)
+  }
+
+  <canvas
+    key={(game.number, plane)}
+    role="img"
+    aria-label={label}
+    on.mount={paint(element)}
+  ></canvas>
+}
