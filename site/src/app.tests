@@ -31,8 +31,10 @@ test "a dull stone is drawn, which a drag turns" {
 
 test "a cut shows its face, and one that would be wasted is explained" {
   tab = open_tab("/?stone=4")
+  tab.set_reduced_motion(true)
   tab.click("Saw here")
   expect tab.count(css(".face canvas")) == 1 and tab.is_visible("Cut 2 of 3")
+  tab.click("Line up the next cut")
   tab.click("Saw here")
   expect tab.has_text(css(".refusal"), "You've already cut there.")
   tab.click("Quarter turn")
@@ -41,4 +43,27 @@ test "a cut shows its face, and one that would be wasted is explained" {
   tab.click("Saw here")
   expect tab.has_text(css(".refusal"), "barely touch")
   expect tab.count(css(".face canvas")) == 1
+}
+
+test "the stone is clamped while it's sawn, and then opens until it's touched" {
+  tab = open_tab("/?stone=4")
+  tab.set_frame_rate(5)
+  tab.double_click("Saw here")
+  expect tab.is_visible("Sawing…") and tab.count(css(".face canvas")) == 0
+  expect tab.is_disabled("Slide the saw") and tab.is_disabled("Quarter turn")
+  tab.press_in(css("#stage"), "left")
+  wait(4s)
+  expect tab.count(css(".face canvas")) == 1
+  expect stage_color(tab, 0.15, 0.5).a == 255 and stage_color(tab, 0.85, 0.5).a == 255
+
+  // The key didn't turn the stone, so the saw is still in the first cut.
+  tab.type("Slide the saw", "1")
+  tab.type("Slide the saw", "0")
+  wait(2s)
+  expect stage_color(tab, 0.15, 0.5).a == 0
+  tab.click("Saw here")
+  expect tab.has_text(css(".refusal"), "You've already cut there.")
+  tab.click("Look closer at cut 1")
+  wait(2s)
+  expect stage_color(tab, 0.15, 0.5).a == 255
 }

@@ -1,23 +1,44 @@
-// How the stone and the saw sit on the bench.
+// How the stone and the saw sit on the bench, and how they move.
 import math { pi }
 import extra/space { Quat }
 import ./game
+import ./grid { Plane }
+import ./motion { glide }
+import ./noise { blend }
 import ./round { Refusal, cuts_allowed }
-import ./saw
-import ./scene { Scene, Turn, turn_about }
+import ./saw { Saw }
+import ./scene { Opening, Scene, Turn, turn_about }
 import ./sheet { Sheet }
 import ./vector { vector }
 
+// The next cut always goes by `turn`, even while the picture is still catching up with it.
 var turn: Turn = Quat.identity()
+var lag: Turn = Quat.identity()
 pub var saw_position: saw.Position = 0
 
 // Why the last cut wasn't made, until the player lines up another.
 pub var refusal: Refusal? = none
 
+// How far the blade has come down, from 0 to 1, while it's cutting.
+var plunge: F64? = none
+pub live is_sawing = @plunge is not none
+
+// The cut that the player wants to see open, and how far the stone has followed.
+pub var open_plane: Plane? = none
+var opening: Opening? = none
+
+// A cut's face is kept back until the blade is through.
+pub live finished_planes = game.planes[..game.planes.size - Int(@is_sawing)].list()
+
 pub live shown = Scene {
-  turn: @turn,
-  kerfs: game.planes.map(plane => Sheet.of(plane)),
-  aim: if game.planes.size < cuts_allowed { @saw_position } else { none },
+  turn: if @opening is some(open) { open.turn_from(@turn) } else { @lag.times(@turn) },
+  kerfs: @finished_planes.map(plane => Sheet.of(plane)),
+  saw: if @opening is none and @finished_planes.size < cuts_allowed {
+    Saw { position: @saw_position, plunge: @plunge }
+  } else {
+    none
+  },
+  opening: @opening,
 }
 
 pub fn roll(across: F64, down: F64) { line_up(scene.rolled(@turn, across, down), @saw_position) }
@@ -25,18 +46,51 @@ pub fn roll(across: F64, down: F64) { line_up(scene.rolled(@turn, across, down),
 pub fn slide_saw(position: saw.Position) { line_up(@turn, position) }
 
 // Each of these sets the next cut square to the last.
-pub fn quarter_turn() {
-  line_up(turn_about(vector(0.0, 1.0, 0.0), pi / 2.0).times(@turn), @saw_position)
+pub fn quarter_turn() { swivel(turn_about(vector(0.0, 1.0, 0.0), pi / 2.0)) }
+pub fn tip_over() { swivel(turn_about(saw.forward, -pi / 2.0)) }
+
+action swivel(by: Turn) {
+  restart if running
+
+  line_up(by.times(@turn), @saw_position)
+  behind = @lag.times(by.inverse())
+  @lag = behind
+  await glide(450ms, part => @lag = behind.slerp(Quat.identity(), part))
 }
 
-pub fn tip_over() {
-  line_up(turn_about(saw.forward, -pi / 2.0).times(@turn), @saw_position)
-}
-
+// The stone is clamped while it's sawn. At other times, touching it closes it.
 fn line_up(new_turn: Turn, position: saw.Position) {
-  (@turn, @saw_position, @refusal) = (new_turn, position, none)
+  if @is_sawing { return }
+  (@turn, @saw_position, @refusal, @open_plane) = (new_turn, position, none, none)
 }
 
-pub fn make_cut() {
-  game.cut(saw.plane(@turn, @saw_position)) catch why { @refusal = why }
+pub action make_cut() {
+  skip if running
+
+  plane = saw.plane(@turn, @saw_position)
+  game.cut(plane) catch why {
+    @refusal = why
+    return
+  }
+
+  (@plunge, @open_plane) = (0.0, none)
+  await glide(1400ms, part => @plunge = part)
+  (@plunge, @open_plane) = (none, plane)
+}
+
+pub fn open_at(plane: Plane?) {
+  if not @is_sawing { @open_plane = plane }
+}
+
+// Closes whichever cut is open, and then opens the one that's wanted.
+task swing {
+  restart on @open_plane
+
+  if @opening is some(open) {
+    await glide(400ms, part => @opening = Opening { ..open, amount: blend(open.amount, 0.0, part) })
+    @opening = none
+  }
+
+  face = game.face_at(@open_plane else return)
+  await glide(900ms, amount => @opening = Opening { face, amount })
 }

@@ -1,5 +1,6 @@
 // The three faces, side by side and to the same scale.
 import browser
+import ./bench
 import ./canvas { show_pixels }
 import ./game
 import ./grid { Plane }
@@ -12,9 +13,12 @@ pub view Faces() {
   <ol class="faces" aria-label="The faces">
     for place in 0..cuts_allowed {
       <li class="face cut-{place + 1}">
-        if game.planes.get(place) is some(plane) {
+        if bench.finished_planes.get(place) is some(plane) {
           <FacePicture plane={plane} label="The face of cut {place + 1}"/>
-          <div class="face-notes"><h3>"Cut {place + 1}"</h3></div>
+          <div class="face-notes">
+            <h3>"Cut {place + 1}"</h3>
+            <OpenButton plane={plane} number={place + 1}/>
+          </div>
         } else {
           <div class="uncut"></div>
           <div class="face-notes"><h3>"Cut {place + 1}"</h3><p>"Not sawn yet"</p></div>
@@ -22,6 +26,20 @@ pub view Faces() {
       </li>
     }
   </ol>
+}
+
+view OpenButton(plane: Plane, number: Int) {
+  live is_open = bench.open_plane == plane
+
+  <button
+    class="small"
+    aria-label="Look closer at cut {number}"
+    aria-pressed={@is_open}
+    disabled={bench.is_sawing}
+    on.click={bench.open_at(if @is_open { none } else { plane })}
+  >
+    "Look closer"
+  </button>
 }
 
 pub view FacePicture(plane: Plane, label: Str) {

@@ -1,5 +1,6 @@
 // Follows a line of sight into the boulder.
 import ./boulder { Boulder, greatest_radius }
+import ./sheet { Sheet }
 import ./vector { Vector }
 
 // The part of a line from `near` to `far` along it. `direction` has a length of 1.
@@ -14,6 +15,19 @@ pub fn Ray.toward_boulder(origin: Vector, direction: Vector) -> Ray? {
 }
 
 pub fn Ray.at(self, distance: F64) -> Vector { @origin + @direction * distance }
+
+// The part of the ray that's behind a sheet, if any is.
+pub fn Ray.behind(self, sheet: Sheet) -> Ray? {
+  (height, climb) = (sheet.height_of(@origin), sheet.normal.dot(@direction))
+  if climb == 0.0 {
+    return if height < 0.0 { self } else { none }
+  }
+
+  crossing = -height / climb
+  near = if climb < 0.0 { max(@near, crossing) } else { @near }
+  far = if climb > 0.0 { min(@far, crossing) } else { @far }
+  if near < far { Ray { ..self, near, far } } else { none }
+}
 
 // How far along the ray the boulder begins. Each step overshoots a little, and the surface is then
 // found between the last two, which takes far fewer steps than creeping up on it.

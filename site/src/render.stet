@@ -1,10 +1,9 @@
 // Paints the stone by following a ray through each pixel. This runs as Wasm.
-import extra/space { Mat3 }
 import ./boulder { Boulder }
-import ./colors { Color, Lighting, Paint, put }
+import ./colors { Color, Paint, put }
 import ./ray { Ray }
-import ./saw
-import ./scene { Scene, Turn, center_drop, stage_width }
+import ./piece { Piece, pieces_of }
+import ./scene { Scene, center_drop, stage_width }
 import ./sheet { Sheet }
 import ./vector { Vector, ramp, vector }
 
@@ -14,7 +13,7 @@ pub data Rows { width: Int, first: Int, stride: Int }
 
 // Gives four bytes for each pixel, which are red, green, blue and alpha.
 export fn paint_rows(boulder: Boulder, scene: Scene, rows: Rows) -> List<u8> {
-  camera = Camera(scene.turn)
+  pieces = pieces_of(scene)
   cells_per_pixel = stage_width / F64(rows.width)
   count = rows.width * 2 / 3 / rows.stride
   var pixels = List.filled(4 * rows.width * count, u8(0))
@@ -22,7 +21,7 @@ export fn paint_rows(boulder: Boulder, scene: Scene, rows: Rows) -> List<u8> {
     y = center_drop - (F64(rows.first + row * rows.stride) + 0.5) * cells_per_pixel
     for column in 0..rows.width {
       x = (F64(column) + 0.5) * cells_per_pixel - stage_width / 2.0
-      if look(boulder, scene, camera, x, y) is some(paint) {
+      if look(boulder, scene, pieces, x, y) is some(paint) {
         put(edit pixels, row * rows.width + column, paint.color, paint.alpha)
       }
     }
@@ -31,18 +30,36 @@ export fn paint_rows(boulder: Boulder, scene: Scene, rows: Rows) -> List<u8> {
   pixels
 }
 
-fn look(boulder: Boulder, scene: Scene, camera: Camera, x: F64, y: F64) -> Paint? {
-  tool = if scene.aim is some(position) { saw.guide_at(position, x, y) } else { none }
-  ray = camera.ray(x, y) else return tool
-  distance = ray.meets(boulder) else return tool
-  point = ray.at(distance)
-  var color = marked(colors.rind_color(boulder, point, camera.lighting), point, scene.kerfs)
-  if scene.aim is some(position) {
-    off_line = (saw.axle.dot(vector(x, y, -distance)) - F64(position)).abs()
-    color = color.mix(saw.laser, 0.8 * ramp(0.32, 0.1, off_line) + 0.15 * ramp(1.6, 0.0, off_line))
+// Everything that's seen at one place on the stage.
+fn look(boulder: Boulder, scene: Scene, pieces: [Piece], x: F64, y: F64) -> Paint? {
+  var seen = if scene.saw is some(saw) { saw.look(x, y) } else { none }
+  for piece in pieces {
+    ray = piece.ray(x, y) else continue
+    var paint = look_at_stone(boulder, scene, piece, ray) else continue
+    if scene.saw is some(saw) {
+      paint.color = saw.light(paint.color, vector(x, y, -paint.distance))
+    }
+
+    seen = paint.along_with(seen)
   }
 
-  Paint { color, distance }.along_with(tool)
+  seen
+}
+
+fn look_at_stone(boulder: Boulder, scene: Scene, piece: Piece, ray: Ray) -> Paint? {
+  distance = try ray.meets(boulder)
+  point = ray.at(distance)
+
+  // A ray can only begin inside the stone where the stone has been cut.
+  if distance == ray.near and scene.opening is some(opening) and piece.cut is some(cut) {
+    color = colors.face_color(boulder, point, opening.face.green_above)
+    return Paint { color: color * (0.94 + 0.16 * cut.normal.dot(piece.lighting.lamp)), distance }
+  }
+
+  Paint {
+    color: marked(colors.rind_color(boulder, point, piece.lighting), point, scene.kerfs),
+    distance,
+  }
 }
 
 // Draws each cut as a line of its own color, in a dark groove.
@@ -55,18 +72,4 @@ fn marked(color: Color, point: Vector, kerfs: [Sheet]) -> Color {
   }
 
   mixed
-}
-
-// Turning the camera the other way is cheaper than turning the stone.
-type Camera { to_stone: Mat3<F64>, lighting: Lighting }
-
-fn Camera.new(turn: Turn) -> Camera {
-  to_stone = Mat3.from_quat(turn.inverse())
-  lamp = to_stone.apply(vector(-0.42, 0.68, 0.6))
-  gleam = (lamp + to_stone.z).normalize_or_zero()
-  Camera { to_stone, lighting: Lighting { lamp, gleam, up: to_stone.y, eye: to_stone.z } }
-}
-
-fn Camera.ray(self, x: F64, y: F64) -> Ray? {
-  Ray.toward_boulder(@to_stone.x * x + @to_stone.y * y, -@to_stone.z)
 }

@@ -3,7 +3,7 @@ import ./colors { Color, Paint }
 import ./grid { Plane }
 import ./sheet
 import ./scene { Turn }
-import ./vector { ramp, vector }
+import ./vector { Vector, ramp, vector }
 
 pub type Position = Int where -32 <= it <= 32
 
@@ -13,19 +13,45 @@ pub const forward = vector(-0.28, 0.0, 0.96)
 
 const radius = 44.0
 
-pub const laser: Color = vector(1.0, 0.97, 0.88)
+const laser: Color = vector(1.0, 0.97, 0.88)
 
 // Where the blade would go through a stone that's turned this way.
 pub fn plane(turn: Turn, position: Position) -> Plane {
   sheet.nearest_plane(turn.inverse().rotate(axle), position)
 }
 
-// Looks into the stage at x and y for the glassy disc that shows where the blade will go.
-pub fn guide_at(position: Position, x: F64, y: F64) -> Paint? {
-  z = (F64(position) - axle.x * x) / axle.z
+// Until it plunges, the blade is only a glassy disc that shows where it will go.
+pub data Saw { position: Position, plunge: F64? }
+
+// Looks into the stage at x and y for the blade.
+pub fn Saw.look(self, x: F64, y: F64) -> Paint? {
+  z = (F64(@position) - axle.x * x) / axle.z
   along = forward.x * x + forward.z * z
-  from_hub = (along * along + y * y).sqrt()
+  if along.abs() > radius { return none }
+  above_hub = y - 2.1 * radius * (1.0 - (@plunge else 1.0))
+  from_hub = (along * along + above_hub * above_hub).sqrt()
   if from_hub > radius { return none }
-  rim = ramp(radius - 1.3, radius - 0.8, from_hub) * ramp(radius, radius - 0.4, from_hub)
-  Paint { color: laser, alpha: 0.07 + 0.5 * rim, distance: -z }
+  if @plunge is some(plunge) {
+    return Paint { color: steel(from_hub, above_hub.atan2(along), 23.0 * plunge), distance: -z }
+  }
+
+  rim = ramp(radius - 1.1, radius - 0.7, from_hub) * ramp(radius, radius - 0.4, from_hub)
+  Paint { color: laser, alpha: 0.07 + 0.45 * rim, distance: -z }
+}
+
+// The shine on the blade stays still, while the slots in its diamond rim go round.
+fn steel(from_hub: F64, angle: F64, spin: F64) -> Color {
+  if from_hub < 7.0 { return vector(0.2, 0.22, 0.24) }
+  if from_hub > radius - 4.0 {
+    return vector(0.8, 0.68, 0.42) * (0.3 + 0.7 * ramp(-0.9, -0.6, (20.0 * (angle + spin)).sin()))
+  }
+
+  shine = (2.0 * angle + 0.6).sin()
+  vector(0.62, 0.67, 0.72) * (0.85 + 0.35 * shine + 0.04 * (from_hub * 4.0).sin())
+}
+
+// Adds the line of light that shows where the blade meets the rind, at this point of the stage.
+pub fn Saw.light(self, color: Color, point: Vector) -> Color {
+  off_line = (axle.dot(point) - F64(@position)).abs()
+  color.mix(laser, 0.8 * ramp(0.32, 0.1, off_line) + 0.15 * ramp(1.6, 0.0, off_line))
 }

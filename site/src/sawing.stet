@@ -1,7 +1,6 @@
 // The controls for lining up a cut and making it.
 import icons { Icon }
 import ./bench
-import ./game
 import ./round { Refusal, cuts_allowed }
 
 table explanation(refusal: Refusal) -> Str {
@@ -10,29 +9,54 @@ table explanation(refusal: Refusal) -> Str {
   :no_cuts_left => "All three cuts have been made."
 }
 
+table heading(cuts_made: Int) -> Str {
+  0    => "How much of this stone is jade?"
+  1    => "Is that face typical?"
+  else => "One cut left"
+}
+
+table advice(cuts_made: Int) -> Str {
+  0    => "You get three cuts to find out. Drag the stone to turn it, and slide the saw. Green specks on the rind mean that jade lies just beneath, but say little about the rest."
+  1    => "One face can flatter a stone, or slander it. You aren't hunting for the best green. You want faces that are like the whole."
+  else => "Think about which part of the stone you've seen least of."
+}
+
 pub view SawPanel() {
-  <p class="step">"Cut {game.planes.size + 1} of {cuts_allowed}"</p>
-  <h2>"How much of this stone is jade?"</h2>
-  <p>
-    "You get three cuts to find out. Drag the stone to turn it, and slide the saw. "
-    "Green specks on the rind mean jade just beneath, and say little about the rest."
-  </p>
+  live cuts_made = bench.finished_planes.size
+  live is_open = bench.open_plane is not none
+
+  <p class="step">"Cut {@cuts_made + 1} of {cuts_allowed}"</p>
+  <h2>{heading(@cuts_made)}</h2>
+  <p>{advice(@cuts_made)}</p>
   <label>
     "Slide the saw"
     <input
       type="range"
       min="-32"
       max="32"
+      disabled={bench.is_sawing}
       value={bench.saw_position}
       on.input={bench.slide_saw(value)}
     />
   </label>
   <div class="row turns">
-    <button on.click={bench.quarter_turn()}><Icon name={icons.rotate_3d}/>"Quarter turn"</button>
-    <button on.click={bench.tip_over()}><Icon name={icons.rotate_cw}/>"Tip it over"</button>
+    <button disabled={bench.is_sawing} on.click={bench.quarter_turn()}>
+      <Icon name={icons.rotate_3d}/>"Quarter turn"
+    </button>
+    <button disabled={bench.is_sawing} on.click={bench.tip_over()}>
+      <Icon name={icons.rotate_cw}/>"Tip it over"
+    </button>
   </div>
   <p class="refusal" role="alert">
     if bench.refusal is some(refusal) { {explanation(refusal)} }
   </p>
-  <button class="primary" on.click={bench.make_cut()}>"Saw here"</button>
+
+  // This stays one button, so that it keeps the focus from cut to cut.
+  <button
+    class="primary"
+    aria-disabled={bench.is_sawing}
+    on.click={if @is_open { bench.open_at(none) } else { bench.make_cut() }}
+  >
+    if bench.is_sawing { "Sawing…" } else if @is_open { "Line up the next cut" } else { "Saw here" }
+  </button>
 }

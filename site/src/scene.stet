@@ -1,7 +1,7 @@
 // What the stage shows at one moment. Here x is to the right, y is up and z is toward the viewer.
-import extra/space { Quat }
-import ./saw
-import ./sheet { Sheet }
+import extra/space { Mat3, Quat }
+import ./saw { Saw }
+import ./sheet { Face, Sheet }
 import ./vector { Vector, vector }
 
 // The stage is measured in cells, and the middle of the stone is this far below its top.
@@ -20,8 +20,18 @@ pub fn rolled(turn: Turn, across: F64, down: F64) -> Turn {
   turn_about(vector(down, across, 0.0), across.hypot(down)).times(turn).normalize() else turn
 }
 
-// `kerfs` are the cuts that have been made, and `aim` is where the saw is lined up for the next.
-pub data Scene { turn: Turn, kerfs: List<Sheet> = [], aim: saw.Position? = none }
+// A stone that's parted at a cut, by an `amount` from 0 to 1.
+pub data Opening { face: Face, amount: F64 }
+
+// As a stone opens, it also comes round to show both its faces the right way up.
+pub fn Opening.turn_from(self, closed: Turn) -> Turn {
+  (right, up) = @face.cut.axes()
+  facing = Quat.from_mat3(Mat3 { x: right.cross(up), y: up, z: -right }) else return closed
+  closed.slerp(facing.inverse(), @amount)
+}
+
+// `kerfs` are the cuts that have been made.
+pub data Scene { turn: Turn, kerfs: List<Sheet> = [], saw: Saw? = none, opening: Opening? = none }
 
 test "a drag takes the front of the stone along with it" {
   front = vector(0.0, 0.0, 1.0)
