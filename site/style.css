@@ -7,6 +7,8 @@
   --radius: 10px;
   --font-size: 15px;
   --jade: #5fd6a0;
+  --sampling: #f5a65b;
+  --reading: #b9a3f5;
   --ink: #f1ebdf;
   --faint: #aaa597;
   --panel: #171c1a;
@@ -61,10 +63,38 @@ main { display: grid; grid-template-columns: minmax(0, 1fr) 26rem; gap: 0.9rem }
 .panel h2 { font-size: 1.65rem; font-weight: 500; line-height: 1.15; letter-spacing: 0 }
 .panel > p { color: #cfcabd }
 .panel .step { color: var(--jade); font-size: 0.75rem; letter-spacing: 0.12em; text-transform: uppercase }
-.panel > .primary { min-height: 2.9rem; margin-top: auto; font-size: 1.05rem }
+.panel h2:focus { outline: none }
+.panel .primary { min-height: 2.9rem; margin-top: auto; font-size: 1.05rem }
 .panel input[type="range"] { width: 100% }
 .panel .refusal { color: #f5b08a }
 .turns button { flex: 1 }
+
+.estimate { flex: 1; display: flex; flex-direction: column; gap: 0.5rem; max-width: none }
+.estimate small { color: var(--faint); text-align: center }
+.figure { display: flex; align-items: baseline; justify-content: center; gap: 0.6rem; margin-top: auto }
+.figure, .figure input { font-family: var(--font-heading); font-size: 1.5rem; font-weight: 400 }
+.figure input { width: 7.5rem; height: 4.6rem; color: var(--jade); font-size: 3.4rem; text-align: center }
+
+/* The report */
+
+.sampling { --error: var(--sampling) }
+.reading { --error: var(--reading) }
+.amount { margin: 0; font-variant-numeric: tabular-nums; text-align: right }
+
+.bars, .errors { display: grid; gap: 0.3rem; margin: 0 }
+.bars > div { display: grid; grid-template-columns: 6.4rem 1fr 3.4rem; align-items: center; gap: 0.5rem }
+.bars dt { color: #cfcabd; font-size: 0.93rem }
+.bars > div:first-child > * { color: var(--jade); font-weight: 600 }
+.track { display: flex; height: 1.05rem; margin: 0 }
+.kept { background: #27966a; border-radius: 3px 0 0 3px }
+.change { background: var(--error) }
+.change.lost { background: repeating-linear-gradient(135deg, var(--error) 0 1.5px, transparent 1.5px 5px) }
+
+.errors > div { display: flex; align-items: center; justify-content: space-between; gap: 0.5rem }
+.errors dt { color: var(--error, var(--ink)); font-weight: 600; line-height: 1.3 }
+.errors small { display: block; color: var(--faint); font-size: 0.85rem; font-weight: 400 }
+.errors .amount { color: var(--error, var(--ink)); font-size: 1.4rem }
+.errors .total { padding-top: 0.35rem; border-top: 1px solid #4a544f }
 
 /* The faces */
 
@@ -97,6 +127,7 @@ main { display: grid; grid-template-columns: minmax(0, 1fr) 26rem; gap: 0.9rem }
 .face canvas { display: block; width: 100%; aspect-ratio: 1 }
 .face h3 { margin: 0; color: var(--cut); font-size: 1.2rem; font-weight: 500 }
 .face p { margin: 0; color: var(--faint); font-size: 0.85rem }
+.count strong { display: block; color: var(--ink); font-size: 1.3rem; font-weight: 500 }
 .face-notes { display: grid; gap: 0.3rem; justify-items: start }
 
 .uncut {

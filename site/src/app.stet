@@ -1,7 +1,11 @@
 // Three Cuts in Jade: saw a boulder three times, and estimate how much of it is green.
 import site
+import ./bench
+import ./estimating { EstimatePanel }
 import ./faces { Faces }
 import ./game
+import ./reporting { ReportPanel }
+import ./round { cuts_allowed }
 import ./sawing { SawPanel }
 import ./stage { Stage }
 
@@ -18,8 +22,18 @@ view Page() {
     </header>
     <main>
       <section class="bench" aria-label="The bench"><Stage/></section>
-      <section class="panel"><SawPanel/></section>
+      <section class="panel"><Panel/></section>
       <Faces/>
     </main>
   </div>
+}
+
+view Panel() {
+  if game.outcome is some(report) {
+    <ReportPanel report={report} whole={game.whole}/>
+  } else if bench.finished_planes.size == cuts_allowed {
+    <EstimatePanel/>
+  } else {
+    <SawPanel/>
+  }
 }

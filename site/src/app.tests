@@ -1,11 +1,7 @@
-import test_tabs { BrowserTab, TestColor, css, open_tab, wait }
+import test_tabs { css, open_tab, wait }
+import ./playing { open_still, stage_color }
 
 with test_tabs
-
-fn stage_color(tab: BrowserTab, across: F64, down: F64) -> TestColor {
-  box = tab.bounding_box(css("#stage"))
-  tab.color_at(css("#stage"), across * box.width, down * box.height)
-}
 
 test "a dull stone is drawn, which a drag turns" {
   tab = open_tab("/?stone=4")
@@ -30,8 +26,7 @@ test "a dull stone is drawn, which a drag turns" {
 }
 
 test "a cut shows its face, and one that would be wasted is explained" {
-  tab = open_tab("/?stone=4")
-  tab.set_reduced_motion(true)
+  tab = open_still("/?stone=4")
   tab.click("Saw here")
   expect tab.count(css(".face canvas")) == 1 and tab.is_visible("Cut 2 of 3")
   tab.click("Line up the next cut")

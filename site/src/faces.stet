@@ -6,6 +6,7 @@ import ./game
 import ./grid { Plane }
 import ./polish
 import ./round { cuts_allowed }
+import ./tally { Tally, percent_text }
 
 const picture_width = 420
 
@@ -17,6 +18,7 @@ pub view Faces() {
           <FacePicture plane={plane} label="The face of cut {place + 1}"/>
           <div class="face-notes">
             <h3>"Cut {place + 1}"</h3>
+            if game.outcome is not none { <Count face={game.count_at(plane)}/> }
             <OpenButton plane={plane} number={place + 1}/>
           </div>
         } else {
@@ -26,6 +28,13 @@ pub view Faces() {
       </li>
     }
   </ol>
+}
+
+view Count(face: Tally) {
+  <p class="count">
+    <strong>{percent_text(face.share())}</strong>
+    " {face.green.with_commas()} of {face.cells.with_commas()} cells"
+  </p>
 }
 
 view OpenButton(plane: Plane, number: Int) {

@@ -1,0 +1,29 @@
+// Steps and readings that the page's tests share.
+import test_tabs { BrowserTab, TestColor, css, open_blank_tab }
+
+// Opens the page with its animations off, which are slow to paint.
+pub fn open_still(address: Str) -> BrowserTab {
+  tab = open_blank_tab()
+  tab.set_reduced_motion(true)
+  tab.visit(address)
+  tab
+}
+
+// Makes three parallel cuts across the stone's length.
+pub fn slice_like_a_loaf(tab: BrowserTab) {
+  for position in ["-20", "3", "25"] {
+    tab.type("Slide the saw", position)
+    tab.click("Saw here")
+  }
+}
+
+pub fn estimate(tab: BrowserTab, percent: Str) {
+  tab.type("Percent green", percent)
+  tab.click("Dissolve the rind")
+}
+
+// `across` and `down` are fractions of the stage's size.
+pub fn stage_color(tab: BrowserTab, across: F64, down: F64) -> TestColor {
+  box = tab.bounding_box(css("#stage"))
+  tab.color_at(css("#stage"), across * box.width, down * box.height)
+}

@@ -1,0 +1,65 @@
+// The report, which steps from the truth to the faces to the estimate.
+import ./report { Report }
+import ./tally { Share, Tally, percent_text, signed_text }
+import ./wording
+
+pub view ReportPanel(report: Report, whole: Tally) {
+  live estimate = 10 * report.estimate
+
+  // The longest bar nearly fills its row, so that small errors can be seen.
+  live scale = max(max(report.truth, report.faces), max(@estimate, 100))
+
+  <p class="step">"{whole.green.with_commas()} of {whole.cells.with_commas()} cells are green"</p>
+  <h2 tabindex="-1" autofocus>{wording.headline(report.lesson())}</h2>
+  <dl class="bars">
+    <Bar label="Whole stone" share={report.truth} from={report.truth} scale={@scale}/>
+    <Bar
+      label="Your faces"
+      share={report.faces}
+      from={report.truth}
+      scale={@scale}
+      class="sampling"
+    />
+    <Bar
+      label="Your estimate"
+      share={@estimate}
+      from={report.faces}
+      scale={@scale}
+      class="reading"
+    />
+  </dl>
+  <dl class="errors">
+    <ErrorLine label="Sampling error" error={report.sampling_error()} class="sampling">
+      {wording.sampling_words(report)}
+    </ErrorLine>
+    <ErrorLine label="Reading error" error={report.reading_error()} class="reading">
+      {wording.reading_words(report)}
+    </ErrorLine>
+    <ErrorLine label="Total miss, in points" error={report.miss()} class="total">
+      {wording.miss_words(report)}
+    </ErrorLine>
+  </dl>
+}
+
+// A bar for a share. What it gains or loses `from` the bar above is in its error's color.
+view Bar(label: Str, share: Share, from: Share, scale: Int, ...div) {
+  <div ...>
+    <dt>{label}</dt>
+    <dd class="track" aria-hidden="true">
+      <span class="kept" style.width="{100.0 * F64(min(share, from)) / F64(scale)}%"></span>
+      <span
+        class="change"
+        class.lost={share < from}
+        style.width="{100.0 * F64((share - from).abs()) / F64(scale)}%"
+      ></span>
+    </dd>
+    <dd class="amount">{percent_text(share)}</dd>
+  </div>
+}
+
+view ErrorLine(label: Str, error: Int, children: view(), ...div) {
+  <div ...>
+    <dt>{label}<small>children()</small></dt>
+    <dd class="amount">{signed_text(error)}</dd>
+  </div>
+}

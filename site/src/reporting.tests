@@ -1,0 +1,54 @@
+import test_tabs { BrowserTab, css }
+import ./playing { estimate, open_still, slice_like_a_loaf }
+
+with test_tabs
+
+fn widths(tab: BrowserTab, part: Str) -> List<F64> {
+  tab.bounding_boxes(css(".track {part}")).map(box => box.width)
+}
+
+// The counts here were made by a separate loop over the stone's cells, and the shares by hand.
+test "the report gives the counts, and splits the miss" {
+  tab = open_still("/?stone=4")
+  slice_like_a_loaf(tab)
+  expect not tab.screen().contains("cells")
+  estimate(tab, "28")
+  expect tab.texts(css(".step")) == ["36,771 of 144,429 cells are green"]
+  expect tab.texts(css(".count"))
+    == ["18.3% 359 of 1,958 cells", "32.1% 920 of 2,865 cells", "40.8% 664 of 1,626 cells"]
+  expect tab.texts(css(".bars .amount")) == ["25.5%", "30.1%", "28.0%"]
+  expect tab.texts(css(".errors .sampling .amount")) == ["+4.6"]
+  expect tab.texts(css(".errors .reading .amount")) == ["−2.1"]
+  expect tab.texts(css(".errors .total .amount")) == ["+2.5"]
+  expect tab.texts(css(".errors small")) == [
+    "Your faces were greener than the stone.",
+    "You saw less green than they had.",
+    "You'd have paid too much.",
+  ]
+  expect tab.is_focused(css("h2", text: "Your sampling needs the work"))
+
+  // The bars are to one scale, and only the estimate's has lost a part.
+  drawn = widths(tab, ".kept") + widths(tab, ".change").filter(width => width > 0.0)
+  for place, share in [25.5, 25.5, 28.0, 4.6, 2.1] {
+    expect (drawn[place] / drawn[0] * 25.5).is_near(share, 0.1)
+  }
+
+  expect tab.count(css(".lost")) == 1 and tab.count(css(".reading .lost")) == 1
+}
+
+test "an estimate has to be given, and be a percentage" {
+  tab = open_still("/?stone=4")
+  slice_like_a_loaf(tab)
+  expect tab.is_disabled("Dissolve the rind")
+  for typed in ["101", "-1", "lots", ""] {
+    tab.type("Percent green", typed)
+    tab.press("enter")
+    expect tab.count(css(".bars")) == 0
+  }
+
+  tab.type("Slide to your estimate", "100")
+  expect tab.value("Percent green") == "100"
+  tab.click("Dissolve the rind")
+  expect tab.texts(css(".errors .amount")) == ["+4.6", "+69.9", "+74.5"]
+  expect tab.is_visible("Your eye needs the work")
+}
