@@ -64,7 +64,7 @@ main { display: grid; grid-template-columns: minmax(0, 1fr) 26rem; gap: 0.9rem }
 .panel > p { color: #cfcabd }
 .panel .step { color: var(--jade); font-size: 0.75rem; letter-spacing: 0.12em; text-transform: uppercase }
 .panel h2:focus { outline: none }
-.panel .primary { min-height: 2.9rem; margin-top: auto; font-size: 1.05rem }
+.panel .primary { width: 100%; min-height: 2.9rem; margin-top: auto; font-size: 1.05rem }
 .panel input[type="range"] { width: 100% }
 .panel .refusal { color: #f5b08a }
 .turns button { flex: 1 }
@@ -73,7 +73,7 @@ main { display: grid; grid-template-columns: minmax(0, 1fr) 26rem; gap: 0.9rem }
 .estimate small { color: var(--faint); text-align: center }
 .figure { display: flex; align-items: baseline; justify-content: center; gap: 0.6rem; margin-top: auto }
 .figure, .figure input { font-family: var(--font-heading); font-size: 1.5rem; font-weight: 400 }
-.figure input { width: 7.5rem; height: 4.6rem; color: var(--jade); font-size: 3.4rem; text-align: center }
+.figure input { width: 8rem; height: 4.6rem; padding: 0; field-sizing: fixed; color: var(--jade); font-size: 3.4rem; text-align: center }
 
 /* The report */
 
@@ -129,6 +129,8 @@ main { display: grid; grid-template-columns: minmax(0, 1fr) 26rem; gap: 0.9rem }
 .face p { margin: 0; color: var(--faint); font-size: 0.85rem }
 .count strong { display: block; color: var(--ink); font-size: 1.3rem; font-weight: 500 }
 .face-notes { display: grid; gap: 0.3rem; justify-items: start }
+
+.face [aria-pressed="true"] { box-shadow: 0 0 0 1px var(--cut); color: var(--cut) }
 
 .uncut {
   aspect-ratio: 1;

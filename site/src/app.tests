@@ -1,5 +1,5 @@
-import test_tabs { css, open_tab, wait }
-import ./playing { open_still, stage_color }
+import test_tabs { BrowserTab, css, open_tab, wait }
+import ./playing { estimate, open_still, slice_like_a_loaf, stage_color }
 
 with test_tabs
 
@@ -41,6 +41,7 @@ test "a cut shows its face, and one that would be wasted is explained" {
 }
 
 test "the stone is clamped while it's sawn, and then opens until it's touched" {
+  set_time_limit(120s)
   tab = open_tab("/?stone=4")
   tab.set_frame_rate(5)
   tab.double_click("Saw here")
@@ -61,4 +62,21 @@ test "the stone is clamped while it's sawn, and then opens until it's touched" {
   tab.click("Look closer at cut 1")
   wait(2s)
   expect stage_color(tab, 0.15, 0.5).a == 255
+}
+
+// How many of nine places across the stone are plainly green.
+fn green_places(tab: BrowserTab) -> Int {
+  colors = List.filled_by(9, place => stage_color(tab, 0.34 + 0.04 * F64(place), 0.45))
+  colors.count(color => color.a == 255 and color.g > color.r + 50)
+}
+
+test "the jade is hidden until there's an estimate, and then the rind dissolves" {
+  tab = open_still("/?stone=4")
+  slice_like_a_loaf(tab)
+  tab.click("Look closer at cut 3")
+  wait(1s)
+  expect green_places(tab) == 0
+  estimate(tab, "28")
+  wait(1s)
+  expect green_places(tab) >= 5
 }

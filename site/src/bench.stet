@@ -27,6 +27,8 @@ pub live is_sawing = @plunge is not none
 pub var open_plane: Plane? = none
 var opening: Opening? = none
 
+var dissolved = 0.0
+
 // A cut's face is kept back until the blade is through.
 pub live finished_planes = game.planes[..game.planes.size - Int(@is_sawing)].list()
 
@@ -39,6 +41,7 @@ pub live shown = Scene {
     none
   },
   opening: @opening,
+  dissolved: @dissolved,
 }
 
 pub fn roll(across: F64, down: F64) { line_up(scene.rolled(@turn, across, down), @saw_position) }
@@ -93,4 +96,17 @@ task swing {
 
   face = game.face_at(@open_plane else return)
   await glide(900ms, amount => @opening = Opening { face, amount })
+}
+
+// The rind stays on until there's an estimate. The stone turns as it goes, to show the jade's
+// depth.
+task dissolve {
+  run while game.outcome is not none
+
+  @open_plane = none
+  await until @opening is none
+  await glide(3200ms, part => {
+    @turn = scene.rolled(@turn, 0.6 * (part - @dissolved), 0.35 * (part - @dissolved))
+    @dissolved = part
+  })
 }

@@ -1,5 +1,6 @@
 // Follows a line of sight into the boulder.
-import ./boulder { Boulder, greatest_radius }
+import ./boulder { greatest_radius }
+import ./field { Field }
 import ./sheet { Sheet }
 import ./vector { Vector }
 
@@ -16,31 +17,38 @@ pub fn Ray.toward_boulder(origin: Vector, direction: Vector) -> Ray? {
 
 pub fn Ray.at(self, distance: F64) -> Vector { @origin + @direction * distance }
 
-// The part of the ray that's behind a sheet, if any is.
-pub fn Ray.behind(self, sheet: Sheet) -> Ray? {
-  (height, climb) = (sheet.height_of(@origin), sheet.normal.dot(@direction))
-  if climb == 0.0 {
-    return if height < 0.0 { self } else { none }
-  }
-
-  crossing = -height / climb
-  near = if climb < 0.0 { max(@near, crossing) } else { @near }
-  far = if climb > 0.0 { min(@far, crossing) } else { @far }
-  if near < far { Ray { ..self, near, far } } else { none }
+// How far along its line the ray crosses a sheet, unless they're parallel.
+pub fn Ray.crosses(self, sheet: Sheet) -> F64? {
+  climb = sheet.normal.dot(@direction)
+  if climb == 0.0 { none } else { -sheet.height_of(@origin) / climb }
 }
 
-// How far along the ray the boulder begins. Each step overshoots a little, and the surface is then
-// found between the last two, which takes far fewer steps than creeping up on it.
-pub fn Ray.meets(self, boulder: Boulder) -> F64? {
+// The part of the ray that's behind a sheet, if any is.
+pub fn Ray.behind(self, sheet: Sheet) -> Ray? {
+  crossing = @crosses(sheet) else return if sheet.height_of(@origin) < 0.0 { self } else { none }
+  var part = copy self
+  if sheet.normal.dot(@direction) < 0.0 {
+    part.near = max(@near, crossing)
+  } else {
+    part.far = min(@far, crossing)
+  }
+
+  if part.near < part.far { part } else { none }
+}
+
+// How far along the ray a field first turns positive. Each step is `stride` times the gap that's
+// left, and `overshoot` more. The surface is then found between the last two steps, which is much
+// quicker than creeping up on it.
+pub fn Ray.meets(self, field: Field, stride: F64, overshoot: F64) -> F64? {
   var distance = @near, last_gap = 0.0, step = 0.0
   while distance - step < @far {
-    gap = -boulder.depth.at(@at(distance))
+    gap = -field.at(@at(distance))
     if gap < 0.0 {
       surface = distance - step * gap / (gap - last_gap)
       return if surface < @far { surface } else { none }
     }
 
-    (last_gap, step) = (gap, 1.1 * gap + 1.0)
+    (last_gap, step) = (gap, stride * gap + overshoot)
     distance += step
   }
 

@@ -2,9 +2,9 @@
 import ./boulder { Boulder }
 import ./colors { Color, Paint, put }
 import ./ray { Ray }
+import ./ghost
 import ./piece { Piece, pieces_of }
 import ./scene { Scene, center_drop, stage_width }
-import ./sheet { Sheet }
 import ./vector { Vector, ramp, vector }
 
 // Every `stride`th row of a picture of the stage, beginning with row `first`. Rows that are shared
@@ -47,7 +47,7 @@ fn look(boulder: Boulder, scene: Scene, pieces: [Piece], x: F64, y: F64) -> Pain
 }
 
 fn look_at_stone(boulder: Boulder, scene: Scene, piece: Piece, ray: Ray) -> Paint? {
-  distance = try ray.meets(boulder)
+  distance = try ray.meets(boulder.depth, stride: 1.1, overshoot: 1.0)
   point = ray.at(distance)
 
   // A ray can only begin inside the stone where the stone has been cut.
@@ -56,16 +56,25 @@ fn look_at_stone(boulder: Boulder, scene: Scene, piece: Piece, ray: Ray) -> Pain
     return Paint { color: color * (0.94 + 0.16 * cut.normal.dot(piece.lighting.lamp)), distance }
   }
 
-  Paint {
-    color: marked(colors.rind_color(boulder, point, piece.lighting), point, scene.kerfs),
-    distance,
+  left = if scene.dissolved > 0.0 {
+    ghost.rind_left(point, piece.lighting, scene.dissolved)
+  } else {
+    1.0
   }
+
+  if left < 0.0 {
+    return ghost.look_inside(boulder, Ray { ..ray, near: distance }, scene.kerfs, piece.lighting)
+  }
+
+  rind = marked(colors.rind_color(boulder, point, piece.lighting), point, scene)
+  Paint { color: ghost.smolder(rind, left), distance }
 }
 
 // Draws each cut as a line of its own color, in a dark groove.
-fn marked(color: Color, point: Vector, kerfs: [Sheet]) -> Color {
+fn marked(color: Color, point: Vector, scene: Scene) -> Color {
   var mixed = color
-  for place, kerf in kerfs {
+  for place, kerf in scene.kerfs {
+    if scene.opening?.face.cut == kerf { continue }
     off_line = kerf.height_of(point).abs()
     grooved = mixed * (0.35 + 0.65 * ramp(0.3, 0.6, off_line))
     mixed = grooved.mix(colors.cut_colors[place], ramp(0.3, 0.12, off_line))

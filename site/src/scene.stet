@@ -30,8 +30,14 @@ pub fn Opening.turn_from(self, closed: Turn) -> Turn {
   closed.slerp(facing.inverse(), @amount)
 }
 
-// `kerfs` are the cuts that have been made.
-pub data Scene { turn: Turn, kerfs: List<Sheet> = [], saw: Saw? = none, opening: Opening? = none }
+// `kerfs` are the cuts that have been made, and `dissolved` goes from 0 to 1 as the rind goes.
+pub data Scene {
+  turn: Turn,
+  kerfs: List<Sheet> = [],
+  saw: Saw? = none,
+  opening: Opening? = none,
+  dissolved: F64 = 0.0,
+}
 
 test "a drag takes the front of the stone along with it" {
   front = vector(0.0, 0.0, 1.0)
