@@ -63,7 +63,7 @@ main { display: grid; grid-template-columns: minmax(0, 1fr) 26rem; gap: 0.9rem }
 .panel h2 { font-size: 1.65rem; font-weight: 500; line-height: 1.15; letter-spacing: 0 }
 .panel > p { color: #cfcabd }
 .panel .step { color: var(--jade); font-size: 0.75rem; letter-spacing: 0.12em; text-transform: uppercase }
-.panel h2:focus { outline: none }
+.panel:focus, .panel h2:focus { outline: none }
 .panel .primary { width: 100%; min-height: 2.9rem; margin-top: auto; font-size: 1.05rem }
 .panel input[type="range"] { width: 100% }
 .panel .refusal { color: #f5b08a }

@@ -1,4 +1,5 @@
 // Three Cuts in Jade: saw a boulder three times, and estimate how much of it is green.
+import icons { Icon }
 import site
 import ./bench
 import ./estimating { EstimatePanel }
@@ -19,10 +20,13 @@ view Page() {
     <header class="masthead">
       <h1>"Three Cuts in " <em>"Jade"</em></h1>
       <p class="stone-number">"Stone no. {game.number}"</p>
+      <button class="ghost" on.click={bench.next_stone()}>
+        <Icon name={icons.dices}/>"New stone"
+      </button>
     </header>
     <main>
       <section class="bench" aria-label="The bench"><Stage/></section>
-      <section class="panel"><Panel/></section>
+      <section class="panel" tabindex="-1"><Panel/></section>
       <Faces/>
     </main>
   </div>
@@ -31,6 +35,7 @@ view Page() {
 view Panel() {
   if game.outcome is some(report) {
     <ReportPanel report={report} whole={game.whole}/>
+    <button class="primary" on.click={bench.next_stone()}>"Next stone"</button>
   } else if bench.finished_planes.size == cuts_allowed {
     <EstimatePanel/>
   } else {

@@ -81,13 +81,21 @@ pub action make_cut() {
   (@plunge, @open_plane) = (none, plane)
 }
 
+pub fn next_stone() {
+  make_cut.stop()
+  swivel.stop()
+  (@plunge, @opening, @dissolved, @lag) = (none, none, 0.0, Quat.identity())
+  line_up(Quat.identity(), 0)
+  game.take_another()
+}
+
 pub fn open_at(plane: Plane?) {
   if not @is_sawing { @open_plane = plane }
 }
 
 // Closes whichever cut is open, and then opens the one that's wanted.
 task swing {
-  restart on @open_plane
+  restart on @open_plane, game.number
 
   if @opening is some(open) {
     await glide(400ms, part => @opening = Opening { ..open, amount: blend(open.amount, 0.0, part) })

@@ -1,5 +1,7 @@
 // The stone that's being played.
+import json { Json }
 import router
+import storage
 import ./boulder { Boulder, StoneNumber }
 import ./grid { Plane }
 import ./polish
@@ -8,9 +10,16 @@ import ./round { Round }
 import ./sheet { Face, Sheet }
 import ./tally { Tally }
 
+// What the player has done to a stone. Each tab keeps its own, so that a reload loses no cuts and
+// gives none back.
+data Progress { number: StoneNumber, planes: List<Plane> = [], estimate: Percent? = none }
+Progress is Json
+
+live progress = storage.slot<Progress?>("progress", none, area: :session)
+
 pub var number: StoneNumber = number_in_address() else random_number()
 pub var rough: Frozen<Boulder> = Frozen.of(boulder.quarry(@number))
-var played = Round(@rough.stone())
+var played = resumed(@number, @rough, @progress.value)
 
 pub live planes = @played.cuts.map(made => made.plane)
 pub live outcome = @played.report()
@@ -23,9 +32,45 @@ pub fn face_at(plane: Plane) -> Face {
   polish.face_of(@rough, Sheet.of(plane), if counted.cells == 0 { 0 } else { counted.share() })
 }
 
-pub fn cut(plane: Plane) { @played.saw(plane) }
+pub fn cut(plane: Plane) {
+  @played.saw(plane)
+  save()
+}
 
-pub fn commit(estimate: Percent) { _ = @played.commit(estimate) }
+pub fn commit(estimate: Percent) {
+  if @played.commit(estimate) { save() }
+}
+
+pub fn take_another() {
+  previous = @number
+  while @number == previous { @number = random_number() }
+  @rough = Frozen.of(boulder.quarry(@number))
+  @played = Round(@rough.stone())
+}
+
+// The address always names the stone, so that it can be reloaded or sent to a friend.
+task name_the_stone {
+  restart on @number
+
+  router.replace("?stone={@number}")
+}
+
+fn save() {
+  @progress.set(Progress { number: @number, planes: @planes, estimate: @played.estimate })
+}
+
+// Saved moves go through the rules again, so those that were edited by hand can't break them.
+fn resumed(wanted: StoneNumber, found: Boulder, saved: Progress?) -> Round {
+  var round = Round(found.stone())
+  moves = saved else return round
+  if moves.number != wanted { return round }
+  for plane in moves.planes {
+    round.saw(plane) catch _ { break }
+  }
+
+  if moves.estimate is some(estimate) { _ = round.commit(estimate) }
+  round
+}
 
 fn number_in_address() -> StoneNumber? { StoneNumber.of(try (try router.query("stone")).to_int()) }
 

@@ -1,0 +1,54 @@
+import test_tabs { css, wait }
+import ./playing { estimate, open_still, slice_like_a_loaf, stage_color }
+
+with test_tabs
+
+test "a reload neither loses a cut nor gives one back" {
+  set_time_limit(120s)
+  tab = open_still("/?stone=4")
+  slice_like_a_loaf(tab)
+  tab.reload()
+  expect tab.count(css(".face canvas")) == 3
+  estimate(tab, "28")
+  tab.reload()
+  expect tab.texts(css(".bars .amount")) == ["25.5%", "30.1%", "28.0%"]
+
+  // Those cuts belong to that stone alone.
+  tab.visit("/?stone=5")
+  expect tab.is_visible("Cut 1 of 3")
+}
+
+test "an address that names no stone is given one" {
+  tab = open_still(each("/", "/?stone=0", "/?stone=jade"))
+  named = tab.address().strip_prefix("/?stone=") else ""
+  expect StoneNumber.of(named.to_int() else 0) is not none
+  expect tab.is_visible("Stone no. {named}")
+}
+
+test "the next stone starts afresh, with its rind on" {
+  set_time_limit(120s)
+  tab = open_still("/?stone=4")
+  slice_like_a_loaf(tab)
+  estimate(tab, "28")
+  tab.click("Next stone")
+  wait(1s)
+  expect tab.address() != "/?stone=4" and tab.is_visible("Cut 1 of 3")
+  expect tab.value("Slide the saw") == "0" and tab.count(css(".face canvas")) == 0
+  rind = stage_color(tab, 0.4, 0.5)
+  expect rind.a == 255 and rind.g < rind.r + 30
+  slice_like_a_loaf(tab)
+  expect tab.value("Percent green") == ""
+}
+
+test "a stone that's put aside in the middle of a cut leaves nothing on the next" {
+  set_time_limit(120s)
+  tab = open_still("/?stone=4")
+  tab.set_reduced_motion(false)
+  tab.set_frame_rate(4)
+  tab.click("Saw here")
+  wait(600ms)
+  tab.click("New stone")
+  wait(3s)
+  expect tab.is_visible("Cut 1 of 3") and tab.is_enabled("Saw here")
+  expect stage_color(tab, 0.15, 0.5).a == 0
+}
