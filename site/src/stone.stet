@@ -1,5 +1,5 @@
 // A stone as the rules see it, which is a cube of cells. Nothing can change one once it's made.
-import ./grid { Plane }
+import ./grid { Direction, Plane, last_layer }
 import ./tally { Tally }
 
 pub type Cell = air | rock | jade
@@ -35,4 +35,38 @@ pub fn Stone.face(self, plane: Plane) -> Tally {
   }
 
   Tally { green, cells: solid }
+}
+
+// Counts every face that could be cut in one direction, from layer -last_layer upward.
+pub fn Stone.layers(self, normal: Direction) -> List<Tally> {
+  claim result.size == 2 * last_layer + 1
+  claim every layer in -last_layer..=last_layer {
+    result[layer + last_layer] == @face(Plane { normal, layer })
+  }
+
+  // The faces in any direction make up the whole stone, so the way of counting them adds no error.
+  claim result.sum(face => face.green) == @whole.green
+  claim result.sum(face => face.cells) == @whole.cells
+
+  var faces = List.filled(2 * last_layer + 1, Tally {})
+  for index in 0..@cells.size {
+    invariant every layer in -last_layer..=last_layer {
+      faces[layer + last_layer].green
+        == range_list(0, index).count(i => @cells[i] == :jade and Plane { normal, layer }.holds(i))
+    }
+
+    invariant every layer in -last_layer..=last_layer {
+      faces[layer + last_layer].cells
+        == range_list(0, index).count(i => @cells[i] != :air and Plane { normal, layer }.holds(i))
+    }
+
+    invariant faces.sum(face => face.green) == @cells[..index].count(cell => cell == :jade)
+    invariant faces.sum(face => face.cells) == @cells[..index].count(cell => cell != :air)
+
+    if @cells[index] == :air { continue }
+    place = normal.layer_of(index) + last_layer
+    faces[place] = faces[place].plus(Tally { green: Int(@cells[index] == :jade), cells: 1 })
+  }
+
+  faces
 }

@@ -1,0 +1,37 @@
+// What other cuts would have shown, for the player to look at afterward.
+import ./grid { Direction, Plane, last_layer }
+import ./round { Cut, smallest_face }
+import ./sheet
+import ./stone { Stone }
+import ./vector { vector }
+
+// Every cut that the saw would have taken in one direction, in order.
+pub fn cuts_along(stone: Stone, normal: Direction) -> List<Cut> {
+  faces = stone.layers(normal)
+  var cuts = List<Cut>()
+  for layer in -last_layer..=last_layer {
+    face = faces[layer + last_layer]
+    if face.cells >= smallest_face { cuts.push(Cut { plane: Plane { normal, layer }, face }) }
+  }
+
+  cuts
+}
+
+// A face has to be this large, about a third of the largest, to impress a buyer.
+const showy_face = 1000
+
+const directions_tried = 12
+
+// The greenest of the large faces in a dozen directions, which is the one that a seller would show.
+pub fn sellers_cut(stone: Stone) -> Cut? {
+  cuts =
+    List.filled_by(directions_tried, spread_direction).flat_map(normal => cuts_along(stone, normal))
+  cuts.filter(cut => cut.face.cells >= showy_face).max_by(cut => cut.face.share())
+}
+
+// Steps of the golden angle spread directions evenly over half a sphere.
+fn spread_direction(place: Int) -> Direction {
+  height = (F64(place) + 0.5) / F64(directions_tried)
+  (width, angle) = ((1.0 - height * height).sqrt(), 2.39996 * F64(place))
+  sheet.nearest_plane(vector(width * angle.cos(), height, width * angle.sin()), 0).normal
+}
