@@ -127,7 +127,7 @@ main { display: grid; grid-template-columns: minmax(0, 1fr) 26rem; gap: 0.9rem }
 .face canvas { display: block; width: 100%; aspect-ratio: 1 }
 .face h3 { margin: 0; color: var(--cut); font-size: 1.2rem; font-weight: 500 }
 .face p { margin: 0; color: var(--faint); font-size: 0.85rem }
-.count strong { display: block; color: var(--ink); font-size: 1.3rem; font-weight: 500 }
+.count strong { display: block; line-height: 1.1; color: var(--ink); font-size: 1.3rem; font-weight: 500 }
 .face-notes { display: grid; gap: 0.3rem; justify-items: start }
 
 .face [aria-pressed="true"] { box-shadow: 0 0 0 1px var(--cut); color: var(--cut) }
@@ -138,3 +138,16 @@ main { display: grid; grid-template-columns: minmax(0, 1fr) 26rem; gap: 0.9rem }
   border: 2px dashed #39433e;
   border-radius: 52% 44% 48% 40% / 56% 48% 44% 50%;
 }
+
+/* The slider lies unseen over its chart, which shows where it stands. */
+.profile { position: relative; width: 100%; height: 4rem; border-radius: 4px; background: #0e1211 }
+.profile:has(:focus-visible) { outline: 2px solid var(--cut); outline-offset: 2px }
+.profile svg, .profile input { position: absolute; inset: 0; width: 100%; height: 100%; margin: 0 }
+.profile input { appearance: none; opacity: 0; cursor: ew-resize; touch-action: pan-y }
+.profile input::-webkit-slider-thumb { appearance: none; width: 2px }
+.profile input::-moz-range-thumb { width: 2px }
+.profile .slice { fill: #27966a; shape-rendering: crispEdges }
+.profile .sawn { fill: var(--cut) }
+.profile .viewed { fill: var(--cut); opacity: 0.45 }
+.profile .truth { stroke: var(--ink); stroke-dasharray: 3 3; vector-effect: non-scaling-stroke }
+.legend { grid-column: 1 / -1; margin: -0.3rem 0 0; color: var(--faint); font-size: 0.87rem; text-align: center }

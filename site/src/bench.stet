@@ -2,7 +2,7 @@
 import math { pi }
 import extra/space { Quat }
 import ./game
-import ./grid { Plane }
+import ./grid { Layer, Plane }
 import ./motion { glide }
 import ./noise { blend }
 import ./round { Refusal, cuts_allowed }
@@ -32,9 +32,17 @@ var dissolved = 0.0
 // A cut's face is kept back until the blade is through.
 pub live finished_planes = game.planes[..game.planes.size - Int(@is_sawing)].list()
 
+// After the estimate, the player may slide each cut to another layer, to see what's there.
+var slid_layers = Map<Int, Layer>()
+
+pub live viewed_planes = List.filled_by(@finished_planes.size, place => {
+  plane = @finished_planes[place]
+  Plane { ..plane, layer: @slid_layers.get(place) else plane.layer }
+})
+
 pub live shown = Scene {
   turn: if @opening is some(open) { open.turn_from(@turn) } else { @lag.times(@turn) },
-  kerfs: @finished_planes.map(plane => Sheet.of(plane)),
+  kerfs: @viewed_planes.map(plane => Sheet.of(plane)),
   saw: if @opening is none and @finished_planes.size < cuts_allowed {
     Saw { position: @saw_position, plunge: @plunge }
   } else {
@@ -85,8 +93,15 @@ pub fn next_stone() {
   make_cut.stop()
   swivel.stop()
   (@plunge, @opening, @dissolved, @lag) = (none, none, 0.0, Quat.identity())
+  @slid_layers = Map()
   line_up(Quat.identity(), 0)
   game.take_another()
+}
+
+pub fn view_layer(place: Int, layer: Layer) {
+  if game.outcome is none { return }
+  @slid_layers[place] = layer
+  @open_plane = none
 }
 
 pub fn open_at(plane: Plane?) {

@@ -5,8 +5,9 @@ import ./canvas { show_pixels }
 import ./game
 import ./grid { Plane }
 import ./polish
+import ./profile { Profile }
 import ./round { cuts_allowed }
-import ./tally { Tally, percent_text }
+import ./tally { Share, percent_text }
 
 const picture_width = 420
 
@@ -14,12 +15,15 @@ pub view Faces() {
   <ol class="faces" aria-label="The faces">
     for place in 0..cuts_allowed {
       <li class="face cut-{place + 1}">
-        if bench.finished_planes.get(place) is some(plane) {
+        if bench.viewed_planes.get(place) is some(plane) {
           <FacePicture plane={plane} label="The face of cut {place + 1}"/>
           <div class="face-notes">
-            <h3>"Cut {place + 1}"</h3>
-            if game.outcome is not none { <Count face={game.count_at(plane)}/> }
-            <OpenButton plane={plane} number={place + 1}/>
+            if game.outcome is some(report) {
+              <Hindsight place={place} viewed={plane} truth={report.truth}/>
+            } else {
+              <h3>"Cut {place + 1}"</h3>
+              <OpenButton plane={plane} number={place + 1}/>
+            }
           </div>
         } else {
           <div class="uncut"></div>
@@ -28,13 +32,44 @@ pub view Faces() {
       </li>
     }
   </ol>
+  if game.outcome is not none {
+    <p class="legend">
+      "Each chart shows how green every slice parallel to your cut is, and its dashed line is the "
+      "whole stone. Drag across a chart to see the cuts that you didn't make."
+    </p>
+  }
 }
 
-view Count(face: Tally) {
+// A face's count, beside those of the slices that the player might have cut instead.
+view Hindsight(place: Int, viewed: Plane, truth: Share) {
+  live sawn = game.planes.get(place) else viewed
+  live cuts = game.cuts_along(@sawn.normal)
+  live face = game.count_at(viewed)
+
+  <h3>
+    if viewed == @sawn { "Cut {place + 1}" } else { "Beside cut {place + 1}" }
+  </h3>
   <p class="count">
-    <strong>{percent_text(face.share())}</strong>
-    " {face.green.with_commas()} of {face.cells.with_commas()} cells"
+    <strong>
+      if @face.cells > 0 { {percent_text(@face.share())} }
+    </strong>
+    " {@face.green.with_commas()} of {@face.cells.with_commas()} cells"
   </p>
+  <Profile
+    cuts={@cuts}
+    sawn={@sawn.layer}
+    viewed={viewed.layer}
+    truth={truth}
+    label="Slices parallel to cut {place + 1}"
+    on.slide={bench.view_layer(place, value)}
+  />
+  if viewed == @sawn {
+    <OpenButton plane={viewed} number={place + 1}/>
+  } else {
+    <button class="small" on.click={bench.view_layer(place, @sawn.layer)}>
+      "Back to cut {place + 1}"
+    </button>
+  }
 }
 
 view OpenButton(plane: Plane, number: Int) {

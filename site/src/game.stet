@@ -3,11 +3,12 @@ import json { Json }
 import router
 import storage
 import ./boulder { Boulder, StoneNumber }
-import ./grid { Plane }
+import ./grid { Direction, Plane }
 import ./polish
 import ./report { Percent }
-import ./round { Round }
+import ./round { Cut, Round }
 import ./sheet { Face, Sheet }
+import ./survey
 import ./tally { Tally }
 
 // What the player has done to a stone. Each tab keeps its own, so that a reload loses no cuts and
@@ -26,6 +27,8 @@ pub live outcome = @played.report()
 pub live whole = @played.stone.whole
 
 pub fn count_at(plane: Plane) -> Tally { @played.stone.face(plane) }
+
+pub fn cuts_along(normal: Direction) -> List<Cut> { survey.cuts_along(@played.stone, normal) }
 
 pub fn face_at(plane: Plane) -> Face {
   counted = count_at(plane)

@@ -1,0 +1,58 @@
+import test_tabs { BrowserTab, css }
+import ./playing { estimate, open_still, slice_like_a_loaf }
+
+with test_tabs
+
+// The green share of a face's picture in percent, from points that are spread evenly over it.
+fn pictured_share(tab: BrowserTab, target: Str) -> Int {
+  size = tab.bounding_box(target).width - 4.0
+  var green = 0, solid = 0
+  for place in 0..233 {
+    (across, down) = ((F64(place) + 0.5) / 233.0, (F64(place * 144 % 233) + 0.5) / 233.0)
+    color = tab.color_at(target, 2.0 + across * size, 2.0 + down * size)
+    solid += Int(color.a > 127)
+    green += Int(color.a > 127 and color.g > color.r + 48)
+  }
+
+  100 * green / solid
+}
+
+// Stone 7's three faces are 15%, 44% and 10% green.
+test "each card has the picture of its own cut" {
+  set_time_limit(120s)
+  tab = open_still("/?stone=7")
+  slice_like_a_loaf(tab)
+  expect (pictured_share(tab, css(".cut-1 canvas")) - 15).abs() <= 4
+  expect (pictured_share(tab, css(".cut-2 canvas")) - 44).abs() <= 4
+  expect tab.count(css(".profile")) == 0
+
+  estimate(tab, "28")
+  tab.type("Slices parallel to cut 1", "3")
+  expect (pictured_share(tab, css(".cut-1 canvas")) - 44).abs() <= 4
+}
+
+test "a chart has the other slices, and looking at them doesn't change the report" {
+  set_time_limit(120s)
+  tab = open_still("/?stone=4")
+  slice_like_a_loaf(tab)
+  estimate(tab, "28")
+  expect tab.attribute(css(".cut-1 .truth"), "y1") == "745"
+  expect tab.attribute(css(".cut-1 .sawn"), "x") == "-20"
+  expect tab.attribute(css(".cut-1 .sawn"), "height") == "183"
+
+  // The cuts are parallel, so the third is in the first one's chart.
+  expect tab.attribute(css(".cut-1 .slice[x='25']"), "y") == "592"
+  tab.type("Slices parallel to cut 1", "25")
+  expect tab.texts(css(".cut-1 h3")) == ["Beside cut 1"]
+  expect tab.texts(css(".cut-1 .count")) == ["40.8% 664 of 1,626 cells"]
+  expect tab.texts(css(".bars .amount")) == ["25.5%", "30.1%", "28.0%"]
+  tab.click("Back to cut 1")
+  expect tab.texts(css(".cut-1 .count")) == ["18.3% 359 of 1,958 cells"]
+
+  // A slide is forgotten with its stone.
+  tab.type("Slices parallel to cut 2", "10")
+  tab.click("Next stone")
+  slice_like_a_loaf(tab)
+  estimate(tab, "28")
+  expect tab.texts(css(".face h3")) == ["Cut 1", "Cut 2", "Cut 3"]
+}
