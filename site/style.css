@@ -46,6 +46,25 @@ main { display: grid; grid-template-columns: minmax(0, 1fr) 26rem; gap: 0.9rem }
 
 #stage:active { cursor: grabbing }
 
+.caption { position: absolute; top: 0.9rem; left: 1.1rem; margin: 0; color: var(--faint); font-size: 0.87rem; pointer-events: none }
+.caption strong { display: block; color: var(--ink); font: 400 1.3rem var(--font-heading) }
+
+.sellers {
+  position: absolute;
+  right: 1rem;
+  bottom: 0.9rem;
+  width: 9.5rem;
+  margin: 0;
+  text-align: center;
+  pointer-events: none;
+  transition: opacity 0.3s;
+}
+
+.sellers canvas { display: block; width: 100%; aspect-ratio: 1 }
+.sellers figcaption { margin: 0; color: var(--faint); font-size: 0.82rem; line-height: 1.3 }
+.sellers strong { color: var(--jade); white-space: nowrap }
+.sellers.aside { opacity: 0 }
+
 /* The panel beside the bench */
 
 .panel {
@@ -95,6 +114,8 @@ main { display: grid; grid-template-columns: minmax(0, 1fr) 26rem; gap: 0.9rem }
 .errors small { display: block; color: var(--faint); font-size: 0.85rem; font-weight: 400 }
 .errors .amount { color: var(--error, var(--ink)); font-size: 1.4rem }
 .errors .total { padding-top: 0.35rem; border-top: 1px solid #4a544f }
+
+.panel .coaching { padding-left: 0.7rem; border-left: 2px solid var(--jade); font-size: 0.93rem }
 
 /* The faces */
 

@@ -2,6 +2,7 @@
 import icons { Icon }
 import site
 import ./bench
+import ./captions { Captions }
 import ./estimating { EstimatePanel }
 import ./faces { Faces }
 import ./game
@@ -25,7 +26,7 @@ view Page() {
       </button>
     </header>
     <main>
-      <section class="bench" aria-label="The bench"><Stage/></section>
+      <section class="bench" aria-label="The bench"><Stage/><Captions/></section>
       <section class="panel" tabindex="-1"><Panel/></section>
       <Faces/>
     </main>
@@ -34,7 +35,7 @@ view Page() {
 
 view Panel() {
   if game.outcome is some(report) {
-    <ReportPanel report={report} whole={game.whole}/>
+    <ReportPanel report={report} whole={game.whole} habit={game.rough.habit}/>
     <button class="primary" on.click={bench.next_stone()}>"Next stone"</button>
   } else if bench.finished_planes.size == cuts_allowed {
     <EstimatePanel/>

@@ -28,6 +28,7 @@ pub var open_plane: Plane? = none
 var opening: Opening? = none
 
 var dissolved = 0.0
+pub live is_bare = @dissolved == 1.0
 
 // A cut's face is kept back until the blade is through.
 pub live finished_planes = game.planes[..game.planes.size - Int(@is_sawing)].list()

@@ -5,11 +5,11 @@ import ./vector { Vector, random_direction, vector }
 
 // Each habit leans on one kind of jade, and so misleads the saw in its own way.
 pub table Habit | label: Str {
-  veined        | "Veined"
-  clouded       | "Clouded"
-  pocketed      | "Pocketed"
-  hearted       | "Green-hearted"
-  skin_deep     | "Skin-deep"
+  veined        | "veined"
+  clouded       | "clouded"
+  pocketed      | "pocketed"
+  hearted       | "green-hearted"
+  skin_deep     | "skin-deep"
 }
 
 type Body =

@@ -30,6 +30,8 @@ pub fn count_at(plane: Plane) -> Tally { @played.stone.face(plane) }
 
 pub fn cuts_along(normal: Direction) -> List<Cut> { survey.cuts_along(@played.stone, normal) }
 
+pub fn sellers_cut() -> Cut? { survey.sellers_cut(@played.stone) }
+
 pub fn face_at(plane: Plane) -> Face {
   counted = count_at(plane)
   polish.face_of(@rough, Sheet.of(plane), if counted.cells == 0 { 0 } else { counted.share() })

@@ -1,9 +1,10 @@
 // The report, which steps from the truth to the faces to the estimate.
+import ./deposit { Habit }
 import ./report { Report }
 import ./tally { Share, Tally, percent_text, signed_text }
 import ./wording
 
-pub view ReportPanel(report: Report, whole: Tally) {
+pub view ReportPanel(report: Report, whole: Tally, habit: Habit) {
   live estimate = 10 * report.estimate
 
   // The longest bar nearly fills its row, so that small errors can be seen.
@@ -39,6 +40,7 @@ pub view ReportPanel(report: Report, whole: Tally) {
       {wording.miss_words(report)}
     </ErrorLine>
   </dl>
+  <p class="coaching">{wording.coaching(report, habit)}</p>
 }
 
 // A bar for a share. What it gains or loses `from` the bar above is in its error's color.

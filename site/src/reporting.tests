@@ -1,5 +1,7 @@
 import test_tabs { BrowserTab, css }
+import ./boulder
 import ./playing { estimate, open_still, slice_like_a_loaf }
+import ./survey
 
 with test_tabs
 
@@ -9,9 +11,10 @@ fn widths(tab: BrowserTab, part: Str) -> List<F64> {
 
 // The counts here were made by a separate loop over the stone's cells, and the shares by hand.
 test "the report gives the counts, and splits the miss" {
+  set_time_limit(120s)
   tab = open_still("/?stone=4")
   slice_like_a_loaf(tab)
-  expect not tab.screen().contains("cells")
+  expect not tab.screen().contains("cells") and tab.count(css(".sellers")) == 0
   estimate(tab, "28")
   expect tab.texts(css(".step")) == ["36,771 of 144,429 cells are green"]
   expect tab.texts(css(".count"))
@@ -26,6 +29,11 @@ test "the report gives the counts, and splits the miss" {
     "You'd have paid too much.",
   ]
   expect tab.is_focused(css("h2", text: "Your sampling needs the work"))
+
+  expect tab.has_text(css(".coaching"), "A cut along a vein")
+  expect tab.has_text(css(".caption"), "A veined stone")
+  seller = survey.sellers_cut(boulder.quarry(4).stone()) else panic("a boulder has large faces")
+  expect tab.texts(css(".sellers strong")) == ["{percent_text(seller.face.share())} green"]
 
   // The bars are to one scale, and only the estimate's has lost a part.
   drawn = widths(tab, ".kept") + widths(tab, ".change").filter(width => width > 0.0)

@@ -1,5 +1,5 @@
 import ./boulder
-import ./samples { at_x, green_ended_block }
+import ./samples { at_x, at_y, at_z, green_ended_block }
 
 test "the cuts along a block go from its gray end to its green end" {
   cuts = cuts_along(green_ended_block(), at_x(0).normal)
@@ -12,6 +12,23 @@ test "a seller's cut is a real face, which flatters the stone" {
   cut = sellers_cut(stone) else panic("a boulder has large faces")
   expect cut.face == stone.face(cut.plane) and cut.face.cells >= 1000
   expect cut.face.share() > stone.whole.share() + 50
+}
+
+fn sampling_error(stone: Stone, planes: [Plane]) -> Int {
+  faces = planes.map(plane => stone.face(plane))
+  (1000 * faces.sum(face => face.green) / faces.sum(face => face.cells) - stone.whole.share()).abs()
+}
+
+test "the report's advice is sound: evenly spaced cuts beat three through the middle" {
+  set_time_limit(120s)
+  var spaced = 0, central = 0
+  for number in 1..=16 {
+    stone = boulder.quarry(number).stone()
+    spaced += sampling_error(stone, [at_x(-22), at_x(0), at_x(22)])
+    central += sampling_error(stone, [at_x(0), at_y(0), at_z(0)])
+  }
+
+  expect 3 * spaced < 2 * central
 }
 
 expect sellers_cut(green_ended_block()) is none

@@ -1,4 +1,5 @@
 // What the report says in words.
+import ./deposit { Habit }
 import ./report { Lesson, Report }
 
 pub table headline(lesson: Lesson) -> Str {
@@ -27,6 +28,27 @@ pub fn miss_words(report: Report) -> Str {
   "You'd have paid just what it's worth."
 }
 
+// One thing to try next time, which follows from the lesson.
+pub fn coaching(report: Report, habit: Habit) -> Str {
+  match report.lesson() {
+    :nothing => "Try the same cuts on a few more stones, to tell method from luck."
+    :eye if report.reading_error() > 0 =>
+      "Green draws the eye. Try judging the gray and the rind, and take that from 100."
+    :eye => "Scattered green adds up. Imagine sweeping it all into one corner of the face."
+    :sampling | :both => sampling_advice(habit)
+  }
+}
+
+table sampling_advice(habit: Habit) -> Str {
+  :veined    => "A cut along a vein finds all or nothing. Cut across the green bands on the rind."
+  :clouded   => "Clouds thicken toward one side. Spread your cuts from one end to the other."
+  :pocketed  => "A pocket is easy to hit twice, or to miss. Space your cuts evenly, as in a loaf."
+  :hearted   => "Cuts through the middle flatter a green heart. Give the ends their turn."
+  :skin_deep => "End cuts flatter a green skin, and middle cuts slight it. Take some of each."
+}
+
+expect coaching(Report { estimate: 30, faces: 200, truth: 200 }, :veined).contains("draws the eye")
+expect coaching(Report { estimate: 10, faces: 200, truth: 200 }, :veined).contains("adds up")
 expect sampling_words(Report { estimate: 20, faces: 200, truth: 200 }).contains("just like")
 expect reading_words(Report { estimate: 20, faces: 200, truth: 300 }).contains("exactly")
 expect miss_words(Report { estimate: 20, faces: 200, truth: 300 }).contains("too little")
