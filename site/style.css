@@ -81,7 +81,7 @@ main { display: grid; grid-template-columns: minmax(0, 1fr) 26rem; gap: 0.9rem }
 .panel h2, .face h3 { font-family: var(--font-heading) }
 .panel h2 { font-size: 1.65rem; font-weight: 500; line-height: 1.15; letter-spacing: 0 }
 .panel > p { color: #cfcabd }
-.panel .step { color: var(--jade); font-size: 0.75rem; letter-spacing: 0.12em; text-transform: uppercase }
+.panel .step, .habits .step { color: var(--jade); font-size: 0.75rem; letter-spacing: 0.12em; text-transform: uppercase }
 .panel:focus, .panel h2:focus { outline: none }
 .panel .primary { width: 100%; min-height: 2.9rem; margin-top: auto; font-size: 1.05rem }
 .panel input[type="range"] { width: 100% }
@@ -172,3 +172,22 @@ main { display: grid; grid-template-columns: minmax(0, 1fr) 26rem; gap: 0.9rem }
 .profile .viewed { fill: var(--cut); opacity: 0.45 }
 .profile .truth { stroke: var(--ink); stroke-dasharray: 3 3; vector-effect: non-scaling-stroke }
 .legend { grid-column: 1 / -1; margin: -0.3rem 0 0; color: var(--faint); font-size: 0.87rem; text-align: center }
+
+/* Dialogs */
+
+dialog { border: 1px solid var(--edge); background: var(--panel); color: var(--ink) }
+dialog > header { display: flex; align-items: center; justify-content: space-between }
+dialog h2, dialog h3 { margin: 0; font: 400 1.5rem / 1.2 var(--font-heading); letter-spacing: 0 }
+
+.ledger { width: 46rem; max-width: calc(100vw - 1.5rem) }
+.ledger > .ghost { justify-self: end; align-self: end; color: var(--faint) }
+.overview { display: flex; flex-wrap: wrap; align-items: center; justify-content: center; gap: 0.5rem 2rem }
+.habits { flex: 1 1 16rem; display: grid; gap: 0.6rem }
+.habits p { margin: 0 }
+
+.target { width: 17rem }
+.target text { fill: var(--error); font-size: 11px; text-anchor: middle }
+.target .axes { fill: none; stroke: #56615b }
+.target .good { fill: var(--jade); opacity: 0.14 }
+.target circle { fill: var(--jade); stroke: var(--panel) }
+.target circle:last-of-type { fill: white }

@@ -4,7 +4,9 @@ import router
 import storage
 import ./boulder { Boulder, StoneNumber }
 import ./grid { Direction, Plane }
+import ./ledger { Entry }
 import ./polish
+import ./records
 import ./report { Percent }
 import ./round { Cut, Round }
 import ./sheet { Face, Sheet }
@@ -43,7 +45,9 @@ pub fn cut(plane: Plane) {
 }
 
 pub fn commit(estimate: Percent) {
-  if @played.commit(estimate) { save() }
+  if not @played.commit(estimate) { return }
+  save()
+  if @outcome is some(report) { records.enter(Entry { stone: @number, report }) }
 }
 
 pub fn take_another() {

@@ -1,6 +1,7 @@
 // What the report says in words.
 import ./deposit { Habit }
 import ./report { Lesson, Report }
+import ./tally { size_text }
 
 pub table headline(lesson: Lesson) -> Str {
   :nothing  => "A true eye, and fair cuts"
@@ -28,6 +29,11 @@ pub fn miss_words(report: Report) -> Str {
   "You'd have paid just what it's worth."
 }
 
+pub fn lean_words(lean: Int) -> Text {
+  if lean.abs() < 10 { return "It leans neither way." }
+  "It leans {size_text(lean)} points {if lean > 0 { "high" } else { "low" }}."
+}
+
 // One thing to try next time, which follows from the lesson.
 pub fn coaching(report: Report, habit: Habit) -> Str {
   match report.lesson() {
@@ -47,6 +53,7 @@ table sampling_advice(habit: Habit) -> Str {
   :skin_deep => "End cuts flatter a green skin, and middle cuts slight it. Take some of each."
 }
 
+expect lean_words(-25) == "It leans 2.5 points low."
 expect coaching(Report { estimate: 30, faces: 200, truth: 200 }, :veined).contains("draws the eye")
 expect coaching(Report { estimate: 10, faces: 200, truth: 200 }, :veined).contains("adds up")
 expect sampling_words(Report { estimate: 20, faces: 200, truth: 200 }).contains("just like")

@@ -1,0 +1,55 @@
+// The player's record. One stone's errors are partly luck, but a run of them shows a habit.
+import json { Json }
+import ./boulder { StoneNumber }
+import ./report { Lesson, Report, lesson_from }
+
+pub data Entry { stone: StoneNumber, report: Report }
+pub Entry is Json
+
+pub data Ledger { entries: List<Entry> = [] }
+pub Ledger is Json
+
+pub fn Ledger.has(self, stone: StoneNumber) -> Bool { @entries.any(entry => entry.stone == stone) }
+
+// Only a first try counts, since after that the player has seen inside.
+pub fn Ledger.enter(edit self, entry: Entry) {
+  claim @entries == if old @has(entry.stone) { old @entries } else { old @entries + [entry] }
+
+  if not @has(entry.stone) { @entries.push(entry) }
+}
+
+// Older stones are left out of the averages, so that progress shows.
+pub const recent_count = 10
+
+pub fn Ledger.recent(self) -> List<Report> {
+  @entries[max(0, @entries.size - recent_count)..].map(entry => entry.report)
+}
+
+// `size` is the mean of some errors without their signs, and `lean` is the mean with them.
+pub data Average { size: Int, lean: Int }
+
+pub data Summary { reading: Average, sampling: Average }
+
+pub fn Ledger.summary(self) -> Summary? {
+  reports = @recent()
+  if reports.is_empty() { return none }
+  Summary {
+    reading: average(reports.map(report => report.reading_error())),
+    sampling: average(reports.map(report => report.sampling_error())),
+  }
+}
+
+pub fn Summary.lesson(self) -> Lesson { lesson_from(@reading.size, @sampling.size) }
+
+fn average(errors: [Int]) -> Average {
+  Average {
+    size: nearest(errors.sum(error => error.abs()), errors.size),
+    lean: nearest(errors.sum(), errors.size),
+  }
+}
+
+// Divides and rounds, in the same way on both sides of zero.
+fn nearest(total: Int, count: Int) -> Int {
+  size = (2 * total.abs() + count) / (2 * count)
+  if total < 0 { -size } else { size }
+}
