@@ -19,10 +19,10 @@ html, body, .workshop { background: #0e1211 }
 
 .workshop { max-width: 86rem; margin: 0 auto; padding: 0 1.25rem 1.5rem; color: var(--ink) }
 
-.masthead { display: flex; flex-wrap: wrap; align-items: center; gap: 0.25rem 1rem; padding: 0.7rem 0 }
+.masthead { display: flex; flex-wrap: wrap; align-items: center; gap: 0.25rem; padding: 0.7rem 0 }
 .masthead h1 { margin: 0; font-size: 1.6rem; font-weight: 500; letter-spacing: 0 }
 .masthead em { color: var(--jade) }
-.stone-number { margin: 0 auto 0 0; color: var(--faint) }
+.stone-number { margin: 0 auto 0 0.75rem; color: var(--faint) }
 
 main { display: grid; grid-template-columns: minmax(0, 1fr) 26rem; gap: 0.9rem }
 
@@ -191,3 +191,6 @@ dialog h2, dialog h3 { margin: 0; font: 400 1.5rem / 1.2 var(--font-heading); le
 .target .good { fill: var(--jade); opacity: 0.14 }
 .target circle { fill: var(--jade); stroke: var(--panel) }
 .target circle:last-of-type { fill: white }
+
+.help { width: 36rem; max-width: calc(100vw - 1.5rem) }
+.help strong { color: var(--error) }

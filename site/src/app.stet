@@ -1,14 +1,12 @@
 // Three Cuts in Jade: saw a boulder three times, and estimate how much of it is green.
-import icons { Icon }
 import site
-import widgets/dialog
 import ./bench
 import ./captions { Captions }
 import ./estimating { EstimatePanel }
 import ./faces { Faces }
 import ./game
+import ./masthead { Masthead }
 import ./reporting { ReportPanel }
-import ./reviewing { LedgerDialog }
 import ./round { cuts_allowed }
 import ./sawing { SawPanel }
 import ./stage { Stage }
@@ -19,26 +17,13 @@ const config = site.Config {
 }
 
 view Page() {
-  var shows_ledger = false
-
   <div class="workshop dark">
-    <header class="masthead">
-      <h1>"Three Cuts in " <em>"Jade"</em></h1>
-      <p class="stone-number">"Stone no. {game.number}"</p>
-      <button class="ghost" on.click={bench.next_stone()}>
-        <Icon name={icons.dices}/>"New stone"
-      </button>
-      <button class="ghost" on.click={@shows_ledger = true}>
-        <Icon name={icons.book_open}/>"Ledger"
-      </button>
-    </header>
+    <Masthead/>
     <main>
       <section class="bench" aria-label="The bench"><Stage/><Captions/></section>
       <section class="panel" tabindex="-1"><Panel/></section>
       <Faces/>
     </main>
-    if @shows_ledger { <LedgerDialog on.close={@shows_ledger = false}/> }
-    <dialog.ConfirmDialog/>
   </div>
 }
 

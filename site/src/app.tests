@@ -80,3 +80,12 @@ test "the jade is hidden until there's an estimate, and then the rind dissolves"
   wait(1s)
   expect green_places(tab) >= 5
 }
+
+test "the help opens and closes without disturbing the stone" {
+  tab = open_still("/?stone=4")
+  tab.click("Saw here")
+  tab.click("How it works")
+  expect tab.has_text(css(".help"), "The two always add up to your miss")
+  tab.press("escape")
+  expect tab.count(css(".help")) == 0 and tab.is_visible("Cut 2 of 3")
+}
