@@ -85,7 +85,9 @@ main { display: grid; grid-template-columns: minmax(0, 1fr) 26rem; gap: 0.9rem }
 .panel:focus, .panel h2:focus { outline: none }
 .panel .primary { width: 100%; min-height: 2.9rem; margin-top: auto; font-size: 1.05rem }
 .panel input[type="range"] { width: 100% }
-.panel .refusal { color: #f5b08a }
+.panel .refusal { margin-top: auto; color: #f5b08a }
+.panel .refusal:empty { margin-bottom: -0.75rem }
+.panel .refusal ~ .primary { margin-top: 0 }
 .turns button { flex: 1 }
 
 .estimate { flex: 1; display: flex; flex-direction: column; gap: 0.5rem; max-width: none }
@@ -194,3 +196,47 @@ dialog h2, dialog h3 { margin: 0; font: 400 1.5rem / 1.2 var(--font-heading); le
 
 .help { width: 36rem; max-width: calc(100vw - 1.5rem) }
 .help strong { color: var(--error) }
+
+/* Narrower windows */
+
+@media (max-width: 72rem) {
+  main { grid-template-columns: minmax(0, 1fr) 23rem }
+  .face { grid-template-columns: minmax(0, 1fr); align-content: start; padding: 0.5rem 0.6rem 0.7rem }
+  .face canvas, .uncut { width: 100%; max-width: 14rem; margin: 0 auto }
+  .face-notes { justify-items: center; text-align: center }
+  .sellers { right: 0.4rem; width: 7rem }
+}
+
+@media (max-width: 52rem) {
+  .workshop { padding: 0 0.6rem 1rem }
+  main { grid-template-columns: minmax(0, 1fr) }
+  main, .faces { gap: 0.5rem }
+  #stage { width: min(100%, 100dvh) }
+
+  /* The faces stay next to the bench until there's a report, which then takes that place. */
+  main:not(:has(.bars)) .panel { order: 1 }
+  .faces:not(:has(canvas)) { display: none }
+  .panel { padding: 0.9rem 1rem 1rem }
+
+  /* Once there's a face to see, the saw's controls need the room more than the advice does. */
+  main:has(.face canvas) .advice { order: 1 }
+}
+
+@media (max-width: 40rem) {
+  .masthead { position: relative; gap: 0; padding: 0.5rem 0 }
+  .masthead h1 { margin: 0 auto 1.1rem 0.2rem; font-size: 1.35rem }
+  .masthead button span { display: none }
+  .stone-number { position: absolute; bottom: 0.4rem; margin-left: 0.2rem; font-size: 0.82rem }
+  .panel h2 { font-size: 1.4rem }
+
+  .caption { top: 0.4rem; left: 0.7rem; font-size: 0.8rem }
+  .caption:has(strong) { position: static; order: -1; padding-top: 0.5rem; text-align: center }
+  .sellers { position: static; display: flex; align-items: center; width: 17rem; text-align: start }
+  .sellers canvas { flex: none; width: 7rem }
+  .sellers.aside { opacity: 1 }
+
+  .face { gap: 0; padding: 0.2rem 0.2rem 0.5rem }
+  .face h3 { font-size: 1rem }
+  .faces:has(.profile) { grid-template-columns: minmax(0, 1fr) }
+  .face:has(.profile) { grid-template-columns: 1fr 1fr; gap: 0.5rem; padding: 0.7rem }
+}

@@ -30,7 +30,15 @@ view Page() {
 view Panel() {
   if game.outcome is some(report) {
     <ReportPanel report={report} whole={game.whole} habit={game.rough.habit}/>
-    <button class="primary" on.click={bench.next_stone()}>"Next stone"</button>
+    <button
+      class="primary"
+      on.click={
+        bench.next_stone()
+        Window.scroll_into_view("stage")
+      }
+    >
+      "Next stone"
+    </button>
   } else if bench.finished_planes.size == cuts_allowed {
     <EstimatePanel/>
   } else {

@@ -89,3 +89,23 @@ test "the help opens and closes without disturbing the stone" {
   tab.press("escape")
   expect tab.count(css(".help")) == 0 and tab.is_visible("Cut 2 of 3")
 }
+
+test "every screen fits a phone, where a finger turns the stone" {
+  set_time_limit(120s)
+  tab = open_still("/?stone=4")
+  tab.resize(360, 740)
+  tab.click("Saw here")
+  tab.finger_down(css("#stage"), 100.0, 100.0)
+  tab.finger_move(css("#stage"), 160.0, 110.0)
+  tab.cancel_touch()
+  tab.click("Saw here")
+  expect tab.is_visible("Cut 3 of 3") and not tab.overflows_horizontally(css("html"))
+  tab.click("Tip it over")
+  tab.click("Saw here")
+  expect not tab.overflows_horizontally(css("html"))
+  estimate(tab, "28")
+  expect not tab.overflows_horizontally(css("html"))
+  expect tab.bounding_box(css("#stage")).y >= -1.0
+  tab.click("Ledger")
+  expect tab.bounding_box(css(".ledger")).width <= 360.0
+}

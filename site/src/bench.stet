@@ -128,6 +128,8 @@ task dissolve {
   run while game.outcome is not none
 
   @open_plane = none
+  await next_draw()
+  Window.scroll_into_view("stage")
   await until @opening is none
   await glide(3200ms, part => {
     @turn = scene.rolled(@turn, 0.6 * (part - @dissolved), 0.35 * (part - @dissolved))

@@ -80,7 +80,10 @@ view OpenButton(plane: Plane, number: Int) {
     aria-label="Look closer at cut {number}"
     aria-pressed={@is_open}
     disabled={bench.is_sawing}
-    on.click={bench.open_at(if @is_open { none } else { plane })}
+    on.click={
+      bench.open_at(if @is_open { none } else { plane })
+      Window.scroll_into_view("stage")
+    }
   >
     "Look closer"
   </button>

@@ -9,7 +9,7 @@ import ./render { Rows }
 import ./scene { Scene }
 
 // Drafts are painted at the largest of these widths that the device keeps up with.
-const draft_widths = [360, 450, 540, 630, 720]
+const draft_widths = [360, 450, 540, 630, 720, 900]
 
 // A sharp picture is painted in parts, so that it can be given up when the stone moves again.
 const sharp_parts = 4

@@ -118,16 +118,16 @@ fn line_of(turn: Int, entry: Entry) -> Line {
 view Entries(entries: List<Entry>) {
   live lines = List.filled_by(entries.size, place => line_of(place + 1, entries[place])).reversed()
   live columns = [
-    data_table.column("stone", "Stone"),
-    data_table.column("truth", "Jade", numeric: true),
-    data_table.column("estimate", "Estimate", numeric: true),
-    data_table.column("sampling", "Sampling", numeric: true),
-    data_table.column("reading", "Reading", numeric: true),
-    data_table.column("miss", "Miss", numeric: true),
+    data_table.column("stone", "Stone", width: 104),
+    data_table.column("truth", "Jade", width: 104, numeric: true),
+    data_table.column("estimate", "Estimate", width: 104, numeric: true),
+    data_table.column("sampling", "Sampling", width: 104, numeric: true),
+    data_table.column("reading", "Reading", width: 104, numeric: true),
+    data_table.column("miss", "Miss", width: 104, numeric: true),
   ]
   live table = data_table.table(@lines, line => "{line.turn}", @columns, is_paged: false)
 
-  <data_table.Table table={@table} label="Every stone" cards={false} style.max-height="16rem">
+  <data_table.Table table={@table} label="Every stone" style.max-height="16rem">
     view cell(line, field) {
       match field {
         "stone" => "No. {line.stone}"

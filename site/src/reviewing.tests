@@ -39,6 +39,9 @@ test "the ledger averages and plots the errors, and is only cleared on purpose" 
   expect tab.attribute(css(".target circle:first-of-type"), "cy") == "-25"
   expect tab.attribute(css(".target .good"), "width") == "30"
 
+  (last_cell, ledger) = (tab.bounding_boxes(css(".ledger td"))[5], tab.bounding_box(css(".ledger")))
+  expect last_cell.x + last_cell.width < ledger.x + ledger.width
+
   tab.click("Clear the ledger")
   tab.click("Cancel")
   expect cells(tab).size == 12

@@ -27,7 +27,10 @@ pub view SawPanel() {
 
   <p class="step">"Cut {@cuts_made + 1} of {cuts_allowed}"</p>
   <h2>{heading(@cuts_made)}</h2>
-  <p>{advice(@cuts_made)}</p>
+  <p class="advice">{advice(@cuts_made)}</p>
+  <p class="refusal" role="alert">
+    if bench.refusal is some(refusal) { {explanation(refusal)} }
+  </p>
   <label>
     "Slide the saw"
     <input
@@ -47,9 +50,6 @@ pub view SawPanel() {
       <Icon name={icons.rotate_cw}/>"Tip it over"
     </button>
   </div>
-  <p class="refusal" role="alert">
-    if bench.refusal is some(refusal) { {explanation(refusal)} }
-  </p>
 
   // This stays one button, so that it keeps the focus from cut to cut.
   <button
