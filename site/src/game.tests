@@ -1,5 +1,7 @@
+import json
 import test_tabs { css, wait }
 import ./playing { estimate, open_still, slice_like_a_loaf, stage_color }
+import ./samples { at_x }
 
 with test_tabs
 
@@ -51,4 +53,23 @@ test "a stone that's put aside in the middle of a cut leaves nothing on the next
   wait(3s)
   expect tab.is_visible("Cut 1 of 3") and tab.is_enabled("Saw here")
   expect stage_color(tab, 0.15, 0.5).a == 0
+}
+
+test "saved moves that were edited by hand can't break the rules" {
+  tab = open_still("/?stone=4")
+  forged = [at_x(0), at_x(0), at_x(5), at_x(9)]
+  tab.store(:session, "progress", json.encode(Progress { number: 4, planes: forged, estimate: 25 }))
+  tab.reload()
+  expect tab.is_visible("Cut 2 of 3") and tab.count(css(".bars")) == 0
+}
+
+test "random clicking never breaks the page, at any stage of a stone" {
+  set_time_limit(180s)
+  tab = open_still("/?stone=4")
+  if each(false, true) {
+    slice_like_a_loaf(tab)
+    estimate(tab, "28")
+  }
+
+  tab.run_random_steps(30)
 }

@@ -1,0 +1,50 @@
+import extra/space { Quat }
+import ./boulder
+import ./polish
+import ./saw { Saw }
+import ./scene { Opening, rolled }
+import ./sheet { Sheet }
+
+const width = 414
+
+fn picture(rough: Boulder, shown: Scene) -> List<u8> {
+  paint_rows(rough, shown, Rows { width, first: 0, stride: 1 })
+}
+
+// The column of the solid pixel in a row that scores best.
+fn column_of(pixels: [u8], row: Int, score: fn([u8]) -> Int) -> Int? {
+  List.filled_by(width, column => column).max_by(column => {
+    pixel = pixels[4 * (row * width + column)..][..4]
+    if pixel[3] == 255 { score(pixel) } else { -999 }
+  })
+}
+
+test "a cut goes just where the saw's line showed, however the stone is turned" {
+  rough = boulder.quarry(4)
+  turn = rolled(Quat.identity(), each(0.0, 0.9, -2.3), 0.6)
+  position: saw.Position = each(-14, 14)
+  aimed = picture(rough, Scene { turn, saw: Saw { position, plunge: none } })
+  sawn = picture(rough, Scene { turn, kerfs: [Sheet.of(saw.plane(turn, position))] })
+  for row in [110, 140, 170] {
+    white = column_of(aimed, row, pixel => Int(pixel[2])) else 0
+    blue = column_of(sawn, row, pixel => Int(pixel[2]) - Int(pixel[0])) else 0
+    expect (white - blue).abs() <= 1 and (white < width / 2) == (position < 0)
+  }
+}
+
+test "an opened stone shows the cut's green on both of its halves" {
+  rough = boulder.quarry(7)
+  turn = rolled(Quat.identity(), each(0.0, 2.0), 1.1)
+  plane = saw.plane(turn, each(-6, 12))
+  counted = rough.stone().face(plane)
+  opening = Opening { face: polish.face_of(rough, Sheet.of(plane), counted.share()), amount: 1.0 }
+  var green = [0, 0]
+  for place, pixel in picture(rough, Scene { turn: opening.turn_from(turn), opening }).chunks(4) {
+    if Int(pixel[1]) > Int(pixel[0]) + 48 { green[2 * (place % width) / width] += 1 }
+  }
+
+  // A cell covers (3 / 1.1)² pixels, less 5% because each half stops short of facing the viewer.
+  for pixel_count in green {
+    expect (F64(pixel_count) / 7.06 / F64(counted.green)).is_near(1.0, 0.03)
+  }
+}
