@@ -5,6 +5,7 @@ import ./captions { Captions }
 import ./estimating { EstimatePanel }
 import ./faces { Faces }
 import ./game
+import ./main_button { MainButton }
 import ./masthead { Masthead }
 import ./reporting { ReportPanel }
 import ./round { cuts_allowed }
@@ -30,15 +31,7 @@ view Page() {
 view Panel() {
   if game.outcome is some(report) {
     <ReportPanel report={report} whole={game.whole} habit={game.rough.habit}/>
-    <button
-      class="primary"
-      on.click={
-        bench.next_stone()
-        Window.scroll_into_view("stage")
-      }
-    >
-      "Next stone"
-    </button>
+    <MainButton on.press={bench.next_stone()}>"Next stone"</MainButton>
   } else if bench.finished_planes.size == cuts_allowed {
     <EstimatePanel/>
   } else {

@@ -97,6 +97,7 @@ pub fn next_stone() {
   @slid_layers = Map()
   line_up(Quat.identity(), 0)
   game.take_another()
+  Window.scroll_into_view("stage")
 }
 
 pub fn view_layer(place: Int, layer: Layer) {

@@ -1,9 +1,9 @@
 // Paints the stone by following a ray through each pixel. This runs as Wasm.
 import ./boulder { Boulder }
 import ./colors { Color, Paint, put }
-import ./ray { Ray }
 import ./ghost
 import ./piece { Piece, pieces_of }
+import ./ray { Ray }
 import ./scene { Scene, center_drop, stage_width }
 import ./vector { Vector, ramp, vector }
 

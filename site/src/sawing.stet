@@ -1,6 +1,7 @@
 // The controls for lining up a cut and making it.
 import icons { Icon }
 import ./bench
+import ./main_button { MainButton }
 import ./round { Refusal, cuts_allowed }
 
 table explanation(refusal: Refusal) -> Str {
@@ -52,11 +53,10 @@ pub view SawPanel() {
   </div>
 
   // This stays one button, so that it keeps the focus from cut to cut.
-  <button
-    class="primary"
-    aria-disabled={bench.is_sawing}
-    on.click={if @is_open { bench.open_at(none) } else { bench.make_cut() }}
+  <MainButton
+    is_busy={bench.is_sawing}
+    on.press={if @is_open { bench.open_at(none) } else { bench.make_cut() }}
   >
     if bench.is_sawing { "Sawing…" } else if @is_open { "Line up the next cut" } else { "Saw here" }
-  </button>
+  </MainButton>
 }
