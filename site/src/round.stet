@@ -29,6 +29,12 @@ pub type Round {
   claim if @estimate is not none { @cuts.size == cuts_allowed }
   claim every cut in @cuts { cut.face == @stone.face(cut.plane) }
   claim every cut in @cuts { smallest_face <= cut.face.cells <= @stone.whole.cells }
+  // Nobody spends two cuts on one plane, from either side of it.
+  claim every later in 0..@cuts.size {
+    every cut in @cuts[..later] {
+      cut.plane != @cuts[later].plane and cut.plane != @cuts[later].plane.flipped()
+    }
+  }
 
 pub fn Round.new(take stone: Stone) -> Round {
   claim result.stone.cells == stone.cells and result.cuts.is_empty()
@@ -87,4 +93,21 @@ pub fn Round.report(self) -> Report? {
   }
 
   Report { estimate: try @estimate, faces: @exposed().share(), truth: @stone.whole.share() }
+}
+
+// The figures that the player sees are within a tenth of a point of the exact fractions.
+pub proof fn report_is_true_to_the_counts(round: Round) {
+  spec faces = round.exposed()
+  spec whole = round.stone.whole
+  claim if round.report() is some(report) {
+    (report.miss() * whole.cells - (10 * report.estimate * whole.cells - 1000 * whole.green)).abs()
+      < whole.cells
+  }
+
+  claim if round.report() is some(report) {
+    (
+      report.reading_error() * faces.cells
+        - (10 * report.estimate * faces.cells - 1000 * faces.green)
+    ).abs() < faces.cells
+  }
 }
