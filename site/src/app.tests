@@ -109,3 +109,12 @@ test "every screen fits a phone, where a finger turns the stone" {
   tab.click("Ledger")
   expect tab.bounding_box(css(".ledger")).width <= 360.0
 }
+
+test "a cut leaves a line of its own color round the stone" {
+  tab = open_still("/?stone=4")
+  tab.click("Saw here")
+  tab.type("Slide the saw", "20")
+  wait(1s)
+  row = List.filled_by(40, step => stage_color(tab, 0.41 + 0.0015 * F64(step), 0.5))
+  expect row.any(color => color.b > color.r + 50)
+}

@@ -29,6 +29,10 @@ test "each card has the picture of its own cut" {
   estimate(tab, "28")
   tab.type("Slices parallel to cut 1", "3")
   expect (pictured_share(tab, css(".cut-1 canvas")) - 44).abs() <= 4
+
+  // The seller's face is small, so fewer of the points fall on it.
+  (words, _) = tab.texts(css(".sellers strong"))[0].cut('.')
+  expect (pictured_share(tab, css(".sellers canvas")) - (words.to_int() else 0)).abs() <= 6
 }
 
 test "a chart has the other slices, and looking at them doesn't change the report" {
@@ -46,6 +50,7 @@ test "a chart has the other slices, and looking at them doesn't change the repor
   expect tab.texts(css(".cut-1 h3")) == ["Beside cut 1"]
   expect tab.texts(css(".cut-1 .count")) == ["40.8% 664 of 1,626 cells"]
   expect tab.texts(css(".bars .amount")) == ["25.5%", "30.1%", "28.0%"]
+  expect tab.attribute(css(".cut-1 .viewed"), "x") == "25"
   tab.click("Back to cut 1")
   expect tab.texts(css(".cut-1 .count")) == ["18.3% 359 of 1,958 cells"]
 

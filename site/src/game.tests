@@ -1,5 +1,5 @@
 import json
-import test_tabs { css, wait }
+import test_tabs { BrowserTab, css, wait }
 import ./playing { estimate, open_still, slice_like_a_loaf, stage_color }
 import ./samples { at_x }
 
@@ -89,4 +89,36 @@ test "a double click doesn't also press the button that appears under it" {
   tab.click("Look closer at cut 1")
   tab.double_click("Line up the next cut")
   expect tab.is_visible("Cut 2 of 3")
+}
+
+// The directions of the cuts that have been made, in the stone's own space.
+fn normals(tab: BrowserTab) -> List<(Int, Int, Int)> {
+  saved = json.decode<Progress>(tab.stored(:session, "progress") else "")
+  saved.planes.map(plane => (Int(plane.normal.x), Int(plane.normal.y), Int(plane.normal.z)))
+}
+
+test "the two buttons set the cuts square to each other" {
+  tab = open_still("/?stone=4")
+  tab.click("Saw here")
+  tab.click("Quarter turn")
+  tab.click("Saw here")
+  tab.click("Tip it over")
+  tab.click("Saw here")
+  expect normals(tab) == [(961, 0, 280), (-280, 0, 961), (0, 1001, 0)]
+}
+
+test "a drag or an arrow key brings the front of the stone round to that side" {
+  tab = open_still("/?stone=4")
+  tab.point_at(css("#stage"), 200.0, 200.0)
+  tab.pointer_down()
+  tab.point_at(css("#stage"), 300.0, 200.0)
+  tab.pointer_up()
+  tab.click("Saw here")
+  expect normals(tab)[0].2 > 600
+  tab.click("New stone")
+  tab.press_in(css("#stage"), "right")
+  tab.click("Saw here")
+
+  // The blade stands at 16.26 degrees, and the key adds 15.
+  expect normals(tab) == [(856, 0, 519)]
 }

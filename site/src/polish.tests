@@ -25,6 +25,7 @@ test "a face's picture is as large and as green as its cells, so that a misreadi
 
       // At this width, a cell is four pixels across.
       drawn = face_of(rough, Sheet.of(plane), face.share())
+      expect drawn.green_above.abs() < 0.25
       (green, solid) = count_pixels(paint_face(rough, drawn, 312))
       expect (1000 * green / solid - face.share()).abs() <= 5
       expect (solid / 16 - face.cells).abs() <= face.cells / 50

@@ -12,6 +12,9 @@ test "a seller's cut is a real face, which flatters the stone" {
   cut = sellers_cut(stone) else panic("a boulder has large faces")
   expect cut.face == stone.face(cut.plane) and cut.face.cells >= 1000
   expect cut.face.share() > stone.whole.share() + 50
+  for other in cuts_along(stone, spread_direction(each(0, 11))) {
+    expect other.face.cells < 1000 or other.face.share() <= cut.face.share()
+  }
 }
 
 fn sampling_error(stone: Stone, planes: [Plane]) -> Int {
