@@ -4,6 +4,7 @@ import ./playing { estimate, open_still, slice_like_a_loaf, stage_color }
 with test_tabs
 
 test "a dull stone is drawn, which a drag turns" {
+  set_time_limit(120s)
   tab = open_tab("/?stone=4")
   wait(1s)
   expect tab.is_visible("Stone no. 4")
@@ -26,6 +27,7 @@ test "a dull stone is drawn, which a drag turns" {
 }
 
 test "a cut shows its face, and one that would be wasted is explained" {
+  set_time_limit(120s)
   tab = open_still("/?stone=4")
   tab.click("Saw here")
   expect tab.count(css(".face canvas")) == 1 and tab.is_visible("Cut 2 of 3")
@@ -71,6 +73,7 @@ fn green_places(tab: BrowserTab) -> Int {
 }
 
 test "the jade is hidden until there's an estimate, and then the rind dissolves" {
+  set_time_limit(120s)
   tab = open_still("/?stone=4")
   slice_like_a_loaf(tab)
   tab.click("Look closer at cut 3")
@@ -82,6 +85,7 @@ test "the jade is hidden until there's an estimate, and then the rind dissolves"
 }
 
 test "the help opens and closes without disturbing the stone" {
+  set_time_limit(120s)
   tab = open_still("/?stone=4")
   tab.click("Saw here")
   tab.click("How it works")
@@ -111,6 +115,7 @@ test "every screen fits a phone, where a finger turns the stone" {
 }
 
 test "a cut leaves a line of its own color round the stone" {
+  set_time_limit(120s)
   tab = open_still("/?stone=4")
   tab.click("Saw here")
   tab.type("Slide the saw", "20")

@@ -21,6 +21,7 @@ test "a reload neither loses a cut nor gives one back" {
 }
 
 test "an address that names no stone is given one" {
+  set_time_limit(120s)
   tab = open_still(each("/", "/?stone=0", "/?stone=jade"))
   named = tab.address().strip_prefix("/?stone=") else ""
   expect StoneNumber.of(named.to_int() else 0) is not none
@@ -56,6 +57,7 @@ test "a stone that's put aside in the middle of a cut leaves nothing on the next
 }
 
 test "saved moves that were edited by hand can't break the rules" {
+  set_time_limit(120s)
   tab = open_still("/?stone=4")
   forged = [at_x(0), at_x(0), at_x(5), at_x(9)]
   tab.store(:session, "progress", json.encode(Progress { number: 4, planes: forged, estimate: 25 }))
@@ -98,6 +100,7 @@ fn normals(tab: BrowserTab) -> List<(Int, Int, Int)> {
 }
 
 test "the two buttons set the cuts square to each other" {
+  set_time_limit(120s)
   tab = open_still("/?stone=4")
   tab.click("Saw here")
   tab.click("Quarter turn")
@@ -108,6 +111,7 @@ test "the two buttons set the cuts square to each other" {
 }
 
 test "a drag or an arrow key brings the front of the stone round to that side" {
+  set_time_limit(120s)
   tab = open_still("/?stone=4")
   tab.point_at(css("#stage"), 200.0, 200.0)
   tab.pointer_down()

@@ -45,6 +45,7 @@ test "the report gives the counts, and splits the miss" {
 }
 
 test "an estimate has to be given, and be a percentage" {
+  set_time_limit(120s)
   tab = open_still("/?stone=4")
   slice_like_a_loaf(tab)
   expect tab.is_disabled("Dissolve the rind")

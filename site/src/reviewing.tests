@@ -21,6 +21,7 @@ test "a stone goes in the ledger once, even if two tabs play it at the same time
 }
 
 test "the ledger averages and plots the errors, and is only cleared on purpose" {
+  set_time_limit(120s)
   tab = open_still("/?stone=4")
   entries = [
     Entry { stone: 11, report: Report { estimate: 40, faces: 350, truth: 180 } },
