@@ -75,7 +75,7 @@ the report are still exact.
 | Growing a boulder | boulder, deposit, field, noise, vector |
 | Painting, by rays in Wasm, onto a 2D canvas | scene, sheet, piece, ray, saw, colors, ghost, render, polish, painter, canvas |
 | The state | game, bench, records, motion |
-| The views | app, masthead, stage, captions, sawing, estimating, reporting, faces, profile, reviewing, main_button |
+| The views | app, masthead, stage, captions, sawing, estimating, reporting, faces, profile, reviewing |
 
 The page uses Stet's look, icons, dialogs, data table and gestures. It leaves out extra/zoomable,
 since a drag here turns the stone and doesn't pan a picture, and widgets/shortcuts, since the only

@@ -5,7 +5,6 @@ import ./captions { Captions }
 import ./estimating { EstimatePanel }
 import ./faces { Faces }
 import ./game
-import ./main_button { MainButton }
 import ./masthead { Masthead }
 import ./reporting { ReportPanel }
 import ./round { cuts_allowed }
@@ -31,7 +30,7 @@ view Page() {
 view Panel() {
   if game.outcome is some(report) {
     <ReportPanel report={report} whole={game.whole} habit={game.rough.habit}/>
-    <MainButton on.press={bench.next_stone()}>"Next stone"</MainButton>
+    <button class="primary" on.click={bench.next_stone()}>"Next stone"</button>
   } else if bench.finished_planes.size == cuts_allowed {
     <EstimatePanel/>
   } else {

@@ -1,7 +1,6 @@
 // The controls for lining up a cut and making it.
 import icons { Icon }
 import ./bench
-import ./main_button { MainButton }
 import ./round { Refusal, cuts_allowed }
 
 table explanation(refusal: Refusal) -> Str {
@@ -25,6 +24,12 @@ table advice(cuts_made: Int) -> Str {
 pub view SawPanel() {
   live cuts_made = bench.finished_planes.size
   live is_open = bench.open_plane is not none
+
+  fn press(click: PointerEvent) {
+    // The second half of a double click on "Line up the next cut" would otherwise spend a cut.
+    if click.click_count > 1 { return }
+    if @is_open { bench.open_at(none) } else { bench.make_cut() }
+  }
 
   <p class="step">"Cut {@cuts_made + 1} of {cuts_allowed}"</p>
   <h2>{heading(@cuts_made)}</h2>
@@ -53,10 +58,7 @@ pub view SawPanel() {
   </div>
 
   // This stays one button, so that it keeps the focus from cut to cut.
-  <MainButton
-    is_busy={bench.is_sawing}
-    on.press={if @is_open { bench.open_at(none) } else { bench.make_cut() }}
-  >
+  <button class="primary" aria-disabled={bench.is_sawing} on.click={press(event)}>
     if bench.is_sawing { "Sawing…" } else if @is_open { "Line up the next cut" } else { "Saw here" }
-  </MainButton>
+  </button>
 }
