@@ -2,13 +2,13 @@
 import json { Json }
 import router
 import storage
-import ./boulder { Boulder, StoneNumber }
+import ./attempt { Attempt }
+import ./boulder { StoneNumber }
 import ./grid { Direction, Plane }
-import ./ledger { Entry }
 import ./polish
 import ./records
 import ./report { Percent }
-import ./round { Cut, Round }
+import ./round { Cut }
 import ./sheet { Face, Sheet }
 import ./survey
 import ./tally { Tally }
@@ -20,19 +20,21 @@ Progress is Json
 
 live progress = storage.slot<Progress?>("progress", none, area: :session)
 
-pub var number: StoneNumber = number_in_address() else random_number()
-pub var rough: Frozen<Boulder> = Frozen.of(boulder.quarry(@number))
-var played = resumed(@number, @rough, @progress.value)
+var current = resumed(number_in_address() else random_number(), @progress.value)
 
-pub live planes = @played.cuts.map(made => made.plane)
-pub live outcome = @played.report()
-pub live whole = @played.stone.whole
+pub live number = @current.number
+pub live rough = @current.rough
+pub live planes = @current.round.cuts.map(made => made.plane)
+pub live outcome = @current.round.report()
+pub live whole = @current.round.stone.whole
 
-pub fn count_at(plane: Plane) -> Tally { @played.stone.face(plane) }
+pub fn count_at(plane: Plane) -> Tally { @current.round.stone.face(plane) }
 
-pub fn cuts_along(normal: Direction) -> List<Cut> { survey.cuts_along(@played.stone, normal) }
+pub fn cuts_along(normal: Direction) -> List<Cut> {
+  survey.cuts_along(@current.round.stone, normal)
+}
 
-pub fn sellers_cut() -> Cut? { survey.sellers_cut(@played.stone) }
+pub fn sellers_cut() -> Cut? { survey.sellers_cut(@current.round.stone) }
 
 pub fn face_at(plane: Plane) -> Face {
   counted = count_at(plane)
@@ -40,21 +42,20 @@ pub fn face_at(plane: Plane) -> Face {
 }
 
 pub fn cut(plane: Plane) {
-  @played.saw(plane)
+  @current.saw(plane)
   save()
 }
 
 pub fn commit(estimate: Percent) {
-  if not @played.commit(estimate) { return }
+  if not @current.commit(estimate) { return }
   save()
-  if @outcome is some(report) { records.enter(Entry { stone: @number, report }) }
+  if @current.entry() is some(entry) { records.enter(entry) }
 }
 
 pub fn take_another() {
-  previous = @number
-  while @number == previous { @number = random_number() }
-  @rough = Frozen.of(boulder.quarry(@number))
-  @played = Round(@rough.stone())
+  var next = @number
+  while next == @number { next = random_number() }
+  @current = Attempt(next)
 }
 
 // The address always names the stone, so that it can be reloaded or sent to a friend.
@@ -65,20 +66,20 @@ task name_the_stone {
 }
 
 fn save() {
-  @progress.set(Progress { number: @number, planes: @planes, estimate: @played.estimate })
+  @progress.set(Progress { number: @number, planes: @planes, estimate: @current.round.estimate })
 }
 
 // Saved moves go through the rules again, so those that were edited by hand can't break them.
-fn resumed(wanted: StoneNumber, found: Boulder, saved: Progress?) -> Round {
-  var round = Round(found.stone())
-  moves = saved else return round
-  if moves.number != wanted { return round }
+fn resumed(wanted: StoneNumber, saved: Progress?) -> Attempt {
+  var attempt = Attempt(wanted)
+  moves = saved else return attempt
+  if moves.number != wanted { return attempt }
   for plane in moves.planes {
-    round.saw(plane) catch _ { break }
+    attempt.saw(plane) catch _ { break }
   }
 
-  if moves.estimate is some(estimate) { _ = round.commit(estimate) }
-  round
+  if moves.estimate is some(estimate) { _ = attempt.commit(estimate) }
+  attempt
 }
 
 fn number_in_address() -> StoneNumber? { StoneNumber.of(try (try router.query("stone")).to_int()) }

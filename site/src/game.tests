@@ -1,7 +1,8 @@
 import json
-import test_tabs { BrowserTab, css, wait }
+import test_tabs { BrowserTab, TestColor, css, wait }
 import ./playing { estimate, open_still, slice_like_a_loaf, stage_color }
 import ./samples { at_x }
+import ./tally { percent_text }
 
 with test_tabs
 
@@ -41,6 +42,45 @@ test "the next stone starts afresh, with its rind on" {
   expect rind.a == 255 and rind.g < rind.r + 30
   slice_like_a_loaf(tab)
   expect tab.value("Percent green") == ""
+}
+
+// The colors at a row of places across the stage.
+fn stage_colors(tab: BrowserTab) -> List<TestColor> {
+  wait(1s)
+  List.filled_by(9, place => stage_color(tab, 0.34 + 0.04 * F64(place), 0.45))
+}
+
+test "a later stone is drawn, counted and entered as the one that its number names" {
+  set_time_limit(120s)
+  tab = open_still("/?stone=4")
+  first_rind = stage_colors(tab)
+  if each(false, true) {
+    slice_like_a_loaf(tab)
+    estimate(tab, "28")
+    tab.click("Next stone")
+  } else {
+    tab.click("New stone")
+  }
+
+  digits = tab.address().strip_prefix("/?stone=") else ""
+  named = StoneNumber.of(digits.to_int() else 0) else panic("the address names a stone")
+  expect tab.is_visible("Stone no. {named}")
+  friend = open_still(tab.address())
+  expect stage_colors(tab) == stage_colors(friend) and stage_colors(tab) != first_rind
+
+  for player in [tab, friend] {
+    slice_like_a_loaf(player)
+    estimate(player, "28")
+  }
+
+  counted = boulder.quarry(named).stone().whole
+  expect tab.texts(css(".step"))
+    == ["{counted.green.with_commas()} of {counted.cells.with_commas()} cells are green"]
+  expect tab.texts(css(".count")) == friend.texts(css(".count"))
+  expect tab.texts(css(".sellers strong")) == friend.texts(css(".sellers strong"))
+  expect stage_colors(tab) == stage_colors(friend)
+  tab.click("Ledger")
+  expect tab.texts(css(".ledger tbody td"))[..2] == ["No. {named}", percent_text(counted.share())]
 }
 
 test "a stone that's put aside in the middle of a cut leaves nothing on the next" {

@@ -46,9 +46,13 @@ pub fn Round.is_cut_at(self, plane: Plane) -> Bool {
   @cuts.any(cut => cut.plane == plane or cut.plane == plane.flipped())
 }
 
+// Whether the rules allow a cut here. The claims use this, and the code makes its own tests.
+pub spec fn Round.allows(self, plane: Plane) -> Bool {
+  @cuts.size < cuts_allowed and not @is_cut_at(plane) and @stone.face(plane).cells >= smallest_face
+}
+
 pub fn Round.saw(edit self, plane: Plane) {
-  spec is_worthwhile = not old @is_cut_at(plane) and old @stone.face(plane).cells >= smallest_face
-  claim succeeds == (old @cuts.size < cuts_allowed and is_worthwhile)
+  claim succeeds == old @allows(plane)
   claim if succeeds {
     @cuts == old @cuts + [Cut { plane, face: @stone.face(plane) }]
   }
