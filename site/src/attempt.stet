@@ -1,5 +1,6 @@
 // One try at a numbered stone. The number, the boulder that's drawn and the cells that are counted
 // are kept together, so that none of them can be changed without the others.
+import json { Json }
 import ./boulder { Boulder, StoneNumber }
 import ./grid { Plane }
 import ./ledger { Entry }
@@ -62,4 +63,45 @@ pub fn Attempt.entry(self) -> Entry? {
   }
 
   Entry { stone: @number, report: try @round.report() }
+}
+
+// What the player has done to a stone.
+pub data Progress { number: StoneNumber, planes: List<Plane> = [], estimate: Percent? = none }
+Progress is Json
+
+pub fn Attempt.progress(self) -> Progress {
+  Progress { number: @number, planes: @round.planes(), estimate: @round.estimate }
+}
+
+// Saved moves go through the rules again, so those that were edited by hand can't break them.
+// It stops at the first that's refused.
+pub fn Attempt.resumed(wanted: StoneNumber, saved: Progress?) -> Attempt {
+  claim result.number == wanted
+
+  // One stone's moves are never made on another.
+  claim if saved?.number != some(wanted) { result.round.cuts.is_empty() }
+
+  // Resuming any attempt from its progress loses no move, and gives none back.
+  claim every before: Attempt {
+    if before.number == wanted and saved == some(before.progress()) {
+      result.round.cuts == before.round.cuts and result.round.estimate == before.round.estimate
+    }
+  }
+
+  var attempt = Attempt(wanted)
+  moves = saved else return attempt
+  if moves.number != wanted { return attempt }
+  for made, plane in moves.planes {
+    invariant attempt.number == wanted and attempt.round.estimate is none
+    invariant attempt.round.planes() == moves.planes[..made]
+
+    attempt.saw(plane) catch _ { return attempt }
+  }
+
+  if moves.estimate is some(estimate) { _ = attempt.commit(estimate) }
+  attempt
+}
+
+pub proof fn progress_reads_back(progress: Progress) {
+  claim json.try_decode<Progress>(json.encode(progress)) == some(progress)
 }

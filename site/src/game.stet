@@ -1,8 +1,7 @@
 // The stone that's being played.
-import json { Json }
 import router
 import storage
-import ./attempt { Attempt }
+import ./attempt { Attempt, Progress }
 import ./boulder { StoneNumber }
 import ./grid { Direction, Plane }
 import ./polish
@@ -13,18 +12,14 @@ import ./sheet { Face, Sheet }
 import ./survey
 import ./tally { Tally }
 
-// What the player has done to a stone. Each tab keeps its own, so that a reload loses no cuts and
-// gives none back.
-data Progress { number: StoneNumber, planes: List<Plane> = [], estimate: Percent? = none }
-Progress is Json
-
+// Each tab keeps its own, so that a reload loses no cuts and gives none back.
 live progress = storage.slot<Progress?>("progress", none, area: :session)
 
-var current = resumed(number_in_address() else random_number(), @progress.value)
+var current = Attempt.resumed(number_in_address() else random_number(), @progress.value)
 
 pub live number = @current.number
 pub live rough = @current.rough
-pub live planes = @current.round.cuts.map(made => made.plane)
+pub live planes = @current.round.planes()
 pub live outcome = @current.round.report()
 pub live whole = @current.round.stone.whole
 
@@ -65,22 +60,7 @@ task name_the_stone {
   router.replace("?stone={@number}")
 }
 
-fn save() {
-  @progress.set(Progress { number: @number, planes: @planes, estimate: @current.round.estimate })
-}
-
-// Saved moves go through the rules again, so those that were edited by hand can't break them.
-fn resumed(wanted: StoneNumber, saved: Progress?) -> Attempt {
-  var attempt = Attempt(wanted)
-  moves = saved else return attempt
-  if moves.number != wanted { return attempt }
-  for plane in moves.planes {
-    attempt.saw(plane) catch _ { break }
-  }
-
-  if moves.estimate is some(estimate) { _ = attempt.commit(estimate) }
-  attempt
-}
+fn save() { @progress.set(@current.progress()) }
 
 fn number_in_address() -> StoneNumber? { StoneNumber.of(try (try router.query("stone")).to_int()) }
 

@@ -21,6 +21,29 @@ test "a reload neither loses a cut nor gives one back" {
   expect tab.is_visible("Cut 1 of 3")
 }
 
+test "a reload in the middle of a later stone's cut doesn't give it back" {
+  set_time_limit(120s)
+  tab = open_still("/?stone=4")
+  slice_like_a_loaf(tab)
+  tab.click("New stone")
+  named = tab.address()
+  tab.set_reduced_motion(false)
+  tab.set_frame_rate(4)
+  tab.click("Saw here")
+  expect tab.is_visible("Sawing…")
+  tab.reload()
+  expect tab.address() == named and tab.is_visible("Cut 2 of 3")
+}
+
+test "a save is read as it was first written, so that an update loses no cuts" {
+  set_time_limit(120s)
+  tab = open_still("/?stone=4")
+  cuts = [-20, 3, 25].map(layer => `{"normal":{"x":961,"y":0,"z":280},"layer":` + "{layer}}")
+  tab.store(:session, "progress", `{"number":4,"estimate":28,"planes":[` + cuts.join(",") + "]}")
+  tab.reload()
+  expect tab.texts(css(".bars .amount")) == ["25.5%", "30.1%", "28.0%"]
+}
+
 test "an address that names no stone is given one" {
   set_time_limit(120s)
   tab = open_still(each("/", "/?stone=0", "/?stone=jade"))

@@ -42,6 +42,8 @@ pub fn Round.new(take stone: Stone) -> Round {
   Round { stone: Frozen.of(stone), cuts: [], estimate: none }
 }
 
+pub fn Round.planes(self) -> List<Plane> { @cuts.map(cut => cut.plane) }
+
 pub fn Round.is_cut_at(self, plane: Plane) -> Bool {
   @cuts.any(cut => cut.plane == plane or cut.plane == plane.flipped())
 }
