@@ -128,6 +128,15 @@ test "saved moves that were edited by hand can't break the rules" {
   expect tab.is_visible("Cut 2 of 3") and tab.count(css(".bars")) == 0
 }
 
+test "a saved cut with no direction, which would bare the whole stone, isn't made" {
+  set_time_limit(120s)
+  tab = open_still("/?stone=4")
+  forged = [at_x(7), Plane { normal: Direction { x: 0, y: 0, z: 0 }, layer: 0 }]
+  tab.store(:session, "progress", json.encode(Progress { number: 4, planes: forged }))
+  tab.reload()
+  expect tab.is_visible("Cut 2 of 3") and tab.count(css(".face canvas")) == 1
+}
+
 test "random clicking never breaks the page, at any stage of a stone" {
   set_time_limit(180s)
   tab = open_still("/?stone=4")

@@ -10,6 +10,11 @@ pub const cell_count = side * side * side
 pub type Coordinate = Int where -reach <= it <= reach
 
 pub fn position(index: Size) -> (Coordinate, Coordinate, Coordinate) {
+  // Each cell has a place of its own, and the cells run along x, then y, then z.
+  claim if index < cell_count {
+    index == result.0 + reach + side * (result.1 + reach + side * (result.2 + reach))
+  }
+
   (index % side - reach, index / side % side - reach, index / (side * side) % side - reach)
 }
 
@@ -20,7 +25,13 @@ pub type Component = Int where -unit <= it <= unit
 pub data Direction { x: Component, y: Component, z: Component }
 pub Direction is Json
 
-// A direction divides the cube into layers that are one cell thick. Layer 0 holds the center.
+// Rounding its components changes a direction's length by less than 1. A saved one may have any
+// length, and then its layers aren't a cell thick.
+pub fn Direction.is_unit(self) -> Bool {
+  (unit - 1) * (unit - 1) <= @x * @x + @y * @y + @z * @z <= (unit + 1) * (unit + 1)
+}
+
+// A unit direction divides the cube into layers that are one cell thick. Layer 0 holds the center.
 pub const last_layer = 3 * reach
 pub type Layer = Int where -last_layer <= it <= last_layer
 
@@ -37,15 +48,64 @@ pub fn Plane.holds(self, index: Size) -> Bool { @normal.layer_of(index) == @laye
 
 // The same plane, as it's seen from the other side.
 pub fn Plane.flipped(self) -> Plane {
+  claim result.layer == -@layer
+  claim (result.normal.x, result.normal.y, result.normal.z) == (-@normal.x, -@normal.y, -@normal.z)
+
   Plane { normal: Direction { x: -@normal.x, y: -@normal.y, z: -@normal.z }, layer: -@layer }
 }
 
-// A plane holds just the cells whose centers are within half a cell of it.
+// A plane holds just the cells whose centers are within half a cell of it, from either side.
 pub proof fn planes_hold_the_nearest_cells(plane: Plane, index: Size) {
   spec place = position(index)
-  spec along = plane.normal.x * place.0 + plane.normal.y * place.1 + plane.normal.z * place.2
-  claim plane.holds(index) == (-unit < 2 * (along - plane.layer * unit) < unit)
+  spec (x, y, z) = (plane.normal.x, plane.normal.y, plane.normal.z)
+  spec gap = x * place.0 + y * place.1 + z * place.2 - plane.layer * unit
+  spec length_squared = x * x + y * y + z * z
+  claim plane.holds(index) == (-unit < 2 * gap < unit)
   claim plane.holds(index) == plane.flipped().holds(index)
+
+  // The center's true distance is gap / length. It's held if that's up to 0.499 of a cell, and
+  // never if it's 0.501 or more.
+  claim if plane.normal.is_unit() and 1_000_000 * gap * gap <= 499 * 499 * length_squared {
+    plane.holds(index)
+  }
+
+  claim if plane.normal.is_unit() and 1_000_000 * gap * gap >= 501 * 501 * length_squared {
+    not plane.holds(index)
+  }
+
+  proof squares_keep_order(gap, 500)
+}
+
+// No cut bares a thick part of the stone. Of a cell and the three that are two steps from it along
+// the axes, a plane always leaves one out.
+pub proof fn planes_are_thin(plane: Plane, index: Size) {
+  spec place = position(index)
+  spec has_room = index < cell_count and max(place.0, max(place.1, place.2)) <= reach - 2
+  claim if plane.normal.is_unit() and has_room {
+    not [0, 1, side, side * side].all(step => plane.holds(index + 2 * step))
+  }
+
+  if not has_room or not [0, 1, side, side * side].all(step => plane.holds(index + 2 * step)) {
+    return
+  }
+
+  prove position(index + 2) == (place.0 + 2, place.1, place.2)
+  prove position(index + 2 * side) == (place.0, place.1 + 2, place.2)
+  prove position(index + 2 * side * side) == (place.0, place.1, place.2 + 2)
+  prove plane.normal.x.abs() <= 500
+  prove plane.normal.y.abs() <= 500
+  prove plane.normal.z.abs() <= 500
+  proof squares_keep_order(plane.normal.x, 500)
+  proof squares_keep_order(plane.normal.y, 500)
+  proof squares_keep_order(plane.normal.z, 500)
+}
+
+proof fn squares_keep_order(number: Int, limit: Size) {
+  claim if -limit <= number <= limit {
+    number * number <= limit * limit
+  } else {
+    number * number >= (limit + 1) * (limit + 1)
+  }
 }
 
 expect position(0) == (-40, -40, -40) and position(cell_count / 2) == (0, 0, 0)

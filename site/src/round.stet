@@ -11,7 +11,7 @@ pub const smallest_face = 50
 
 pub data Cut { plane: Plane, face: Tally }
 
-pub type Refusal = no_cuts_left | already_cut | misses_stone
+pub type Refusal = no_cuts_left | not_a_plane | already_cut | misses_stone
 
 pub type Round {
   pub readonly stone: Frozen<Stone>,
@@ -29,6 +29,8 @@ pub type Round {
   claim if @estimate is not none { @cuts.size == cuts_allowed }
   claim every cut in @cuts { cut.face == @stone.face(cut.plane) }
   claim every cut in @cuts { smallest_face <= cut.face.cells <= @stone.whole.cells }
+  // Every face is one cell thick.
+  claim every cut in @cuts { cut.plane.normal.is_unit() }
   // Nobody spends two cuts on one plane, from either side of it.
   claim every later in 0..@cuts.size {
     every cut in @cuts[..later] {
@@ -50,7 +52,10 @@ pub fn Round.is_cut_at(self, plane: Plane) -> Bool {
 
 // Whether the rules allow a cut here. The claims use this, and the code makes its own tests.
 pub spec fn Round.allows(self, plane: Plane) -> Bool {
-  @cuts.size < cuts_allowed and not @is_cut_at(plane) and @stone.face(plane).cells >= smallest_face
+  @cuts.size < cuts_allowed
+    and plane.normal.is_unit()
+    and not @is_cut_at(plane)
+    and @stone.face(plane).cells >= smallest_face
 }
 
 pub fn Round.saw(edit self, plane: Plane) {
@@ -63,6 +68,7 @@ pub fn Round.saw(edit self, plane: Plane) {
   claim if fails { identical(self, old self) }
 
   if @cuts.size == cuts_allowed { fail Refusal.no_cuts_left }
+  if not plane.normal.is_unit() { fail Refusal.not_a_plane }
   if @is_cut_at(plane) { fail Refusal.already_cut }
   face = @stone.face(plane)
   if face.cells < smallest_face { fail Refusal.misses_stone }

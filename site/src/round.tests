@@ -1,3 +1,4 @@
+import ./grid { Direction }
 import ./samples { at_x, at_y, at_z, green_ended_block }
 
 test "the faces are weighed by their size, and compared with the whole" {
@@ -18,6 +19,14 @@ test "a cut that would be wasted is refused, and costs nothing" {
   expect round.saw(at_x(3).flipped()) fails Refusal.already_cut
   expect round.saw(at_x(11)) fails Refusal.misses_stone
   expect round.cuts.size == 1
+}
+
+test "a direction that's too short or too long is refused, since its face isn't a cell thick" {
+  var round = Round(green_ended_block())
+  (x, y, z) = each((0, 0, 0), (1, 0, 0), (0, 0, -999), (1001, 45, 0), (1001, -1001, 1001))
+  normal = Direction { x, y, z }
+  expect round.saw(Plane { normal, layer: 0 }) fails Refusal.not_a_plane
+  expect round.cuts.is_empty()
 }
 
 test "there are three cuts and then one estimate" {

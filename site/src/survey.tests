@@ -35,3 +35,4 @@ test "the report's advice is sound: evenly spaced cuts beat three through the mi
 }
 
 expect sellers_cut(green_ended_block()) is none
+expect List.filled_by(directions_tried, spread_direction).all(normal => normal.is_unit())
