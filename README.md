@@ -57,8 +57,8 @@ These hold for every stone and every order of moves. The claims are in site/src,
 - Growing the cells from a stone's number, and that a number gives the same stone each time.
 - Everything that's drawn or shown. Tests check that a cut goes where the saw's line showed, and that
   the jade is hidden until there's an estimate. They read back the report, the charts and the ledger.
-- That a face's picture is within half a point of its counted share. The picture is smoother than the
-  cells, so the edge of its green is moved by a fraction of a cell to match the count.
+- That a card's picture is within a tenth of a point of its counted share, on generated stones and
+  cuts. The picture is smoother than the cells, so the edge of its green is moved to match the count.
 - The ledger's averages, the seller's slice, reloads, two tabs at once, and a phone's screen.
 - That evenly spaced cuts beat three through the middle, on average. The report's other tips are
   rules of thumb.

@@ -53,7 +53,10 @@ pub fn face_color(boulder: Boulder, point: Vector, green_above: F64) -> Color {
   stained = vector(0.7, 0.45, 0.24).mix(rock, ramp(0.4, 2.3, depth + 0.6 * cloud + 0.3 * fleck))
   dull = vector(0.33, 0.26, 0.2).mix(stained, ramp(0.45, 0.9, depth + 0.2 * grain))
   green = jade_color(jade + 2.4 * cloud + 1.2 * fleck + 0.6 * grain - 1.5 * cotton)
-  dull.mix(green, ramp(-0.1, 0.1, jade)) * (1.0 + 0.04 * grain)
+
+  // The edge is smoothed a little on each side, but no pixel is left halfway between.
+  part = 0.4 * ramp(-0.1, 0.1, jade) + (if jade > 0.0 { 0.6 } else { 0.0 })
+  dull.mix(green, part) * (1.0 + 0.04 * grain)
 }
 
 // Jade is apple green at its edges, and darkens toward its heart.

@@ -4,12 +4,10 @@ import ./bench
 import ./canvas { show_pixels }
 import ./game
 import ./grid { Plane }
-import ./polish
+import ./polish { picture_width }
 import ./profile { Profile }
 import ./round { cuts_allowed }
 import ./tally { Share, percent_text }
-
-const picture_width = 420
 
 pub view Faces() {
   <ol class="faces" aria-label="The faces">
@@ -91,7 +89,7 @@ view OpenButton(plane: Plane, number: Int) {
 
 pub view FacePicture(plane: Plane, label: Str) {
   fn paint(element: HTMLCanvasElement) {
-    pixels = polish.paint_face(game.rough, game.face_at(plane), picture_width)
+    pixels = polish.paint_face(game.rough, game.face_at(plane))
     show_pixels(element, pixels, picture_width)
   }
 

@@ -1,4 +1,7 @@
+import json
 import test_tabs { BrowserTab, css }
+import ./attempt { Progress }
+import ./grid { Direction }
 import ./playing { estimate, open_still, slice_like_a_loaf }
 
 with test_tabs
@@ -33,6 +36,16 @@ test "each card has the picture of its own cut" {
   // The seller's face is small, so fewer of the points fall on it.
   (words, _) = tab.texts(css(".sellers strong"))[0].cut('.')
   expect (pictured_share(tab, css(".sellers canvas")) - (words.to_int() else 0)).abs() <= 6
+}
+
+// This cut is almost a diagonal of the grid. It counts 32.7%, though the plane itself is 40% green.
+test "a card is as green as its count, even where the cells and the plane differ most" {
+  set_time_limit(120s)
+  tab = open_still("/?stone=74")
+  slanting = Plane { normal: Direction { x: 709, y: 707, z: -15 }, layer: -7 }
+  tab.store(:session, "progress", json.encode(Progress { number: 74, planes: [slanting] }))
+  tab.reload()
+  expect (pictured_share(tab, css(".cut-1 canvas")) - 33).abs() <= 3
 }
 
 test "a chart has the other slices, and looking at them doesn't change the report" {
