@@ -28,6 +28,8 @@ pub Direction is Json
 // Rounding its components changes a direction's length by less than 1. A saved one may have any
 // length, and then its layers aren't a cell thick.
 pub fn Direction.is_unit(self) -> Bool {
+  claim result == (1000 * 1000 <= @x * @x + @y * @y + @z * @z <= 1002 * 1002)
+
   (unit - 1) * (unit - 1) <= @x * @x + @y * @y + @z * @z <= (unit + 1) * (unit + 1)
 }
 

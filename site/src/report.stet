@@ -37,6 +37,16 @@ pub fn Report.lesson(self) -> Lesson {
 
 // Whether two large errors hid each other, so that the estimate looks better than either.
 pub fn Report.errors_cancel(self) -> Bool {
+  claim if result {
+    (@reading_error() > 30 and @sampling_error() < -30)
+      or (@reading_error() < -30 and @sampling_error() > 30)
+  }
+
+  // A close estimate that came from two large errors is always called luck.
+  claim if @miss().abs() <= 30 and @reading_error().abs() > 30 and @sampling_error().abs() > 30 {
+    result
+  }
+
   smaller = min(@reading_error().abs(), @sampling_error().abs())
   smaller > tolerance and @miss().abs() < smaller
 }
@@ -50,5 +60,8 @@ pub proof fn blame_is_fair(report: Report, other_estimate: Percent) {
   claim if report.lesson() == :eye { misread_by > misled_by }
   claim if report.lesson() == :sampling { misled_by > misread_by }
   claim (report.lesson() == :nothing) == (misread_by <= 30 and misled_by <= 30)
+  claim (report.lesson() == :both)
+    == (min(misread_by, misled_by) > 30
+      and max(misread_by, misled_by) < 2 * min(misread_by, misled_by))
   claim Report { ..report, estimate: other_estimate }.sampling_error() == report.sampling_error()
 }

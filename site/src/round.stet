@@ -25,10 +25,10 @@ pub type Round {
     if old @estimate is not none { @estimate == old @estimate }
   }
   // There are three cuts before an estimate, and each shows what is really in the stone.
-  claim @cuts.size <= cuts_allowed
-  claim if @estimate is not none { @cuts.size == cuts_allowed }
+  claim @cuts.size <= 3
+  claim if @estimate is not none { @cuts.size == 3 }
   claim every cut in @cuts { cut.face == @stone.face(cut.plane) }
-  claim every cut in @cuts { smallest_face <= cut.face.cells <= @stone.whole.cells }
+  claim every cut in @cuts { 50 <= cut.face.cells <= @stone.whole.cells }
   // Every face is one cell thick.
   claim every cut in @cuts { cut.plane.normal.is_unit() }
   // Nobody spends two cuts on one plane, from either side of it.
@@ -46,26 +46,38 @@ pub fn Round.new(take stone: Stone) -> Round {
 
 pub fn Round.planes(self) -> List<Plane> { @cuts.map(cut => cut.plane) }
 
-pub fn Round.is_cut_at(self, plane: Plane) -> Bool {
+fn Round.is_cut_at(self, plane: Plane) -> Bool {
   @cuts.any(cut => cut.plane == plane or cut.plane == plane.flipped())
 }
 
-// Whether the rules allow a cut here. The claims use this, and the code makes its own tests.
+// The claims state the rules with numbers and tests of their own, so that a slip in one of the
+// code's isn't repeated in them.
+spec fn Round.repeats(self, plane: Plane) -> Bool {
+  any cut in @cuts { plane == cut.plane or plane.flipped() == cut.plane }
+}
+
 pub spec fn Round.allows(self, plane: Plane) -> Bool {
-  @cuts.size < cuts_allowed
+  @cuts.size < 3
     and plane.normal.is_unit()
-    and not @is_cut_at(plane)
-    and @stone.face(plane).cells >= smallest_face
+    and not @repeats(plane)
+    and @stone.face(plane).cells >= 50
 }
 
 pub fn Round.saw(edit self, plane: Plane) {
   claim succeeds == old @allows(plane)
+  claim @estimate == old @estimate
   claim if succeeds {
     @cuts == old @cuts + [Cut { plane, face: @stone.face(plane) }]
   }
 
   // A cut that's refused costs nothing.
   claim if fails { identical(self, old self) }
+
+  // The reason that's given is a true one.
+  claim if fails Refusal.no_cuts_left { @cuts.size == 3 }
+  claim if fails Refusal.not_a_plane { not plane.normal.is_unit() }
+  claim if fails Refusal.already_cut { @repeats(plane) }
+  claim if fails Refusal.misses_stone { @stone.face(plane).cells < 50 }
 
   if @cuts.size == cuts_allowed { fail Refusal.no_cuts_left }
   if not plane.normal.is_unit() { fail Refusal.not_a_plane }
@@ -77,7 +89,7 @@ pub fn Round.saw(edit self, plane: Plane) {
 
 // Returns false if it's too early for an estimate, or too late.
 pub fn Round.commit(edit self, estimate: Percent) -> Bool {
-  claim result == (old @cuts.size == cuts_allowed and old @estimate is none)
+  claim result == (old @cuts.size == 3 and old @estimate is none)
   claim if result { @estimate == some(estimate) } else { identical(self, old self) }
 
   if @cuts.size < cuts_allowed or @estimate is not none { return false }
@@ -121,5 +133,12 @@ pub proof fn report_is_true_to_the_counts(round: Round) {
       report.reading_error() * faces.cells
         - (10 * report.estimate * faces.cells - 1000 * faces.green)
     ).abs() < faces.cells
+  }
+
+  claim if round.report() is some(report) {
+    (
+      report.sampling_error() * faces.cells * whole.cells
+        - 1000 * (faces.green * whole.cells - whole.green * faces.cells)
+    ).abs() < faces.cells * whole.cells
   }
 }
