@@ -33,6 +33,13 @@ export fn quarry(number: StoneNumber) -> Boulder {
 }
 
 pub fn Boulder.stone(self) -> Stone {
+  // The cells are solid and green just where the fields that the pictures use say so.
+  claim result.cells.size == grid.cell_count
+  claim every index, cell in result.cells {
+    (cell == :air) == (@depth.in_cell(index) <= 0.0)
+      and (cell == :jade) == (cell != :air and @jade.in_cell(index) > 0.0)
+  }
+
   Stone(List.filled_by(grid.cell_count, index => {
     if @depth.in_cell(index) <= 0.0 { return Cell.air }
     if @jade.in_cell(index) > 0.0 { Cell.jade } else { Cell.rock }

@@ -13,7 +13,8 @@ pub fn Ledger.has(self, stone: StoneNumber) -> Bool { @entries.any(entry => entr
 
 // Only a first try counts, since after that the player has seen inside.
 pub fn Ledger.enter(edit self, entry: Entry) {
-  claim @entries == if old @has(entry.stone) { old @entries } else { old @entries + [entry] }
+  spec is_new = every earlier in old @entries { earlier.stone != entry.stone }
+  claim @entries == if is_new { old @entries + [entry] } else { old @entries }
 
   if not @has(entry.stone) { @entries.push(entry) }
 }
@@ -22,6 +23,11 @@ pub fn Ledger.enter(edit self, entry: Entry) {
 pub const recent_count = 10
 
 pub fn Ledger.recent(self) -> List<Report> {
+  claim result.size == min(10, @entries.size)
+  claim every back in 1..=result.size {
+    result[result.size - back] == @entries[@entries.size - back].report
+  }
+
   @entries[max(0, @entries.size - recent_count)..].map(entry => entry.report)
 }
 
@@ -30,7 +36,23 @@ pub data Average { size: Int, lean: Int }
 
 pub data Summary { reading: Average, sampling: Average }
 
+// Whether `mean` is within half a tenth of a point of `total / count`.
+spec fn is_mean(mean: Int, total: Int, count: Int) -> Bool {
+  2 * (mean * count - total).abs() <= count
+}
+
+spec fn Average.describes(self, errors: [Int]) -> Bool {
+  is_mean(@size, errors.sum(error => error.abs()), errors.size)
+    and is_mean(@lean, errors.sum(), errors.size)
+}
+
 pub fn Ledger.summary(self) -> Summary? {
+  claim (result is none) == @entries.is_empty()
+  claim if result is some(summary) {
+    summary.reading.describes(@recent().map(report => report.reading_error()))
+      and summary.sampling.describes(@recent().map(report => report.sampling_error()))
+  }
+
   reports = @recent()
   if reports.is_empty() { return none }
   Summary {

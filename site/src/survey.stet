@@ -7,6 +7,17 @@ import ./vector { vector }
 
 // Every cut that the saw would have taken in one direction, in order.
 pub fn cuts_along(stone: Stone, normal: Direction) -> List<Cut> {
+  claim every cut in result {
+    cut.plane.normal == normal and cut.face == stone.face(cut.plane) and cut.face.cells >= 50
+  }
+
+  claim every place in 1..result.size { result[place - 1].plane.layer < result[place].plane.layer }
+  claim every layer in -last_layer..=last_layer {
+    if stone.face(Plane { normal, layer }).cells >= 50 {
+      any cut in result { cut.plane.layer == layer }
+    }
+  }
+
   faces = stone.layers(normal)
   var cuts = List<Cut>()
   for layer in -last_layer..=last_layer {
@@ -24,6 +35,9 @@ const directions_tried = 12
 
 // The greenest of the large faces in a dozen directions, which is the one that a seller would show.
 pub fn sellers_cut(stone: Stone) -> Cut? {
+  // A seller may choose the face, but can't lie about it.
+  claim if result is some(cut) { cut.face == stone.face(cut.plane) and cut.face.cells >= 1000 }
+
   cuts =
     List.filled_by(directions_tried, spread_direction).flat_map(normal => cuts_along(stone, normal))
   cuts.filter(cut => cut.face.cells >= showy_face).max_by(cut => cut.face.share())
