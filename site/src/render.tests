@@ -48,3 +48,17 @@ test "an opened stone shows the cut's green on both of its halves" {
     expect (F64(pixel_count) / 7.06 / F64(counted.green)).is_near(1.0, 0.03)
   }
 }
+
+test "no green shows through the rind of an unopened stone, from any side" {
+  rough = boulder.quarry(each(1, 3, 4, 5, 7, 8))
+  for (across, down) in [(0.0, 0.0), (3.1, 0.0), (1.6, 0.0), (-1.6, 0.0), (0.0, 1.6), (0.0, -1.6)] {
+    turn = rolled(Quat.identity(), across, down)
+    var solid = 0
+    for pixel in picture(rough, Scene { turn }).chunks(4) {
+      solid += Int(pixel[3] == 255)
+      expect Int(pixel[1]) <= Int(pixel[0]) + 48
+    }
+
+    expect solid > 15_000
+  }
+}
