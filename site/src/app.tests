@@ -84,6 +84,43 @@ test "the jade is hidden until there's an estimate, and then the rind dissolves"
   expect green_places(tab) >= 5
 }
 
+// Stone 2 is 13% green and stone 5 is 49%, and they differ in size and habit.
+test "until the estimate, the page's words are the same whatever is in the stone" {
+  set_time_limit(120s)
+  (poor, rich) = (open_still("/?stone=2"), open_still("/?stone=5"))
+  for position in ["-20", "3", "25"] {
+    expect words(poor) == words(rich)
+    for tab in [poor, rich] {
+      tab.type("Slide the saw", position)
+      tab.click("Saw here")
+    }
+  }
+
+  expect words(poor) == words(rich) and poor.is_visible("Dissolve the rind")
+  for tab in [poor, rich] { estimate(tab, "28") }
+  expect words(poor) != words(rich)
+}
+
+// All that the page says, apart from which stone it is.
+fn words(tab: BrowserTab) -> Text {
+  tab.screen().replace(tab.texts(css(".stone-number"))[0], "").replace(tab.address(), "")
+}
+
+test "a stone that's put aside as its rind dissolves doesn't bare the next" {
+  set_time_limit(120s)
+  tab = open_still("/?stone=4")
+  slice_like_a_loaf(tab)
+  tab.set_reduced_motion(false)
+  tab.set_frame_rate(2)
+  estimate(tab, "28")
+  wait(4s)
+  expect green_places(tab) > 0 and tab.count(css(".sellers")) == 0
+  tab.click("Next stone")
+  wait(4s)
+  expect green_places(tab) == 0 and stage_color(tab, 0.5, 0.5).a == 255
+  expect tab.count(css(".sellers")) == 0
+}
+
 test "the help opens and closes without disturbing the stone" {
   set_time_limit(120s)
   tab = open_still("/?stone=4")

@@ -53,6 +53,13 @@ pub live shown = Scene {
   dissolved: @dissolved,
 }
 
+// Until there's an estimate, the rind stays on, and only the faces that were paid for are shown.
+tested claim if game.outcome is none { @dissolved == 0.0 and @viewed_planes == @finished_planes }
+
+tested claim if game.outcome is none and @opening is some(open) {
+  @finished_planes.any(plane => Sheet.of(plane) == open.face.cut)
+}
+
 pub fn roll(across: F64, down: F64) { line_up(scene.rolled(@turn, across, down), @saw_position) }
 
 pub fn slide_saw(position: saw.Position) { line_up(@turn, position) }
