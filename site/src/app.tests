@@ -42,6 +42,20 @@ test "a cut shows its face, and one that would be wasted is explained" {
   expect tab.count(css(".face canvas")) == 1
 }
 
+test "a cut is known again from its other side, and after a full turn" {
+  set_time_limit(120s)
+  tab = open_still("/?stone=4")
+  tab.press_in(css("#stage"), "up")
+  tab.type("Slide the saw", "9")
+  tab.click("Saw here")
+  for position in ["-9", "9"] {
+    for _ in 0..2 { tab.click("Quarter turn") }
+    tab.type("Slide the saw", position)
+    tab.click("Saw here")
+    expect tab.has_text(css(".refusal"), "You've already cut there.")
+  }
+}
+
 test "the stone is clamped while it's sawn, and then opens until it's touched" {
   set_time_limit(120s)
   tab = open_tab("/?stone=4")

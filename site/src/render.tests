@@ -1,5 +1,6 @@
 import extra/space { Quat }
 import ./boulder
+import ./grid { Direction, Plane }
 import ./polish
 import ./saw { Saw }
 import ./scene { Opening, rolled }
@@ -47,6 +48,25 @@ test "an opened stone shows the cut's green on both of its halves" {
   for pixel_count in green {
     expect (F64(pixel_count) / 7.06 / F64(counted.green)).is_near(1.0, 0.03)
   }
+}
+
+fn green_pixels(pixels: [u8]) -> F64 {
+  F64(
+    pixels.chunks(4).list().count(pixel => pixel[3] >= 128 and Int(pixel[1]) > Int(pixel[0]) + 48)
+  )
+}
+
+// Near a diagonal of the grid, matching the count moves the edge of the green a long way.
+test "an opened stone is as green as its card, even where the edge has been moved" {
+  rough = boulder.quarry(74)
+  plane = Plane { normal: Direction { x: 709, y: 707, z: -15 }, layer: -7 }
+  face = polish.face_of(rough, Sheet.of(plane), rough.stone().face(plane).share())
+  opening = Opening { face, amount: 1.0 }
+  staged = picture(rough, Scene { turn: opening.turn_from(Quat.identity()), opening })
+
+  // A cell covers 7.06 pixels of each half, and 29 of the card.
+  carded = green_pixels(polish.paint_face(rough, face)) / 29.0
+  expect (green_pixels(staged) / (2.0 * 7.06) / carded).is_near(1.0, 0.03)
 }
 
 test "no green shows through the rind of an unopened stone, from any side" {
