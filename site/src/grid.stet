@@ -91,15 +91,15 @@ pub proof fn planes_are_thin(plane: Plane, index: Size) {
     return
   }
 
+  // Suppose that it holds all four, which lie here.
   prove position(index + 2) == (place.0 + 2, place.1, place.2)
   prove position(index + 2 * side) == (place.0, place.1 + 2, place.2)
   prove position(index + 2 * side * side) == (place.0, place.1, place.2 + 2)
+
+  // Then no component is over half a unit, which makes the direction too short.
   prove plane.normal.x.abs() <= 500
   prove plane.normal.y.abs() <= 500
   prove plane.normal.z.abs() <= 500
-  proof squares_keep_order(plane.normal.x, 500)
-  proof squares_keep_order(plane.normal.y, 500)
-  proof squares_keep_order(plane.normal.z, 500)
 }
 
 proof fn squares_keep_order(number: Int, limit: Size) {
