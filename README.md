@@ -31,47 +31,75 @@ the choices made here.
 - Shares are rounded to a tenth of a percent before they're subtracted, so the figures add up as shown.
 - An error of up to three points is good. If both are larger, both need work, unless one is at
   least twice the other.
-- A cut is refused, at no cost, if it repeats a plane or would bare fewer than 50 cells.
-- A reload keeps that tab's cuts and estimate. Only the first estimate of a stone goes in the
-  ledger, which stays in the browser.
+- A cut is refused, at no cost, if it repeats a plane exactly or would bare fewer than 50 cells. So is
+  one whose direction isn't a unit long, which only a save that was edited by hand can have.
+- A reload keeps that tab's cuts and estimate, for the last stone that it cut. An edited save is
+  replayed up to the first move that's refused.
+- Only the first estimate of a stone goes in the ledger, which stays in the browser.
 
 ## What's proved
 
 These hold for every stone and every order of moves. The claims are in site/src, in the files named.
+They're about calls that return, so they don't rule out a panic. They stop at the values that the
+page is given: what it then draws or prints, and when it saves, is only tested.
 
-- A round's stone never changes, and no cut or estimate can be taken back (round.stet).
+- The number that names a stone, the boulder that's kept for drawing and the cells that are counted
+  always belong together, and a ledger entry is made from that stone's own truth (attempt.stet,
+  boulder.stet).
+- A round's stone never changes, and no move takes back a cut or an estimate (round.stet, attempt.stet).
+- Resuming from a save gives the same cuts and estimate that were saved. One stone's moves are never
+  made on another, and no save, however it's edited, gives a round that breaks these rules. Editing
+  or deleting a save can still give cuts back (attempt.stet).
 - The true share is an exact count of the green cells among all the stone's cells, rounded to the
-  nearest tenth of a percent. Each face is counted exactly too (stone.stet, grid.stet, tally.stet).
-- The reading error and the sampling error add up to the total miss. The miss and the reading error
-  are each within a tenth of a point of the exact fraction (report.stet, round.stet).
+  nearest tenth of a percent. Each face is counted exactly too (stone.stet, tally.stet).
+- A cut's face has the cells whose centers are within half a cell of it, give or take a thousandth
+  of a cell, and so is never a thick part of the stone (grid.stet, round.stet).
+- The reading error and the sampling error add up to the total miss. All three are within a tenth
+  of a point of the exact fractions (report.stet, round.stet).
 - There's no report without three different cuts and an estimate. A cut is refused only for the
-  reasons above, or because three have been made, and then changes nothing (round.stet).
+  reasons above, or because three have been made. It then changes nothing, and the reason that's
+  given is true (round.stet).
 - The estimate has no effect on the sampling error. The report's verdict never blames an error of
-  three points or less, never blames only the smaller one, and gives praise only when both are that
-  small (report.stet).
-- All the parallel faces in a direction add up to the whole stone (stone.stet).
-- Entering a stone in the ledger again changes nothing (ledger.stet).
+  three points or less, and never blames only the smaller one. It gives praise just when both are
+  that small, and blames both just when the rule above says so (report.stet).
+- All the parallel faces in a direction add up to the whole stone (stone.stet). The list for a chart
+  has each of them that has 50 cells or more, in order, with its true count (survey.stet).
+- The seller's slice is a real face of at least 1,000 cells, with its true count. That there is one,
+  and that it's the greenest of those tried, is only tested (survey.stet).
+- A stone is added to the ledger just when it isn't there already. The averages are those of the
+  last ten entries, to the nearest tenth of a point (ledger.stet).
 
 ## What's only tested
 
-- Growing the cells from a stone's number, and that a number gives the same stone each time.
-- Everything that's drawn or shown. Tests check that a cut goes where the saw's line showed, and that
-  the jade is hidden until there's an estimate. They read back the report, the charts and the ledger.
+- Growing a boulder from its number. One stone of each habit is pinned cell for cell, so that a new
+  version can't change it unnoticed. Generated numbers give a stone of a fair size, with no green
+  on its outside.
+- That the saw's direction is always a unit long, and that a cut goes where the saw's line showed.
+- Everything that's drawn or shown. Tests read back the report, the charts and the ledger, and
+  compare a later stone with a fresh tab at its address.
+- That nothing is given away before the estimate. Two very different stones give the same words, and
+  no green shows through the rind. After each event of a page test, two `tested claim`s in bench.stet
+  check that the rind is on and that only real cuts are shown. The released page doesn't check them.
 - That a card's picture is within a tenth of a point of its counted share, on generated stones and
-  cuts. The picture is smoother than the cells, so the edge of its green is moved to match the count.
-- The ledger's averages, the seller's slice, reloads, two tabs at once, and a phone's screen.
+  cuts, and that the opened stone is about as green. A picture is smoother than the cells, so the
+  edge of its green is moved to match the count, usually by a fraction of a cell.
+- That each move is saved and each first estimate entered, two tabs at once, the ledger's verdict,
+  and a phone's screen.
 - That evenly spaced cuts beat three through the middle, on average. The report's other tips are
   rules of thumb.
 
-The cells lie on a grid. So a cut that's within about a degree of an exact diagonal can hold some 40%
-more or 30% fewer cells than its area suggests, and weighs that much more or less. Its count and
-the report are still exact.
+The cells lie on a grid, which shows in two kinds of cut. Their counts and the report are still exact.
+
+- One that's within about a degree of an exact diagonal can hold some 40% more or 30% fewer cells than
+  its area suggests, and weighs that much more or less. Its cells can also be several points greener
+  or duller than the plane itself, so its picture's green is moved by as much as two cells or so.
+- One that only grazes the rind can count 50 cells, and yet have a much smaller picture, or none.
 
 ## The code
 
 | In site/src | |
 |-|-|
-| The rules | grid, tally, stone, round, report, survey, ledger, wording |
+| The rules | grid, tally, stone, round, attempt, report, survey, ledger, wording |
 | Growing a boulder | boulder, deposit, field, noise, vector |
 | Painting, by rays in Wasm, onto a 2D canvas | scene, sheet, piece, ray, saw, colors, ghost, render, polish, painter, canvas |
 | The state | game, bench, records, motion |
