@@ -26,6 +26,11 @@ test "a boulder fits in the grid, is partly green, and shows no green outside" {
   expect_playable(quarry(each(1, 2, 3, 4, 5, 6, 99_999)).stone())
 }
 
+// These were found by growing all 99,999 stones.
+test "so do the smallest, the largest, the dullest and the greenest" {
+  expect_playable(quarry(each(51_810, 13_411, 16_831, 68_559)).stone())
+}
+
 test "so does a boulder with any other number" (number: StoneNumber) {
   set_time_limit(300s)
   expect_playable(quarry(number).stone())
