@@ -3,11 +3,12 @@ import test_tabs { BrowserTab, css }
 import ./attempt { Progress }
 import ./grid { Direction }
 import ./playing { estimate, open_still, slice_like_a_loaf }
+import ./tally { Tally }
 
 with test_tabs
 
-// The green share of a face's picture in percent, from points that are spread evenly over it.
-fn pictured_share(tab: BrowserTab, target: Str) -> Int {
+// Counts a face's picture at points that are spread evenly over it.
+fn pictured(tab: BrowserTab, target: Str) -> Tally {
   size = tab.bounding_box(target).width - 4.0
   var green = 0, solid = 0
   for place in 0..233 {
@@ -17,7 +18,13 @@ fn pictured_share(tab: BrowserTab, target: Str) -> Int {
     green += Int(color.a > 127 and color.g > color.r + 48)
   }
 
-  100 * green / solid
+  Tally { green, cells: solid }
+}
+
+// The green share of a face's picture in percent.
+fn pictured_share(tab: BrowserTab, target: Str) -> Int {
+  seen = pictured(tab, target)
+  100 * seen.green / seen.cells
 }
 
 // Stone 7's three faces are 15%, 44% and 10% green.
@@ -46,6 +53,26 @@ test "a card is as green as its count, even where the cells and the plane differ
   tab.store(:session, "progress", json.encode(Progress { number: 74, planes: [slanting] }))
   tab.reload()
   expect (pictured_share(tab, css(".cut-1 canvas")) - 33).abs() <= 3
+}
+
+// The drag aims the saw along a diagonal of the grid, where some layers hold twice as many cells as
+// their neighbors.
+test "a player who reads the three cards rightly isn't told that her eye needs work" {
+  set_time_limit(120s)
+  tab = open_still("/?stone=58")
+  tab.point_at(css("#stage"), 200.0, 200.0)
+  tab.pointer_down()
+  tab.point_at(css("#stage"), 200.0 + 0.1003 * tab.bounding_box(css("#stage")).width, 200.0)
+  tab.pointer_up()
+  var seen = Tally {}
+  for place, position in ["-29", "-24", "16"] {
+    tab.type("Slide the saw", position)
+    tab.click("Saw here")
+    seen = seen.plus(pictured(tab, css(".cut-{place + 1} canvas")))
+  }
+
+  estimate(tab, "{(seen.share() + 5) / 10}")
+  expect tab.texts(css(".panel h2")) == ["Your sampling needs the work"]
 }
 
 test "a chart has the other slices, and looking at them doesn't change the report" {
