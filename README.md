@@ -26,6 +26,8 @@ the choices made here.
 - A stone is about 140,000 cells, each green or not. The rind counts as stone.
 - A face is the cells whose centers are within half a cell of the cut. The three faces' cells are
   counted together, so a large face weighs more, and a cell where two cuts cross counts on both.
+- Along a diagonal of the cells' grid, a face would count for much more or less than its size. So for
+  about one aim in thirty, the saw strays from its line, by less than three degrees.
 - **Sampling error** is the faces' share less the stone's. **Reading error** is the estimate less
   the faces' share, so shading an estimate on purpose counts as reading.
 - Shares are rounded to a tenth of a percent before they're subtracted, so the figures add up as shown.
@@ -74,7 +76,9 @@ page is given: what it then draws or prints, and when it saves, is only tested.
 - Growing a boulder from its number. One stone of each habit is pinned cell for cell, so that a new
   version can't change it unnoticed. Generated numbers give a stone of a fair size, with no green
   on its outside. One run over all 99,999 found 108,484 to 175,693 cells, from 4.7% to 70.6% green.
-- That the saw's direction is always a unit long, and that a cut goes where the saw's line showed.
+- That the saw's direction is always a unit long, and that a cut goes where the saw's line showed, or
+  strays no further than the rule above says.
+- That a perfect eye is never blamed, on three parallel faces of 500 cells or more.
 - Everything that's drawn or shown. Tests read back the report, the charts and the ledger, and
   compare a later stone with a fresh tab at its address.
 - That nothing is given away before the estimate. Two very different stones give the same words, and
@@ -88,18 +92,16 @@ page is given: what it then draws or prints, and when it saves, is only tested.
 - That evenly spaced cuts beat three through the middle, on average. The report's other tips are
   rules of thumb.
 
-The cells lie on a grid, which shows in two kinds of cut. Their counts and the report are still exact.
+The cells lie on a grid, which shows in the smallest faces. Their counts are still exact.
 
-- One that's within about a degree of an exact diagonal can hold some 40% more or 30% fewer cells than
-  its area suggests, and weighs that much more or less. Its cells can also be several points greener
-  or duller than the plane itself, so its picture's green is moved by as much as two cells or so.
-- One that only grazes the rind can count 50 cells, and yet have a much smaller picture, or none.
+- If all three faces are under 500 cells or so, the cards together can be three points from the count.
+- A cut that only grazes the rind can count 50 cells, and yet have a much smaller picture, or none.
 
 ## The code
 
 | In site/src | |
 |-|-|
-| The rules | grid, tally, stone, round, attempt, report, survey, ledger, wording |
+| The rules | grid, grain, tally, stone, round, attempt, report, survey, ledger, wording |
 | Growing a boulder | boulder, deposit, field, noise, vector |
 | Painting, by rays in Wasm, onto a 2D canvas | scene, sheet, piece, ray, saw, colors, ghost, render, polish, painter, canvas |
 | The state | game, bench, records, motion |

@@ -1,5 +1,6 @@
 // The saw. It keeps its direction on the stage and only slides, while the stone is turned under it.
 import ./colors { Color, Paint }
+import ./grain
 import ./grid { Plane }
 import ./sheet
 import ./scene { Turn }
@@ -17,7 +18,8 @@ const laser: Color = vector(1.0, 0.97, 0.88)
 
 // Where the blade would go through a stone that's turned this way.
 pub fn plane(turn: Turn, position: Position) -> Plane {
-  sheet.nearest_plane(turn.inverse().rotate(axle), position)
+  aimed = sheet.nearest_plane(turn.inverse().rotate(axle), position)
+  Plane { ..aimed, normal: grain.steer_clear(aimed.normal) }
 }
 
 // Until it plunges, the blade is only a glassy disc that shows where it will go.

@@ -37,6 +37,15 @@ fn turn_near_a_slope(seed: u32) -> Turn {
   turn_about(aim.cross(axle), aim.cross(axle).length().atan2(aim.dot(axle)))
 }
 
+test "the saw strays less than three degrees from its aim, and alike from either side" (seed: u32) {
+  set_time_limit(300s)
+  turn = turn_near_a_slope(seed)
+  cut = plane(turn, 9)
+  expect cut.normal.is_unit() and cut.layer == 9
+  expect (turn.rotate(Sheet.of(cut).normal) - axle).length() < 3.0.to_radians()
+  expect plane(turn_about(forward, 180.0.to_radians()).times(turn), -9) == cut.flipped()
+}
+
 // How large a face looks, in no particular unit.
 fn area_of(rough: Boulder, cut: Sheet) -> F64 {
   (right, up) = cut.axes()
