@@ -2,7 +2,7 @@
 // some layers catch more of those than others. A face would then count for more or less than its
 // size, and the report would blame the player's eye. So the saw steers clear of the grain.
 import math { pi }
-import ./grid { Direction, Plane, last_layer }
+import ./grid { Direction, Plane, last_layer, side }
 import ./sheet { Sheet }
 
 // The direction itself if its layers are even, and otherwise one close by whose layers are.
@@ -38,10 +38,13 @@ const unevenness_allowed = 0.03
 
 fn has_even_layers(normal: Direction) -> Bool {
   var counts = List.filled(2 * last_layer + 1, 0)
-  for index in 0..grid.cell_count {
-    (x, y, z) = grid.position(index)
-    if x * x + y * y + z * z <= ball_radius * ball_radius {
-      counts[normal.layer_of(index) + last_layer] += 1
+  for z in -ball_radius..=ball_radius {
+    for y in -ball_radius..=ball_radius {
+      row_middle = grid.cell_count / 2 + side * (y + side * z)
+      for x in -ball_radius..=ball_radius {
+        if x * x + y * y + z * z > ball_radius * ball_radius { continue }
+        counts[normal.layer_of(row_middle + x) + last_layer] += 1
+      }
     }
   }
 

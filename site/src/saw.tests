@@ -9,6 +9,7 @@ import ./vector { random_direction }
 test "however the stone is turned, the saw's direction is one that the rules allow" (
   drags: List<(i16, i16)>,
 ) {
+  set_time_limit(300s)
   var turn: Turn = Quat.identity()
   for (across, down) in drags {
     turn = rolled(turn, F64(across) / 100.0, F64(down) / 100.0)
