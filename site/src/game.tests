@@ -44,6 +44,27 @@ test "a save is read as it was first written, so that an update loses no cuts" {
   expect tab.texts(css(".bars .amount")) == ["25.5%", "30.1%", "28.0%"]
 }
 
+// Back can bring a page out of the browser's cache just as it was left, and its slots then read
+// their keys again. The test browser has no such cache. So this writes what a later page would have
+// saved, and prompts the slot with a write to the same key in the shared area, which it hears.
+fn come_back_to(tab: BrowserTab, saved: Str) {
+  tab.store(:session, "progress", saved)
+  tab.store(:local, "progress", saved)
+}
+
+test "going back to an earlier page of the same stone gives no cut back" {
+  set_time_limit(120s)
+  tab = open_still("/?stone=4")
+  slice_like_a_loaf(tab)
+  estimate(tab, "28")
+  finished = tab.stored(:session, "progress") else ""
+  earlier = open_still("/?stone=4")
+  earlier.type("Slide the saw", "-20")
+  earlier.click("Saw here")
+  come_back_to(earlier, finished)
+  expect earlier.texts(css(".bars .amount")) == ["25.5%", "30.1%", "28.0%"]
+}
+
 test "an address that names no stone is given one" {
   set_time_limit(120s)
   tab = open_still(each("/", "/?stone=0", "/?stone=jade"))
