@@ -65,6 +65,46 @@ test "going back to an earlier page of the same stone gives no cut back" {
   expect earlier.texts(css(".bars .amount")) == ["25.5%", "30.1%", "28.0%"]
 }
 
+// The first few of a round's four moves.
+fn first_moves(count: Int) -> Progress {
+  three = [at_x(-9), at_x(2), at_x(17)]
+  Progress {
+    number: 4,
+    planes: three[..min(count, 3)].list(),
+    estimate: if count == 4 { 28 } else { none },
+  }
+}
+
+test "a page whose save has moved on shows what a reload would, whatever it had reached" {
+  set_time_limit(300s)
+  made = each(0..4)
+  tab = open_still("/?stone=4")
+  tab.store(:session, "progress", json.encode(first_moves(made)))
+  tab.reload()
+  come_back_to(tab, json.encode(first_moves(each(made + 1..5))))
+  wait(1s)
+  shown = tab.screen()
+  tab.reload()
+  wait(1s)
+  expect shown == tab.screen()
+}
+
+test "no other save takes a cut from an open page, or adds one to it" {
+  set_time_limit(120s)
+  tab = open_still("/?stone=4")
+  tab.store(:session, "progress", json.encode(first_moves(2)))
+  tab.reload()
+  shown = tab.screen()
+  for other in [
+    first_moves(1),
+    Progress { ..first_moves(4), number: 5 },
+    Progress { ..first_moves(4), planes: [at_x(-9), at_x(3), at_x(17)] },
+  ] {
+    come_back_to(tab, json.encode(other))
+    expect tab.screen() == shown and tab.is_visible("Cut 3 of 3")
+  }
+}
+
 test "an address that names no stone is given one" {
   set_time_limit(120s)
   tab = open_still(each("/", "/?stone=0", "/?stone=jade"))
