@@ -73,8 +73,33 @@ pub fn Attempt.progress(self) -> Progress {
   Progress { number: @number, planes: @round.planes(), estimate: @round.estimate }
 }
 
-// Saved moves go through the rules again, so those that were edited by hand can't break them.
-// It stops at the first that's refused.
+// Makes the saved moves that this try lacks, if the save goes on from where it stands. They go
+// through the rules again, so those that were edited by hand can't break them. It stops at the
+// first that's refused.
+pub fn Attempt.catch_up(edit self, saved: Progress) {
+  claim if saved.number != @number { identical(self, old self) }
+
+  // Catching up with a later stage of this try misses none of its moves.
+  claim every later: Attempt {
+    if later.number == @number
+        and saved == later.progress()
+        and later.round.planes().starts_with(old @round.planes())
+        and old @round.estimate is none {
+      @round.cuts == later.round.cuts and @round.estimate == later.round.estimate
+    }
+  }
+
+  if saved.number != @number or not saved.planes.starts_with(@round.planes()) { return }
+  for made in @round.cuts.size..saved.planes.size {
+    invariant @round.estimate == old @round.estimate
+    invariant @round.planes() == saved.planes[..made]
+
+    @saw(saved.planes[made]) catch _ { return }
+  }
+
+  if saved.estimate is some(estimate) { _ = @commit(estimate) }
+}
+
 pub fn Attempt.resumed(wanted: StoneNumber, saved: Progress?) -> Attempt {
   claim result.number == wanted
 
@@ -89,16 +114,7 @@ pub fn Attempt.resumed(wanted: StoneNumber, saved: Progress?) -> Attempt {
   }
 
   var attempt = Attempt(wanted)
-  moves = saved else return attempt
-  if moves.number != wanted { return attempt }
-  for made, plane in moves.planes {
-    invariant attempt.number == wanted and attempt.round.estimate is none
-    invariant attempt.round.planes() == moves.planes[..made]
-
-    attempt.saw(plane) catch _ { return attempt }
-  }
-
-  if moves.estimate is some(estimate) { _ = attempt.commit(estimate) }
+  if saved is some(moves) { attempt.catch_up(moves) }
   attempt
 }
 

@@ -13,7 +13,8 @@ import ./survey
 import ./tally { Tally }
 
 // Each tab keeps its own, so that a reload loses no cuts and gives none back.
-live progress = storage.slot<Progress?>("progress", none, area: :session)
+live progress =
+  storage.slot<Progress?>("progress", none, area: :session, on.outside_change: catch_up())
 
 var current = Attempt.resumed(number_in_address() else random_number(), @progress.value)
 
@@ -58,6 +59,12 @@ task name_the_stone {
   restart on @number
 
   router.replace("?stone={@number}")
+}
+
+// Back can restore this page as it was left, after a later one in the tab has gone on with its
+// stone.
+fn catch_up() {
+  if @progress.value is some(saved) { @current.catch_up(saved) }
 }
 
 fn save() { @progress.set(@current.progress()) }
