@@ -259,3 +259,16 @@ test "a drag or an arrow key brings the front of the stone round to that side" {
   // The blade stands at 16.26 degrees, and the key adds 15.
   expect normals(tab) == [(856, 0, 519)]
 }
+
+// A browser's menu takes the release of the button that opened it, so the page never hears of that.
+test "the stone doesn't follow the mouse after the browser's menu has opened over it" {
+  set_time_limit(120s)
+  tab = open_still("/?stone=4")
+  tab.point_at(css("#stage"), 200.0, 200.0)
+  tab.pointer_down()
+  tab.fire_event(css("#stage"), "contextmenu")
+  tab.point_at(css("#stage"), 300.0, 240.0)
+  tab.pointer_up()
+  tab.click("Saw here")
+  expect normals(tab) == [(961, 0, 280)]
+}
