@@ -15,7 +15,7 @@ pub view Stage() {
     aria-label="The stone. Drag it or use the arrow keys to turn it."
     key={game.number}
     on.mount={await painter.keep_painted(element)}
-    on.pointerdown={@pointers.press(event)}
+    on.pointerdown={if event.button == 0 { @pointers.press(event) }}
     on.pointermove={
       if @pointers.move(event) is some(motion) {
         bench.roll(motion.dx * 5.0 / event.width, motion.dy * 5.0 / event.width)
@@ -23,6 +23,8 @@ pub view Stage() {
     }
     on.pointerup={@pointers.lift(event)}
     on.pointercancel={@pointers.cancel(event)}
+    // Ctrl and the main button can open the browser's menu too, which then takes the release.
+    on.contextmenu={if not event.touch { @pointers = gestures.Pointers.new() }}
     on.keydown={turn_by_key(event)}
   ></canvas>
 }
