@@ -113,6 +113,18 @@ test "an address that names no stone is given one" {
   expect tab.is_visible("Stone no. {named}")
 }
 
+test "the address still names the stone after going back over a fragment" {
+  set_time_limit(120s)
+  tab = open_still("/?stone=4")
+  tab.visit("/?stone=4#top")
+  tab.click("New stone")
+  named = tab.address()
+  tab.back()
+  expect tab.texts(css(".stone-number"))
+    == ["Stone no. {tab.address().strip_prefix("/?stone=") else ""}"]
+  expect tab.address() == named
+}
+
 test "the next stone starts afresh, with its rind on" {
   set_time_limit(120s)
   tab = open_still("/?stone=4")
