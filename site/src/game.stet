@@ -55,6 +55,8 @@ pub fn take_another() {
 }
 
 // The address always names the stone, so that it can be reloaded or sent to a friend.
+tested claim number_in_address() == some(@number)
+
 task name_the_stone {
   restart on @number
 
