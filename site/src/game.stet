@@ -58,7 +58,7 @@ pub fn take_another() {
 tested claim number_in_address() == some(@number)
 
 task name_the_stone {
-  restart on @number
+  restart on @number, number_in_address()
 
   router.replace("?stone={@number}")
 }
