@@ -3,8 +3,8 @@ import ./boulder
 import ./grid { Direction, Plane }
 import ./polish
 import ./saw { Saw }
-import ./scene { Opening, rolled }
-import ./sheet { Sheet }
+import ./scene { Opening, Turn, rolled }
+import ./sheet { Face, Sheet }
 
 const width = 414
 
@@ -81,4 +81,21 @@ test "no green shows through the rind of an unopened stone, from any side" {
 
     expect solid > 15_000
   }
+}
+
+// Whether any of the stone reaches the edge of the stage, where the rest of it would be cut off.
+fn touches_the_edge(rough: Boulder, turn: Turn, position: saw.Position) -> Bool {
+  face = Face { cut: Sheet.of(saw.plane(turn, position)), green_above: 0.0 }
+  opening = Opening { face, amount: 1.0 }
+  shown = Scene { turn: opening.turn_from(turn), opening }
+  rows = paint_rows(rough, shown, Rows { width: 138, first: 0, stride: 1 })
+  for place, pixel in rows.chunks(4) {
+    if pixel[3] > 0 and (place % 138 is 0 | 137 or place / 138 is 0 | 91) { return true }
+  }
+
+  false
+}
+
+test "a stone that's opened near its end isn't cropped, as if it had been cut again" {
+  expect not touches_the_edge(boulder.quarry(4), Quat.identity(), 25)
 }
