@@ -1,5 +1,5 @@
 import extra/space { Quat }
-import ./boulder
+import ./boulder { StoneNumber }
 import ./grid { Direction, Plane }
 import ./polish
 import ./saw { Saw }
@@ -98,4 +98,15 @@ fn touches_the_edge(rough: Boulder, turn: Turn, position: saw.Position) -> Bool 
 
 test "a stone that's opened near its end isn't cropped, as if it had been cut again" {
   expect not touches_the_edge(boulder.quarry(4), Quat.identity(), 25)
+}
+
+test "any stone stays on the stage, wherever it's opened" (
+  number: StoneNumber,
+  across: i8,
+  down: i8,
+  position: saw.Position,
+) {
+  set_time_limit(300s)
+  turn = rolled(Quat.identity(), F64(across) / 40.0, F64(down) / 40.0)
+  expect not touches_the_edge(boulder.quarry(number), turn, position)
 }
