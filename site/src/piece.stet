@@ -30,11 +30,13 @@ pub fn pieces_of(scene: Scene) -> List<Piece> {
 fn half(turn: Turn, opening: Opening, side: F64) -> Piece {
   (cut, amount) = (opening.face.cut, opening.amount)
   (_, up) = cut.axes()
-  swing = turn_about(up, -side * widest_swing * amount)
+  angle = widest_swing * amount
+  swing = turn_about(up, -side * angle)
 
-  // The halves draw apart as they swing, so that their far edges stay close but never cross.
-  apart = 38.0 * (widest_swing * amount).sin()
-  face_center = cut.center() * (1.0 - amount) - cut.normal * (side * apart)
+  // The halves draw apart as they swing, so that their far edges stay close but never cross. It's
+  // the stone's center, and not the face's, that's this far out, so the larger half stays in view.
+  apart = 38.0 * angle.sin()
+  face_center = cut.center() * angle.cos() - cut.normal * (side * apart)
   middle = cut.center() - swing.inverse().rotate(face_center)
   own_cut = Sheet { normal: cut.normal * side, offset: cut.offset * side }
   Piece(turn.times(swing), middle, 1.0 + 0.1 * amount, own_cut)
