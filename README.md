@@ -18,6 +18,17 @@ The address names the stone, as in `?stone=4`, so a friend can try the same one.
 
 It's written in Stet, whose pages are experimental. This one has only been tried in Chromium.
 
+## Questions for the owner
+
+- **Should a tab remember every stone's cuts?** It keeps only the last stone that it cut. Cut stone 4
+  twice, cut stone 5, and open stone 4 again: its cuts are gone, and an estimate made after five faces
+  enters the ledger as a first try. A new tab does the same. Keeping them all would stop that, but
+  also stop a player from trying a stone again.
+- **Should *New stone* ask first?** One press drops a half-cut stone, and Back doesn't return to it.
+- **Should a cut that shows nothing be refused?** About one in 40,000 grazes the rind, counts 50 cells
+  or more, and is spent on a card that's blank or nearly so. On stone 98, press Down and then Right
+  twice, and saw at −31. Refusing it means judging a cut by its picture as well as its cells.
+
 ## The rules
 
 The brief doesn't say how faces are combined, or what a deliberate adjustment counts as. These are
@@ -35,8 +46,8 @@ the choices made here.
   least twice the other.
 - A cut is refused, at no cost, if it repeats a plane exactly or would bare fewer than 50 cells. So is
   one whose direction isn't a unit long, which only a save that was edited by hand can have.
-- A reload keeps that tab's cuts and estimate, for the last stone that it cut. An edited save is
-  replayed up to the first move that's refused.
+- A reload, or going Back, keeps that tab's cuts and estimate, for the last stone that it cut. An
+  edited save is replayed up to the first move that's refused.
 - Only the first estimate of a stone goes in the ledger, which stays in the browser.
 
 ## What's proved
@@ -49,9 +60,10 @@ page is given: what it then draws or prints, and when it saves, is only tested.
   always belong together, and a ledger entry is made from that stone's own truth (attempt.stet,
   boulder.stet).
 - A round's stone never changes, and no move takes back a cut or an estimate (round.stet, attempt.stet).
-- Resuming from a save gives the same cuts and estimate that were saved. One stone's moves are never
-  made on another, and no save, however it's edited, gives a round that breaks these rules. Editing
-  or deleting a save can still give cuts back (attempt.stet).
+- Resuming from a save, or catching up with a later one, gives the same cuts and estimate that were
+  saved. One stone's moves are never made on another, and no save, however it's edited, gives a round
+  that breaks these rules. Cuts still come back if their save is edited, deleted or replaced by
+  another stone's, or if the stone is opened in a new tab (attempt.stet).
 - The true share is an exact count of the green cells among all the stone's cells, rounded to the
   nearest tenth of a percent. Each face is counted exactly too (stone.stet, tally.stet).
 - A cut's face has the cells whose centers are within half a cell of it, give or take a thousandth
@@ -63,7 +75,8 @@ page is given: what it then draws or prints, and when it saves, is only tested.
   given is true (round.stet).
 - The estimate has no effect on the sampling error. The report's verdict never blames an error of
   three points or less, and never blames only the smaller one. It gives praise just when both are
-  that small, and blames both just when the rule above says so (report.stet).
+  that small, and blames both just when the rule above says so (report.stet). These errors are
+  measured from the counted cells. That the cards look like those counts is only tested.
 - All the parallel faces in a direction add up to the whole stone (stone.stet). The list for a chart
   has each of them that has 50 cells or more, in order, with its true count (survey.stet).
 - The seller's slice is a real face of at least 1,000 cells, with its true count. That there is one,
@@ -78,12 +91,14 @@ page is given: what it then draws or prints, and when it saves, is only tested.
   on its outside. One run over all 99,999 found 108,484 to 175,693 cells, from 4.7% to 70.6% green.
 - That the saw's direction is always a unit long, and that a cut goes where the saw's line showed, or
   strays no further than the rule above says.
-- That a perfect eye is never blamed, on three parallel faces of 500 cells or more.
+- That a perfect eye is never blamed, on three parallel faces of 500 cells or more. With smaller
+  faces, the cards together can be three points from the count.
 - Everything that's drawn or shown. Tests read back the report, the charts and the ledger, and
   compare a later stone with a fresh tab at its address.
-- That nothing is given away before the estimate. Two very different stones give the same words, and
-  no green shows through the rind. After each event of a page test, two `tested claim`s in bench.stet
-  check that the rind is on and that only real cuts are shown. The released page doesn't check them.
+- That nothing is given away before the estimate, but for the dull specks on the rind that mark jade
+  just beneath. Two very different stones give the same words, and no bright green shows through.
+- That the rind stays on, only real cuts are shown, and the address names the stone. `tested claim`s in
+  bench.stet and game.stet check these after each event of a page test, but not in the released page.
 - That a card's picture is within a tenth of a point of its counted share, on generated stones and
   cuts, and that the opened stone is about as green. A picture is smoother than the cells, so the
   edge of its green is moved to match the count, usually by a fraction of a cell.
@@ -91,11 +106,6 @@ page is given: what it then draws or prints, and when it saves, is only tested.
   and a phone's screen.
 - That evenly spaced cuts beat three through the middle, on average. The report's other tips are
   rules of thumb.
-
-The cells lie on a grid, which shows in the smallest faces. Their counts are still exact.
-
-- If all three faces are under 500 cells or so, the cards together can be three points from the count.
-- A cut that only grazes the rind can count 50 cells, and yet have a much smaller picture, or none.
 
 ## The code
 
