@@ -1,5 +1,5 @@
 import test_tabs { BrowserTab, css, open_tab, wait }
-import ./playing { estimate, open_still, slice_like_a_loaf, stage_color }
+import ./playing { estimate, open_still, saw_at, slice_like_a_loaf, stage_color }
 
 with test_tabs
 
@@ -40,6 +40,19 @@ test "a cut shows its face, and one that would be wasted is explained" {
   tab.click("Saw here")
   expect tab.has_text(css(".refusal"), "barely touch")
   expect tab.count(css(".face canvas")) == 1
+}
+
+test "a cut that only grazes the rind is refused at no cost" {
+  set_time_limit(120s)
+  tab = open_still("/?stone=98")
+  for key in ["down", "right", "right"] { tab.press_in(css("#stage"), key) }
+  saw_at(tab, -31)
+  expect tab.texts(css(".refusal"))
+    == ["The saw would barely touch the stone there. Slide it nearer to the middle."]
+  expect tab.is_visible("Cut 1 of 3")
+  for position in [-30, 0, 15] { saw_at(tab, position) }
+  estimate(tab, "28")
+  expect tab.texts(css(".cut-1 .count")) == ["0.0% 0 of 461 cells"]
 }
 
 test "a cut is known again from its other side, and after a full turn" {

@@ -9,12 +9,14 @@ pub fn open_still(address: Str) -> BrowserTab {
   tab
 }
 
+pub fn saw_at(tab: BrowserTab, position: Int) {
+  tab.type("Slide the saw", "{position}")
+  tab.click("Saw here")
+}
+
 // Makes three parallel cuts across the stone's length.
 pub fn slice_like_a_loaf(tab: BrowserTab) {
-  for position in ["-20", "3", "25"] {
-    tab.type("Slide the saw", position)
-    tab.click("Saw here")
-  }
+  for position in [-20, 3, 25] { saw_at(tab, position) }
 }
 
 pub fn estimate(tab: BrowserTab, percent: Str) {
