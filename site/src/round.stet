@@ -28,7 +28,7 @@ pub type Round {
   claim @cuts.size <= 3
   claim if @estimate is not none { @cuts.size == 3 }
   claim every cut in @cuts { cut.face == @stone.face(cut.plane) }
-  claim every cut in @cuts { 50 <= cut.face.cells <= @stone.whole.cells }
+  claim every cut in @cuts { 200 <= cut.face.cells <= @stone.whole.cells }
   // Every face is one cell thick.
   claim every cut in @cuts { cut.plane.normal.is_unit() }
   // Nobody spends two cuts on one plane, from either side of it.
@@ -60,7 +60,7 @@ pub spec fn Round.allows(self, plane: Plane) -> Bool {
   @cuts.size < 3
     and plane.normal.is_unit()
     and not @repeats(plane)
-    and @stone.face(plane).cells >= 50
+    and @stone.face(plane).cells >= 200
 }
 
 pub fn Round.saw(edit self, plane: Plane) {
@@ -77,7 +77,7 @@ pub fn Round.saw(edit self, plane: Plane) {
   claim if fails Refusal.no_cuts_left { @cuts.size == 3 }
   claim if fails Refusal.not_a_plane { not plane.normal.is_unit() }
   claim if fails Refusal.already_cut { @repeats(plane) }
-  claim if fails Refusal.misses_stone { @stone.face(plane).cells < 50 }
+  claim if fails Refusal.misses_stone { @stone.face(plane).cells < 200 }
 
   if @cuts.size == cuts_allowed { fail Refusal.no_cuts_left }
   if not plane.normal.is_unit() { fail Refusal.not_a_plane }

@@ -1,5 +1,6 @@
 import ./grid { Direction }
 import ./samples { at_x, at_y, at_z, green_ended_block }
+import ./stone { Cell }
 
 test "the faces are weighed by their size, and compared with the whole" {
   var round = Round(green_ended_block())
@@ -19,6 +20,19 @@ test "a cut that would be wasted is refused, and costs nothing" {
   expect round.saw(at_x(3).flipped()) fails Refusal.already_cut
   expect round.saw(at_x(11)) fails Refusal.misses_stone
   expect round.cuts.size == 1
+}
+
+test "a face of 199 cells is refused, and one of 200 is cut" {
+  // The grid's first cells all lie in its lowest layer.
+  size = each(199, 200)
+  cells = List.filled(size, Cell.rock) + List.filled(grid.cell_count - size, Cell.air)
+  var round = Round(Stone(cells))
+  if size == 199 {
+    expect round.saw(at_z(-40)) fails Refusal.misses_stone
+  } else {
+    round.saw(at_z(-40))
+    expect round.exposed().cells == 200
+  }
 }
 
 test "a direction that's too short or too long is refused, since its face isn't a cell thick" {
