@@ -25,9 +25,6 @@ It's written in Stet, whose pages are experimental. This one has only been tried
   enters the ledger as a first try. A new tab does the same. Keeping them all would stop that, but
   also stop a player from trying a stone again.
 - **Should *New stone* ask first?** One press drops a half-cut stone, and Back doesn't return to it.
-- **Should a cut that shows nothing be refused?** About one in 40,000 grazes the rind, counts 50 cells
-  or more, and is spent on a card that's blank or nearly so. On stone 98, press Down and then Right
-  twice, and saw at −31. Refusing it means judging a cut by its picture as well as its cells.
 
 ## The rules
 
@@ -44,8 +41,9 @@ the choices made here.
 - Shares are rounded to a tenth of a percent before they're subtracted, so the figures add up as shown.
 - An error of up to three points is good. If both are larger, both need work, unless one is at
   least twice the other.
-- A cut is refused, at no cost, if it repeats a plane exactly or would bare fewer than 50 cells. So is
+- A cut is refused, at no cost, if it repeats a plane exactly or would bare fewer than 200 cells. So is
   one whose direction isn't a unit long, which only a save that was edited by hand can have.
+  The charts show slices of 50 cells or more.
 - A reload, or going Back, keeps that tab's cuts and estimate, for the last stone that it cut. An
   edited save is replayed up to the first move that's refused.
 - Only the first estimate of a stone goes in the ledger, which stays in the browser.

@@ -1,6 +1,6 @@
 import json
 import test_tabs { BrowserTab, TestColor, css, wait }
-import ./playing { estimate, open_still, slice_like_a_loaf, stage_color }
+import ./playing { estimate, open_still, saw_at, slice_like_a_loaf, stage_color }
 import ./samples { at_x }
 import ./tally { percent_text }
 
@@ -42,6 +42,21 @@ test "a save is read as it was first written, so that an update loses no cuts" {
   tab.store(:session, "progress", `{"number":4,"estimate":28,"planes":[` + cuts.join(",") + "]}")
   tab.reload()
   expect tab.texts(css(".bars .amount")) == ["25.5%", "30.1%", "28.0%"]
+}
+
+// The save of a page that allowed smaller faces. After Down, Right and Right, stone 98 has one of 67
+// cells at -31.
+fn old_save_of_98(layers: [Int], estimate: Str = "null") -> Text {
+  cuts = layers.map(layer => `{"normal":{"x":692,"y":187,"z":699},"layer":` + "{layer}}")
+  `{"number":98,"estimate":` + estimate + `,"planes":[` + cuts.join(",") + "]}"
+}
+
+test "an old save resumes just before a cut that's now too small" {
+  set_time_limit(120s)
+  tab = open_still("/?stone=98")
+  tab.store(:session, "progress", old_save_of_98([0, -31]))
+  tab.reload()
+  expect tab.is_visible("Cut 2 of 3") and tab.count(css(".face canvas")) == 1
 }
 
 // Back can bring a page out of the browser's cache just as it was left, and its slots then read

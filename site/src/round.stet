@@ -7,7 +7,7 @@ import ./tally { Tally }
 pub const cuts_allowed = 3
 
 // A smaller face than this is only a chip of rind, and isn't worth a cut.
-pub const smallest_face = 50
+const smallest_face = 200
 
 pub data Cut { plane: Plane, face: Tally }
 

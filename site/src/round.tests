@@ -1,20 +1,20 @@
 import ./grid { Direction }
-import ./samples { at_x, at_y, at_z, green_ended_block }
+import ./samples { at_x, at_y, at_z, large_block }
 import ./stone { Cell }
 
 test "the faces are weighed by their size, and compared with the whole" {
-  var round = Round(green_ended_block())
+  var round = Round(large_block())
   for plane in [at_x(8), at_y(0), at_z(0)] { round.saw(plane) }
-  expect round.exposed() == Tally { green: 55 + 25 + 55, cells: 55 + 105 + 231 }
+  expect round.exposed() == Tally { green: 341 + 55 + 155, cells: 341 + 231 + 651 }
   expect round.report() is none
   expect round.commit(40)
 
-  // 135 of 391 is 34.5%, and 5 of 21 is 23.8%. The mean of the faces' shares would be 49.2%.
-  expect round.report() == some(Report { estimate: 40, faces: 345, truth: 238 })
+  // 551 of 1,223 is 45.1%, and 5 of 21 is 23.8%. The mean of the faces' shares would be 49.2%.
+  expect round.report() == some(Report { estimate: 40, faces: 451, truth: 238 })
 }
 
 test "a cut that would be wasted is refused, and costs nothing" {
-  var round = Round(green_ended_block())
+  var round = Round(large_block())
   round.saw(at_x(3))
   expect round.saw(at_x(3)) fails Refusal.already_cut
   expect round.saw(at_x(3).flipped()) fails Refusal.already_cut
@@ -36,7 +36,7 @@ test "a face of 199 cells is refused, and one of 200 is cut" {
 }
 
 test "a direction that's too short or too long is refused, since its face isn't a cell thick" {
-  var round = Round(green_ended_block())
+  var round = Round(large_block())
   (x, y, z) = each((0, 0, 0), (1, 0, 0), (0, 0, -999), (1001, 45, 0), (1001, -1001, 1001))
   normal = Direction { x, y, z }
   expect round.saw(Plane { normal, layer: 0 }) fails Refusal.not_a_plane
@@ -44,7 +44,7 @@ test "a direction that's too short or too long is refused, since its face isn't 
 }
 
 test "there are three cuts and then one estimate" {
-  var round = Round(green_ended_block())
+  var round = Round(large_block())
   round.saw(at_x(0))
   round.saw(at_x(1))
   expect not round.commit(10)

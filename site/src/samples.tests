@@ -4,10 +4,15 @@ import ./stone { Cell, Stone }
 
 // A block of 21 by 11 by 5 cells about the center. It's green where x is 6 or more, which is 5 of
 // its 21 layers.
-pub fn green_ended_block() -> Stone {
+pub fn green_ended_block() -> Stone { block(11, 5) }
+
+// The same, but 21 by 31 by 11, so that its faces are large enough to saw.
+pub fn large_block() -> Stone { block(31, 11) }
+
+fn block(height: Int, depth: Int) -> Stone {
   Stone(List.filled_by(grid.cell_count, index => {
     (x, y, z) = grid.position(index)
-    if x.abs() > 10 or y.abs() > 5 or z.abs() > 2 { return Cell.air }
+    if x.abs() > 10 or y.abs() > height / 2 or z.abs() > depth / 2 { return Cell.air }
     if x >= 6 { Cell.jade } else { Cell.rock }
   }))
 }

@@ -1,11 +1,14 @@
 // What other cuts would have shown, for the player to look at afterward.
 import ./grid { Direction, Plane, last_layer }
-import ./round { Cut, smallest_face }
+import ./round { Cut }
 import ./sheet
 import ./stone { Stone }
 import ./vector { vector }
 
-// Every cut that the saw would have taken in one direction, in order.
+// A chart goes further toward the stone's ends than the saw may.
+const smallest_slice = 50
+
+// The slices in one direction, in order.
 pub fn cuts_along(stone: Stone, normal: Direction) -> List<Cut> {
   claim every cut in result {
     cut.plane.normal == normal and cut.face == stone.face(cut.plane) and cut.face.cells >= 50
@@ -22,7 +25,7 @@ pub fn cuts_along(stone: Stone, normal: Direction) -> List<Cut> {
   var cuts = List<Cut>()
   for layer in -last_layer..=last_layer {
     face = faces[layer + last_layer]
-    if face.cells >= smallest_face { cuts.push(Cut { plane: Plane { normal, layer }, face }) }
+    if face.cells >= smallest_slice { cuts.push(Cut { plane: Plane { normal, layer }, face }) }
   }
 
   cuts
