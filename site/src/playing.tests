@@ -24,6 +24,14 @@ pub fn estimate(tab: BrowserTab, percent: Str) {
   tab.click("Dissolve the rind")
 }
 
+// The ledger's table, with six cells for each stone, and the latest stone first.
+pub fn ledger_cells(tab: BrowserTab) -> List<Text> {
+  tab.click("Ledger")
+  cells = tab.texts(css(".ledger tbody td"))
+  tab.press("escape")
+  cells
+}
+
 // `across` and `down` are fractions of the stage's size.
 pub fn stage_color(tab: BrowserTab, across: F64, down: F64) -> TestColor {
   box = tab.bounding_box(css("#stage"))
