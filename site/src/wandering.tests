@@ -1,0 +1,64 @@
+// A player wanders among tabs and stones, and the pages are compared with a plain model.
+import random
+import test_tabs { BrowserTab, css }
+import ./playing { estimate, ledger_cells, open_still, saw_at }
+
+with test_tabs
+
+data Played { cuts: Int = 0, estimate: Int? = none }
+
+data Seat { tab: BrowserTab, stone: Int }
+
+fn seat_at(stone: Int) -> Seat { Seat { tab: open_still("/?stone={stone}"), stone } }
+
+fn expect_shown(seat: Seat, played: Played) {
+  tab = seat.tab
+  expect tab.is_visible("Stone no. {seat.stone}")
+  expect tab.count(css(".face canvas")) == played.cuts
+  if played.estimate is some(percent) {
+    expect tab.texts(css(".bars .reading .amount")) == ["{percent}.0%"]
+  } else {
+    expect tab.is_visible(
+      if played.cuts == 3 { "Dissolve the rind" } else { "Cut {played.cuts + 1} of 3" }
+    )
+  }
+}
+
+test "no route gives a move back, and the ledger has just the first estimates" {
+  set_time_limit(600s)
+  var rng = random.new(each(1, 2, 3))
+  var seats = [seat_at(4), seat_at(4)]
+  var stones = Map<Int, Played>(), entries = List<(Text, Text)>()
+  for step in 0..20 {
+    edit seat = seats[rng.below(2)]
+    match rng.below(5) {
+      0 => seat.tab.reload()
+      1 => {
+        seat.stone = 4 + rng.below(2)
+        seat.tab.visit("/?stone={seat.stone}")
+      }
+      2 => {
+        seat.tab.close()
+        seat = seat_at(4 + rng.below(2))
+      }
+      else => {}
+    }
+
+    edit played = stones.get_or_insert(seat.stone, Played {})
+    expect_shown(seat, played)
+    if played.cuts < 3 {
+      saw_at(seat.tab, step - 10)
+      played.cuts += 1
+    } else if played.estimate is none {
+      estimate(seat.tab, "{step}")
+      played.estimate = step
+      entries.insert(0, ("No. {seat.stone}", "{step}%"))
+    }
+
+    for other in seats { expect_shown(other, stones.get(other.stone) else Played {}) }
+  }
+
+  cells = ledger_cells(seats[0].tab)
+  expect not entries.is_empty()
+  expect List.filled_by(cells.size / 6, row => (cells[6 * row], cells[6 * row + 2])) == entries
+}
