@@ -11,6 +11,8 @@ pub type Attempt {
   pub readonly number: StoneNumber,
   pub readonly rough: Frozen<Boulder>,
   pub readonly round: Round,
+  pub readonly retries: Size = 0,
+  pub readonly is_practice: Bool = false,
 }
   // The stone that's named is the one that's drawn, and the one that's counted.
   claim @rough.value == boulder.quarry(@number)
@@ -21,6 +23,9 @@ pub type Attempt {
   }
   claim every method {
     if old @round.estimate is not none { @round.estimate == old @round.estimate }
+  }
+  claim every method {
+    @retries == old @retries and @is_practice == old @is_practice
   }
 
 pub fn Attempt.new(number: StoneNumber) -> Attempt {
@@ -50,9 +55,9 @@ pub fn Attempt.commit(edit self, estimate: Percent) -> Bool {
   @round.commit(estimate)
 }
 
-// The line that this try earns in the ledger, once it's over.
+// The line that this try earns in the ledger, once it's over. Practice earns none.
 pub fn Attempt.entry(self) -> Entry? {
-  claim (result is none) == (@round.estimate is none)
+  claim (result is none) == (@round.estimate is none or @is_practice)
   claim if result is some(entry) {
     entry.stone == @number and some(entry.report) == @round.report()
   }
@@ -62,15 +67,29 @@ pub fn Attempt.entry(self) -> Entry? {
     if result is some(entry) { entry.report.truth == named.whole.share() }
   }
 
+  if @is_practice { return none }
   Entry { stone: @number, report: try @round.report() }
 }
 
-// What the player has done to a stone.
-pub data Progress { number: StoneNumber, planes: List<Plane> = [], estimate: Percent? = none }
-Progress is Json
+// What the player has done in a try. `retries` counts the times that its stone was started afresh.
+pub data Progress {
+  number: StoneNumber,
+  planes: List<Plane> = [],
+  estimate: Percent? = none,
+  retries: Size = 0,
+  is_practice: Bool = false,
+}
+
+pub Progress is Json
 
 pub fn Attempt.progress(self) -> Progress {
-  Progress { number: @number, planes: @round.planes(), estimate: @round.estimate }
+  Progress {
+    number: @number,
+    planes: @round.planes(),
+    estimate: @round.estimate,
+    retries: @retries,
+    is_practice: @is_practice,
+  }
 }
 
 // Makes the saved moves that this try lacks, if the save goes on from where it stands. They go
@@ -100,22 +119,27 @@ pub fn Attempt.catch_up(edit self, saved: Progress) {
   if saved.estimate is some(estimate) { _ = @commit(estimate) }
 }
 
-pub fn Attempt.resumed(wanted: StoneNumber, saved: Progress?) -> Attempt {
-  claim result.number == wanted
-
+pub fn Attempt.resumed(saved: Progress) -> Attempt {
   // One stone's moves are never made on another.
-  claim if saved?.number != some(wanted) { result.round.cuts.is_empty() }
+  claim result.number == saved.number and result.retries == saved.retries
+  claim if saved.is_practice { result.is_practice }
 
   // Resuming any attempt from its progress loses no move, and gives none back.
   claim every before: Attempt {
-    if before.number == wanted and saved == some(before.progress()) {
-      result.round.cuts == before.round.cuts and result.round.estimate == before.round.estimate
+    if saved == before.progress() {
+      result.round.cuts == before.round.cuts
+        and result.round.estimate == before.round.estimate
+        and result.is_practice == before.is_practice
     }
   }
 
-  var attempt = Attempt(wanted)
-  if saved is some(moves) { attempt.catch_up(moves) }
-  attempt
+  var attempt = Attempt(saved.number)
+  attempt.catch_up(saved)
+
+  // A refused cut is free, but the player has seen what any moves after it showed.
+  has_seen_more =
+    saved.planes.size > attempt.round.cuts.size + 1 or saved.estimate != attempt.round.estimate
+  Attempt { ..attempt, retries: saved.retries, is_practice: saved.is_practice or has_seen_more }
 }
 
 pub proof fn progress_reads_back(progress: Progress) {

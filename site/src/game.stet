@@ -16,7 +16,7 @@ import ./tally { Tally }
 live progress =
   storage.slot<Progress?>("progress", none, area: :session, on.outside_change: catch_up())
 
-var current = Attempt.resumed(number_in_address() else random_number(), @progress.value)
+var current = Attempt.resumed(saved_for(number_in_address() else random_number()))
 
 pub live number = @current.number
 pub live rough = @current.rough
@@ -67,6 +67,11 @@ task name_the_stone {
 // stone.
 fn catch_up() {
   if @progress.value is some(saved) { @current.catch_up(saved) }
+}
+
+fn saved_for(wanted: StoneNumber) -> Progress {
+  if @progress.value is some(saved) and saved.number == wanted { return saved }
+  Progress { number: wanted }
 }
 
 fn save() { @progress.set(@current.progress()) }

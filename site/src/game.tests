@@ -44,8 +44,8 @@ test "a save is read as it was first written, so that an update loses no cuts" {
   expect tab.texts(css(".bars .amount")) == ["25.5%", "30.1%", "28.0%"]
 }
 
-// The save of a page that allowed smaller faces. After Down, Right and Right, stone 98 has one of 67
-// cells at -31.
+// The save of a page that allowed smaller faces. After Down, Right and Right, stone 98 has one of
+// 67 cells at -31.
 fn old_save_of_98(layers: [Int], estimate: Str = "null") -> Text {
   cuts = layers.map(layer => `{"normal":{"x":692,"y":187,"z":699},"layer":` + "{layer}}")
   `{"number":98,"estimate":` + estimate + `,"planes":[` + cuts.join(",") + "]}"

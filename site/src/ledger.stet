@@ -6,17 +6,34 @@ import ./report { Lesson, Report, lesson_from }
 pub data Entry { stone: StoneNumber, report: Report }
 pub Entry is Json
 
-pub data Ledger { entries: List<Entry> = [] }
+// `cleared` has the stones whose entries have been cleared away.
+pub data Ledger { entries: List<Entry> = [], cleared: List<StoneNumber> = [] }
 pub Ledger is Json
 
-pub fn Ledger.has(self, stone: StoneNumber) -> Bool { @entries.any(entry => entry.stone == stone) }
+pub fn Ledger.estimated(self) -> List<StoneNumber> { @cleared + @entries.map(entry => entry.stone) }
+
+pub fn Ledger.has_estimated(self, stone: StoneNumber) -> Bool {
+  claim result == (@cleared.has(stone) or any entry in @entries { entry.stone == stone })
+
+  @estimated().has(stone)
+}
 
 // Only a first try counts, since after that the player has seen inside.
 pub fn Ledger.enter(edit self, entry: Entry) {
-  spec is_new = every earlier in old @entries { earlier.stone != entry.stone }
+  spec is_new = not (old @cleared).has(entry.stone)
+    and every earlier in old @entries { earlier.stone != entry.stone }
   claim @entries == if is_new { old @entries + [entry] } else { old @entries }
+  claim @cleared == old @cleared
 
-  if not @has(entry.stone) { @entries.push(entry) }
+  if not @has_estimated(entry.stone) { @entries.push(entry) }
+}
+
+pub fn Ledger.clear(edit self) {
+  claim @entries.is_empty()
+  claim every stone: StoneNumber { @has_estimated(stone) == (old self).has_estimated(stone) }
+
+  @cleared = @estimated()
+  @entries = []
 }
 
 // Older stones are left out of the averages, so that progress shows.

@@ -16,4 +16,15 @@ test "only the last ten stones are averaged" {
   expect ledger.summary()?.reading.size == 10
 }
 
+test "a stone that was cleared away isn't entered again" {
+  var ledger = Ledger {}
+  for stone in 1..=2 {
+    ledger.enter(entry(stone, 30, 200, 211))
+    ledger.clear()
+  }
+
+  for stone in 1..=3 { ledger.enter(entry(stone, 21, 200, 211)) }
+  expect ledger.entries == [entry(3, 21, 200, 211)]
+}
+
 expect Ledger {}.summary() is none

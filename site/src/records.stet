@@ -7,4 +7,4 @@ pub live kept = @slot.value
 
 pub fn enter(entry: Entry) { @slot.change(it => it.enter(entry)) }
 
-pub fn clear() { @slot.set(Ledger {}) }
+pub fn clear() { @slot.change(it => it.clear()) }

@@ -1,0 +1,68 @@
+// How a stone's saved progress is squared with the ledger, and with what other tabs have done.
+import ./attempt { Attempt, Progress }
+import ./grid { Plane }
+import ./ledger { Ledger }
+import ./round { cuts_allowed }
+
+// An unfinished try is practice if the ledger knows of an estimate, which must be an earlier try's.
+pub fn judged(progress: Progress, ledger: Ledger) -> Progress {
+  claim result == Progress { ..progress, is_practice: result.is_practice }
+  claim if progress.estimate is none and ledger.has_estimated(progress.number) {
+    result.is_practice
+  } else {
+    result == progress
+  }
+
+  is_repeat = progress.estimate is none and ledger.has_estimated(progress.number)
+  Progress { ..progress, is_practice: progress.is_practice or is_repeat }
+}
+
+// An old page's save doesn't say if it's practice. It is, unless it made the ledger's entry.
+pub fn taken_up(saved: Progress, ledger: Ledger) -> Progress {
+  attempt = Attempt.resumed(saved)
+  is_entered = attempt.entry() is some(entry) and ledger.entries.has(entry)
+  is_repeat = ledger.has_estimated(saved.number) and not is_entered
+  Progress { ..attempt.progress(), is_practice: attempt.is_practice or is_repeat }
+}
+
+spec fn has_cut(progress: Progress, plane: Plane) -> Bool {
+  any cut in progress.planes { cut == plane or cut == plane.flipped() }
+}
+
+// Joins what the browser has stored for a stone with what this tab holds. Each may have moves that
+// the other lacks, if a save failed, or if two tabs saved at the same moment.
+pub fn merged(stored: Progress, held: Progress) -> Progress {
+  claim if held.retries > stored.retries { result == held }
+  claim if held.retries < stored.retries { result == stored }
+
+  // Within one try, nothing is given back.
+  spec is_one_try = held.retries == stored.retries
+  claim if is_one_try {
+    result.number == stored.number and result.retries == stored.retries
+  }
+
+  claim if is_one_try and stored.planes.size <= 3 { result.planes.starts_with(stored.planes) }
+  claim if is_one_try {
+    result.estimate == if stored.estimate is none { held.estimate } else { stored.estimate }
+  }
+
+  claim if is_one_try and (stored.is_practice or held.is_practice) { result.is_practice }
+
+  // A try that still counts has every face that was seen in either tab.
+  claim if is_one_try and not result.is_practice {
+    every plane in stored.planes + held.planes { has_cut(result, plane) }
+  }
+
+  if held.retries > stored.retries { return held }
+  if held.retries < stored.retries { return stored }
+  unsaved = held.planes.filter(
+    plane => not stored.planes.has(plane) and not stored.planes.has(plane.flipped())
+  )
+  planes = stored.planes + unsaved
+  Progress {
+    ..stored,
+    planes: planes[..min(planes.size, cuts_allowed)].list(),
+    estimate: stored.estimate else held.estimate,
+    is_practice: stored.is_practice or held.is_practice or planes.size > cuts_allowed,
+  }
+}

@@ -1,0 +1,38 @@
+import ./grid { Layer }
+import ./ledger { Entry }
+import ./report { Percent }
+import ./samples { at_x }
+
+// Stone 4 has no cells at 40.
+fn moves(layers: [Layer], estimate: Percent? = none) -> Progress {
+  Progress { number: 4, planes: layers.map(at_x), estimate }
+}
+
+fn practice(progress: Progress) -> Progress { Progress { ..progress, is_practice: true } }
+
+test "two stages of one try merge into the later, which still counts" {
+  stages = [moves([]), moves([1]), moves([1, 2]), moves([1, 2, 3]), moves([1, 2, 3], estimate: 28)]
+  (stored, held) = (each(0..5), each(0..5))
+  expect merged(stages[stored], stages[held]) == stages[max(stored, held)]
+}
+
+test "cuts that were made apart are all spent, and more than three make the try practice" {
+  expect merged(moves([1, 2]), moves([1, 3])) == moves([1, 2, 3])
+  expect merged(moves([1]), Progress { number: 4, planes: [at_x(1).flipped()] }) == moves([1])
+  expect merged(moves([1, 2]), moves([3, 4])) == practice(moves([1, 2, 3]))
+}
+
+test "an old save is practice if another try made the ledger's entry" {
+  first = moves([1, 2, 3], estimate: 28)
+  ledger = Ledger { entries: [Attempt.resumed(first).entry() else panic("the try is over")] }
+  expect taken_up(first, ledger) == first
+  for later in [moves([1]), moves([1, 2, 3], estimate: 25)] {
+    expect taken_up(later, ledger) == practice(later) and taken_up(later, Ledger {}) == later
+  }
+}
+
+test "an old save's small cut is free, but getting a later move back makes it practice" {
+  expect taken_up(moves([1, 40]), Ledger {}) == moves([1])
+  expect taken_up(moves([1, 40, 3]), Ledger {}) == practice(moves([1]))
+  expect taken_up(moves([1, 2, 40], estimate: 28), Ledger {}) == practice(moves([1, 2]))
+}
