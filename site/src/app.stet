@@ -8,6 +8,7 @@ import ./game
 import ./masthead { Masthead }
 import ./reporting { ReportPanel }
 import ./round { cuts_allowed }
+import ./saves
 import ./sawing { SawPanel }
 import ./stage { Stage }
 
@@ -19,8 +20,15 @@ const config = site.Config {
 view Page() {
   <div class="workshop dark">
     <Masthead/>
+    if saves.has_failed {
+      <p class="unsaved" role="alert">
+        "This stone couldn't be saved on this device, so it can't go in your ledger."
+      </p>
+    }
     <main>
-      <section class="bench" aria-label="The bench"><Stage/><Captions/></section>
+      <section class="bench" aria-label="The bench">
+        <Stage key={bench.sitting}/><Captions/>
+      </section>
       <section class="panel" tabindex="-1"><Panel/></section>
       <Faces/>
     </main>
@@ -28,11 +36,15 @@ view Page() {
 }
 
 view Panel() {
+  if game.is_practice {
+    <p class="practice"><strong>"Practice"</strong>" This try doesn't go in your ledger."</p>
+  }
+
   if game.outcome is some(report) {
     <ReportPanel report={report} whole={game.whole} habit={game.rough.habit}/>
     <button class="primary" on.click={bench.next_stone()}>"Next stone"</button>
   } else if bench.finished_planes.size == cuts_allowed {
-    <EstimatePanel/>
+    <EstimatePanel key={bench.sitting}/>
   } else {
     <SawPanel/>
   }

@@ -80,7 +80,7 @@ pub data Progress {
   is_practice: Bool = false,
 }
 
-pub Progress is Json
+pub Progress is Json { is_saved = true }
 
 pub fn Attempt.progress(self) -> Progress {
   Progress {
@@ -95,7 +95,7 @@ pub fn Attempt.progress(self) -> Progress {
 // Makes the saved moves that this try lacks, if the save goes on from where it stands. They go
 // through the rules again, so those that were edited by hand can't break them. It stops at the
 // first that's refused.
-pub fn Attempt.catch_up(edit self, saved: Progress) {
+fn Attempt.catch_up(edit self, saved: Progress) {
   claim if saved.number != @number { identical(self, old self) }
 
   // Catching up with a later stage of this try misses none of its moves.

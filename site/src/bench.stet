@@ -83,26 +83,42 @@ fn line_up(new_turn: Turn, position: saw.Position) {
   (@turn, @saw_position, @refusal, @open_plane) = (new_turn, position, none, none)
 }
 
-pub action make_cut() {
-  skip if running
-
-  plane = saw.plane(@turn, @saw_position)
+pub fn make_cut() {
+  if @is_sawing { return }
+  (aimed, position) = (@turn, @saw_position)
+  plane = saw.plane(aimed, position)
   game.cut(plane) catch why {
     @refusal = why
     return
   }
 
-  (@plunge, @open_plane) = (0.0, none)
+  // Catching up with another tab may have moved the stone.
+  line_up(aimed, position)
+  lower_blade(plane)
+}
+
+action lower_blade(plane: Plane) {
+  restart if running
+
+  @plunge = 0.0
   await glide(1400ms, part => @plunge = part)
   (@plunge, @open_plane) = (none, plane)
 }
 
-pub fn next_stone() {
-  make_cut.stop()
+// How many times a stone has been set out. Whatever is keyed by this starts over each time.
+pub var sitting = 0
+
+// Clears away all that was on the bench, for the try that the game has just opened.
+pub fn set_out() {
+  lower_blade.stop()
   swivel.stop()
   (@plunge, @opening, @dissolved, @lag) = (none, none, 0.0, Quat.identity())
   @slid_layers = Map()
+  @sitting += 1
   line_up(Quat.identity(), 0)
+}
+
+pub fn next_stone() {
   game.take_another()
   Window.scroll_into_view("stage")
 }
@@ -119,7 +135,7 @@ pub fn open_at(plane: Plane?) {
 
 // Closes whichever cut is open, and then opens the one that's wanted.
 task swing {
-  restart on @open_plane, game.number
+  restart on @open_plane, @sitting
 
   if @opening is some(open) {
     await glide(400ms, part => @opening = Opening { ..open, amount: blend(open.amount, 0.0, part) })
@@ -134,6 +150,7 @@ task swing {
 // depth.
 task dissolve {
   run while game.outcome is not none
+  restart on @sitting
 
   @open_plane = none
   await next_draw()

@@ -2,7 +2,6 @@
 import ./bench
 import ./faces { FacePicture }
 import ./game
-import ./records
 import ./tally { percent_text }
 
 pub view Captions() {
@@ -12,8 +11,6 @@ pub view Captions() {
       " Drag it to look round the jade."
     </p>
     <SellersSlice/>
-  } else if game.outcome is none and records.kept.has_estimated(game.number) {
-    <p class="caption">"This stone is already in your ledger, so this try won't count."</p>
   } else if game.planes.is_empty() {
     <p class="caption">"Drag the stone to turn it."</p>
   }

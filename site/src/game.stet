@@ -2,23 +2,23 @@
 import router
 import storage
 import ./attempt { Attempt, Progress }
+import ./bench
 import ./boulder { StoneNumber }
 import ./grid { Direction, Plane }
 import ./polish
 import ./records
 import ./report { Percent }
 import ./round { Cut }
+import ./saves
 import ./sheet { Face, Sheet }
 import ./survey
 import ./tally { Tally }
+import ./tries
 
-// Each tab keeps its own, so that a reload loses no cuts and gives none back.
-live progress =
-  storage.slot<Progress?>("progress", none, area: :session, on.outside_change: catch_up())
-
-var current = Attempt.resumed(saved_for(number_in_address() else random_number()))
+var current = Attempt.resumed(latest(number_in_address() else random_number()))
 
 pub live number = @current.number
+pub live is_practice = @current.is_practice
 pub live rough = @current.rough
 pub live planes = @current.round.planes()
 pub live outcome = @current.round.report()
@@ -37,21 +37,52 @@ pub fn face_at(plane: Plane) -> Face {
   polish.face_of(@rough, Sheet.of(plane), if counted.cells == 0 { 0 } else { counted.share() })
 }
 
+// A tab may not have heard of another's move yet, so each move begins by catching up.
 pub fn cut(plane: Plane) {
+  catch_up()
   @current.saw(plane)
-  save()
+  saves.keep(@current.progress())
 }
 
 pub fn commit(estimate: Percent) {
-  if not @current.commit(estimate) { return }
-  save()
-  if @current.entry() is some(entry) { records.enter(entry) }
+  if catch_up() or not @current.commit(estimate) { return }
+  saves.keep(@current.progress())
+
+  // If the browser isn't keeping cuts, a reload may have given some back.
+  if not saves.has_failed and @current.entry() is some(entry) { records.enter(entry) }
 }
 
 pub fn take_another() {
   var next = @number
   while next == @number { next = random_number() }
-  @current = Attempt(next)
+  open(next)
+}
+
+fn latest(wanted: StoneNumber) -> Progress {
+  tries.judged(saves.find(wanted) else Progress { number: wanted }, records.kept)
+}
+
+// Puts a stone on the bench as it was left, in whichever tab. Returns false if it's there already.
+// Nothing else replaces the try, so the bench never shows one try with another's rind or cuts.
+fn open(wanted: StoneNumber) -> ignorable Bool {
+  if saves.find(wanted) is some(found) { saves.keep(found) }
+  progress = latest(wanted)
+  if progress == @current.progress() { return false }
+  @current = Attempt.resumed(progress)
+  bench.set_out()
+  true
+}
+
+// Returns true if the stone had moved on.
+fn catch_up() -> ignorable Bool { open(@number) }
+
+live other_tabs = storage.watch(saves.key_prefix, on.outside_change: catch_up())
+
+// A tab that's still on an earlier version of the page shares only its ledger.
+task follow_the_ledger {
+  restart on records.kept
+
+  catch_up()
 }
 
 // The address always names the stone, so that it can be reloaded or sent to a friend.
@@ -62,19 +93,6 @@ task name_the_stone {
 
   router.replace("?stone={@number}")
 }
-
-// Back can restore this page as it was left, after a later one in the tab has gone on with its
-// stone.
-fn catch_up() {
-  if @progress.value is some(saved) { @current.catch_up(saved) }
-}
-
-fn saved_for(wanted: StoneNumber) -> Progress {
-  if @progress.value is some(saved) and saved.number == wanted { return saved }
-  Progress { number: wanted }
-}
-
-fn save() { @progress.set(@current.progress()) }
 
 fn number_in_address() -> StoneNumber? { StoneNumber.of(try (try router.query("stone")).to_int()) }
 

@@ -59,25 +59,21 @@ test "an old save resumes just before a cut that's now too small" {
   expect tab.is_visible("Cut 2 of 3") and tab.count(css(".face canvas")) == 1
 }
 
-// Back can bring a page out of the browser's cache just as it was left, and its slots then read
-// their keys again. The test browser has no such cache. So this writes what a later page would have
-// saved, and prompts the slot with a write to the same key in the shared area, which it hears.
-fn come_back_to(tab: BrowserTab, saved: Str) {
-  tab.store(:session, "progress", saved)
-  tab.store(:local, "progress", saved)
+// Writes a stone's save, as another tab would.
+fn save_elsewhere(tab: BrowserTab, progress: Progress, is_heard: Bool = true) {
+  tab.store(:local, "stone/{progress.number}", json.encode(progress), is_heard: is_heard)
 }
 
-test "going back to an earlier page of the same stone gives no cut back" {
+test "a page that missed the end of its round gives no move back" {
   set_time_limit(120s)
   tab = open_still("/?stone=4")
-  slice_like_a_loaf(tab)
-  estimate(tab, "28")
-  finished = tab.stored(:session, "progress") else ""
-  earlier = open_still("/?stone=4")
-  earlier.type("Slide the saw", "-20")
-  earlier.click("Saw here")
-  come_back_to(earlier, finished)
-  expect earlier.texts(css(".bars .amount")) == ["25.5%", "30.1%", "28.0%"]
+  made = each(1, 3)
+  save_elsewhere(tab, first_moves(made))
+  save_elsewhere(tab, first_moves(4), is_heard: false)
+  if made == 1 { saw_at(tab, 5) } else { estimate(tab, "60") }
+  expect tab.texts(css(".bars .reading .amount")) == ["28.0%"]
+  tab.reload()
+  expect tab.texts(css(".bars .reading .amount")) == ["28.0%"]
 }
 
 // The first few of a round's four moves.
@@ -96,7 +92,7 @@ test "a page whose save has moved on shows what a reload would, whatever it had 
   tab = open_still("/?stone=4")
   tab.store(:session, "progress", json.encode(first_moves(made)))
   tab.reload()
-  come_back_to(tab, json.encode(first_moves(each(made + 1..5))))
+  save_elsewhere(tab, first_moves(each(made + 1..5)))
   wait(1s)
   shown = tab.screen()
   tab.reload()
@@ -104,20 +100,25 @@ test "a page whose save has moved on shows what a reload would, whatever it had 
   expect shown == tab.screen()
 }
 
-test "no other save takes a cut from an open page, or adds one to it" {
+test "neither an earlier save nor another stone's changes an open page" {
   set_time_limit(120s)
   tab = open_still("/?stone=4")
   tab.store(:session, "progress", json.encode(first_moves(2)))
   tab.reload()
   shown = tab.screen()
-  for other in [
-    first_moves(1),
-    Progress { ..first_moves(4), number: 5 },
-    Progress { ..first_moves(4), planes: [at_x(-9), at_x(3), at_x(17)] },
-  ] {
-    come_back_to(tab, json.encode(other))
+  for other in [first_moves(1), Progress { ..first_moves(4), number: 5 }] {
+    save_elsewhere(tab, other)
     expect tab.screen() == shown and tab.is_visible("Cut 3 of 3")
   }
+}
+
+test "if two tabs cut at the same moment, both cuts are spent" {
+  set_time_limit(120s)
+  tab = open_still("/?stone=4")
+  saw_at(tab, 5)
+  save_elsewhere(tab, first_moves(1))
+  expect tab.is_visible("Cut 3 of 3") and not tab.is_visible("Practice")
+  expect open_still("/?stone=4").is_visible("Cut 3 of 3")
 }
 
 test "an address that names no stone is given one" {
@@ -176,7 +177,7 @@ test "a later stone is drawn, counted and entered as the one that its number nam
   digits = tab.address().strip_prefix("/?stone=") else ""
   named = StoneNumber.of(digits.to_int() else 0) else panic("the address names a stone")
   expect tab.is_visible("Stone no. {named}")
-  friend = open_still(tab.address())
+  friend = open_still(tab.address(), browser: "friend")
   expect stage_colors(tab) == stage_colors(friend) and stage_colors(tab) != first_rind
 
   for player in [tab, friend] {
@@ -255,7 +256,8 @@ test "a double click doesn't also press the button that appears under it" {
 
 // The directions of the cuts that have been made, in the stone's own space.
 fn normals(tab: BrowserTab) -> List<(Int, Int, Int)> {
-  saved = json.decode<Progress>(tab.stored(:session, "progress") else "")
+  saved =
+    json.decode<Progress>(tab.stored(:local, tab.address().replace("/?stone=", "stone/")) else "")
   saved.planes.map(plane => (Int(plane.normal.x), Int(plane.normal.y), Int(plane.normal.z)))
 }
 

@@ -2,8 +2,8 @@
 import test_tabs { BrowserTab, TestColor, css, open_blank_tab }
 
 // Opens the page with its animations off, which are slow to paint.
-pub fn open_still(address: Str) -> BrowserTab {
-  tab = open_blank_tab()
+pub fn open_still(address: Str, browser: Str = "tab") -> BrowserTab {
+  tab = open_blank_tab(browser: browser)
   tab.set_reduced_motion(true)
   tab.visit(address)
   tab

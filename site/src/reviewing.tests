@@ -11,11 +11,9 @@ test "a stone goes in the ledger once, even if two tabs play it at the same time
   set_time_limit(120s)
   (first, second) = (open_still("/?stone=4"), open_still("/?stone=4"))
   slice_like_a_loaf(first)
-  slice_like_a_loaf(second)
-  expect not second.screen().contains("already in your ledger")
+  second.type("Percent green", "25")
   estimate(first, "28")
-  expect second.screen().contains("already in your ledger")
-  estimate(second, "25")
+  expect not second.is_visible("Dissolve the rind")
   second.click("Ledger")
   expect cells(second) == ["No. 4", "25.5%", "28%", "+4.6", "−2.1", "+2.5"]
 }

@@ -1,5 +1,5 @@
 import test_tabs { BrowserTab, css }
-import ./playing { estimate, ledger_cells, open_still, saw_at }
+import ./playing { estimate, ledger_cells, open_still, saw_at, slice_like_a_loaf }
 
 with test_tabs
 
@@ -47,4 +47,96 @@ test "two tabs share a stone's three cuts and its estimate" {
     expect figures(tab) == first_figures and ledger_cells(tab) == first_entry
     expect tab.texts(css(".count strong")) == ["18.3%", "32.1%", "40.8%"]
   }
+}
+
+test "a tab on another stone doesn't disturb a cut that's lined up" {
+  set_time_limit(120s)
+  (tab, other) = (open_still("/?stone=4"), open_still("/?stone=5"))
+  saw_at(tab, -20)
+  tab.type("Slide the saw", "3")
+  shown = tab.screen()
+  slice_like_a_loaf(other)
+  estimate(other, "30")
+  expect tab.screen() == shown
+}
+
+const old_ledger = `{"entries":[{"stone":4,"report":{"estimate":30,"faces":301,"truth":255}}]}`
+
+test "a stone in an old ledger is practice, even once that's cleared" {
+  set_time_limit(120s)
+  tab = open_still("/?stone=4")
+  expect not tab.is_visible("Practice")
+  tab.store(:local, "ledger", old_ledger)
+  expect tab.is_visible("Practice")
+  tab.reload()
+  expect tab.is_visible("Cut 1 of 3") and tab.is_visible("Practice")
+  expect ledger_cells(tab) == first_entry
+  tab.visit("/?stone=5")
+  clear_ledger(tab)
+  tab.visit("/?stone=4")
+  slice_like_a_loaf(tab)
+  estimate(tab, "26")
+  expect tab.is_visible("Practice") and ledger_cells(tab).is_empty()
+}
+
+fn clear_ledger(tab: BrowserTab) {
+  for label in ["Ledger", "Clear the ledger", "Clear it", "Close"] { tab.click(label) }
+}
+
+test "a tab's old save is taken up just if nothing is kept for its stone" {
+  set_time_limit(120s)
+  tab = open_still("/?stone=4")
+  is_kept = each(false, true)
+  if is_kept {
+    for position in [3, 25] { saw_at(tab, position) }
+  }
+
+  tab.store(
+    :session,
+    "progress",
+    `{"number":4,"planes":[{"normal":{"x":961,"y":0,"z":280},"layer":-20}]}`,
+  )
+  tab.visit("/?stone=5")
+  tab.close()
+  expect open_still("/?stone=4").is_visible(if is_kept { "Cut 3 of 3" } else { "Cut 2 of 3" })
+}
+
+test "a browser that won't store anything plays to the report, and says why it isn't entered" {
+  set_time_limit(120s)
+  tab = open_still("/?stone=4")
+  tab.set_storage_full(true)
+  slice_like_a_loaf(tab)
+  expect tab.has_text(css(".unsaved"), "couldn't be saved")
+  estimate(tab, "30")
+  expect figures(tab) == first_figures and ledger_cells(tab).is_empty()
+}
+
+test "a save that failed is made good by the next" {
+  set_time_limit(120s)
+  tab = open_still("/?stone=4")
+  saw_at(tab, -20)
+  tab.set_storage_full(true)
+  for position in [3, 25] { saw_at(tab, position) }
+  tab.set_storage_full(false)
+  estimate(tab, "30")
+  expect tab.count(css(".unsaved")) == 0
+  tab.reload()
+  expect figures(tab) == first_figures and ledger_cells(tab) == first_entry
+}
+
+test "a stone whose save is damaged can still be played" {
+  set_time_limit(120s)
+  tab = open_still("/?stone=4")
+  no_plane = `{"normal":{"x":0,"y":0,"z":0},"layer":0}`
+  damaged = each(
+    "jade",
+    `{"number":5}`,
+    `{"number":4,"estimate":9}`,
+    `{"number":4,"planes":[` + no_plane + "]}",
+  )
+  tab.store(:local, "stone/4", damaged)
+  tab.reload()
+  slice_like_a_loaf(tab)
+  estimate(tab, "30")
+  expect figures(tab) == first_figures
 }

@@ -2,7 +2,6 @@
 import browser
 import extra/gestures
 import ./bench
-import ./game
 import ./painter
 
 pub view Stage() {
@@ -13,7 +12,6 @@ pub view Stage() {
     tabindex="0"
     role="img"
     aria-label="The stone. Drag it or use the arrow keys to turn it."
-    key={game.number}
     on.mount={await painter.keep_painted(element)}
     on.pointerdown={if event.button == 0 { @pointers.press(event) }}
     on.pointermove={
