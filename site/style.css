@@ -92,6 +92,7 @@ main { display: grid; grid-template-columns: minmax(0, 1fr) 26rem; gap: 0.9rem }
 .panel .refusal:empty { margin-bottom: -0.75rem }
 .panel .refusal ~ .primary { margin-top: 0 }
 .turns button { flex: 1 }
+.onward { display: grid; grid-template-columns: 1fr auto; gap: 0.5rem; margin-top: auto }
 
 .estimate { flex: 1; display: flex; flex-direction: column; gap: 0.5rem; max-width: none }
 .estimate small { color: var(--faint); text-align: center }

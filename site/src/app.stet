@@ -42,7 +42,10 @@ view Panel() {
 
   if game.outcome is some(report) {
     <ReportPanel report={report} whole={game.whole} habit={game.rough.habit}/>
-    <button class="primary" on.click={bench.next_stone()}>"Next stone"</button>
+    <div class="onward">
+      <button class="primary" on.click={bench.next_stone()}>"Next stone"</button>
+      <button on.click={bench.try_again()}>"Try this stone again"</button>
+    </div>
   } else if bench.finished_planes.size == cuts_allowed {
     <EstimatePanel key={bench.sitting}/>
   } else {

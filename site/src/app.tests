@@ -1,5 +1,5 @@
 import test_tabs { BrowserTab, css, open_tab, wait }
-import ./playing { estimate, open_still, saw_at, slice_like_a_loaf, stage_color }
+import ./playing { estimate, green_places, open_still, saw_at, slice_like_a_loaf, stage_color }
 
 with test_tabs
 
@@ -91,12 +91,6 @@ test "the stone is clamped while it's sawn, and then opens until it's touched" {
   tab.click("Look closer at cut 1")
   wait(2s)
   expect stage_color(tab, 0.15, 0.5).a == 255
-}
-
-// How many of nine places across the stone are plainly green.
-fn green_places(tab: BrowserTab) -> Int {
-  colors = List.filled_by(9, place => stage_color(tab, 0.34 + 0.04 * F64(place), 0.45))
-  colors.count(color => color.a == 255 and color.g > color.r + 50)
 }
 
 test "the jade is hidden until there's an estimate, and then the rind dissolves" {

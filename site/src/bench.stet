@@ -123,6 +123,11 @@ pub fn next_stone() {
   Window.scroll_into_view("stage")
 }
 
+pub fn try_again() {
+  game.try_again()
+  Window.scroll_into_view("stage")
+}
+
 pub fn view_layer(place: Int, layer: Layer) {
   if game.outcome is none { return }
   @slid_layers[place] = layer

@@ -52,6 +52,11 @@ pub fn commit(estimate: Percent) {
   if not saves.has_failed and @current.entry() is some(entry) { records.enter(entry) }
 }
 
+pub fn try_again() {
+  if tries.again(latest(@number)) is some(uncut) { saves.keep(uncut) }
+  catch_up()
+}
+
 pub fn take_another() {
   var next = @number
   while next == @number { next = random_number() }

@@ -32,8 +32,18 @@ pub fn ledger_cells(tab: BrowserTab) -> List<Text> {
   cells
 }
 
+pub fn clear_ledger(tab: BrowserTab) {
+  for label in ["Ledger", "Clear the ledger", "Clear it", "Close"] { tab.click(label) }
+}
+
 // `across` and `down` are fractions of the stage's size.
 pub fn stage_color(tab: BrowserTab, across: F64, down: F64) -> TestColor {
   box = tab.bounding_box(css("#stage"))
   tab.color_at(css("#stage"), across * box.width, down * box.height)
+}
+
+// How many of nine places across the stone are plainly green.
+pub fn green_places(tab: BrowserTab) -> Int {
+  colors = List.filled_by(9, place => stage_color(tab, 0.34 + 0.04 * F64(place), 0.45))
+  colors.count(color => color.a == 255 and color.g > color.r + 50)
 }

@@ -1,5 +1,7 @@
-import test_tabs { BrowserTab, css }
-import ./playing { estimate, ledger_cells, open_still, saw_at, slice_like_a_loaf }
+import test_tabs { BrowserTab, css, wait }
+import ./playing {
+  clear_ledger, estimate, green_places, ledger_cells, open_still, saw_at, slice_like_a_loaf,
+}
 
 with test_tabs
 
@@ -29,6 +31,49 @@ test "a stone keeps its cuts while another is cut, and in a new tab" {
   tab = play_two_stones()
   expect figures(tab) == first_figures and ledger_cells(tab) == first_entry
   tab.visit("/?stone=5")
+  expect tab.is_visible("Cut 2 of 3")
+}
+
+test "a finished stone is tried again as practice, even after the ledger is cleared" {
+  set_time_limit(240s)
+  first = play_two_stones()
+  tab = open_still("/?stone=4")
+  wait(1s)
+  expect figures(tab) == first_figures and not tab.is_visible("Practice") and green_places(tab) > 0
+  tab.click("Try this stone again")
+  wait(1s)
+  for shown in [tab, first] {
+    expect shown.is_visible("Cut 1 of 3") and shown.is_visible("Practice")
+    expect green_places(shown) == 0
+  }
+
+  first.close()
+  saw_at(tab, -10)
+  tab.reload()
+  expect tab.is_visible("Cut 2 of 3") and tab.is_visible("Practice")
+  for position in [12, 25] { saw_at(tab, position) }
+  estimate(tab, "26")
+  expect figures(tab) == ["25.5%", "27.0%", "26.0%", "+1.5", "−1.0", "+0.5"]
+  expect tab.is_visible("Practice") and ledger_cells(tab) == first_entry
+
+  clear_ledger(tab)
+  tab.click("Try this stone again")
+  slice_like_a_loaf(tab)
+  estimate(tab, "25")
+  expect tab.is_visible("Practice") and ledger_cells(tab).is_empty()
+  tab.visit("/?stone=5")
+  expect tab.is_visible("Cut 2 of 3") and not tab.is_visible("Practice")
+}
+
+test "a report that's out of date can't restart a try that another tab has begun" {
+  set_time_limit(120s)
+  tab = play_two_stones()
+  elsewhere = open_still("/?stone=4", browser: "other")
+  elsewhere.store(:local, "stone/4", tab.stored(:local, "stone/4"))
+  elsewhere.click("Try this stone again")
+  saw_at(elsewhere, 7)
+  tab.store(:local, "stone/4", elsewhere.stored(:local, "stone/4"), is_heard: false)
+  tab.click("Try this stone again")
   expect tab.is_visible("Cut 2 of 3")
 }
 
@@ -77,10 +122,6 @@ test "a stone in an old ledger is practice, even once that's cleared" {
   slice_like_a_loaf(tab)
   estimate(tab, "26")
   expect tab.is_visible("Practice") and ledger_cells(tab).is_empty()
-}
-
-fn clear_ledger(tab: BrowserTab) {
-  for label in ["Ledger", "Clear the ledger", "Clear it", "Close"] { tab.click(label) }
 }
 
 test "a tab's old save is taken up just if nothing is kept for its stone" {

@@ -17,6 +17,20 @@ pub fn judged(progress: Progress, ledger: Ledger) -> Progress {
   Progress { ..progress, is_practice: progress.is_practice or is_repeat }
 }
 
+// Only a finished stone starts afresh, and only as practice.
+pub fn again(progress: Progress) -> Progress? {
+  claim (result is none) == (progress.estimate is none)
+  claim if result is some(next) {
+    next.number == progress.number and next.planes.is_empty() and next.estimate is none and next.is_practice
+  }
+
+  // A tab that still holds the finished try follows.
+  claim if result is some(next) { merged(next, progress) == next and merged(progress, next) == next }
+
+  if progress.estimate is none { return none }
+  Progress { number: progress.number, retries: progress.retries + 1, is_practice: true }
+}
+
 // An old page's save doesn't say if it's practice. It is, unless it made the ledger's entry.
 pub fn taken_up(saved: Progress, ledger: Ledger) -> Progress {
   attempt = Attempt.resumed(saved)

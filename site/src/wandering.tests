@@ -5,7 +5,7 @@ import ./playing { estimate, ledger_cells, open_still, saw_at }
 
 with test_tabs
 
-data Played { cuts: Int = 0, estimate: Int? = none }
+data Played { cuts: Int = 0, estimate: Int? = none, is_practice: Bool = false }
 
 data Seat { tab: BrowserTab, stone: Int }
 
@@ -15,6 +15,7 @@ fn expect_shown(seat: Seat, played: Played) {
   tab = seat.tab
   expect tab.is_visible("Stone no. {seat.stone}")
   expect tab.count(css(".face canvas")) == played.cuts
+  expect tab.is_visible("Practice") == played.is_practice
   if played.estimate is some(percent) {
     expect tab.texts(css(".bars .reading .amount")) == ["{percent}.0%"]
   } else {
@@ -52,7 +53,10 @@ test "no route gives a move back, and the ledger has just the first estimates" {
     } else if played.estimate is none {
       estimate(seat.tab, "{step}")
       played.estimate = step
-      entries.insert(0, ("No. {seat.stone}", "{step}%"))
+      if not played.is_practice { entries.insert(0, ("No. {seat.stone}", "{step}%")) }
+    } else {
+      seat.tab.click("Try this stone again")
+      played = Played { is_practice: true }
     }
 
     for other in seats { expect_shown(other, stones.get(other.stone) else Played {}) }
