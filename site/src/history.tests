@@ -1,4 +1,5 @@
-import test_tabs { css, wait }
+import sim { always }
+import test_tabs { BrowserTab, css, wait }
 import ./playing { estimate, green_places, open_still, saw_at, slice_like_a_loaf }
 
 with test_tabs
@@ -20,4 +21,45 @@ test "Back returns to a half-cut stone, and Forward to the one after it" {
   tab.forward()
   wait(1s)
   expect tab.screen() == report
+}
+
+// Makes the first few of a round's four moves.
+fn play(tab: BrowserTab, moves: Int) {
+  for position in [-20, 3, 25][..min(moves, 3)] { saw_at(tab, position) }
+  if moves == 4 { estimate(tab, "28") }
+}
+
+fn settled_screen(tab: BrowserTab) -> Text {
+  wait(1s)
+  tab.screen()
+}
+
+test "Back and Forward show what a reload would, whatever stage each stone had reached" {
+  set_time_limit(300s)
+  (earlier, later) = each((0, 4), (2, 1), (3, 3), (4, 0), (4, 4))
+  tab = open_still("/?stone=4")
+  play(tab, earlier)
+  tab.reload()
+  first = settled_screen(tab)
+  tab.click(if earlier == 4 { "Next stone" } else { "New stone" })
+  play(tab, later)
+  if later == 3 { tab.type("Percent green", "60") }
+  tab.back()
+  expect settled_screen(tab) == first
+  tab.forward()
+  second = settled_screen(tab)
+  tab.reload()
+  expect settled_screen(tab) == second and second != first
+}
+
+test "a bare stone's jade isn't shown for a moment on an unfinished one" {
+  set_time_limit(300s)
+  tab = open_still("/?stone=5")
+  tab.click("New stone")
+  tab.back()
+  play(tab, 4)
+  wait(1s)
+  expect green_places(tab) >= 5
+  if each(false, true) { tab.forward() } else { tab.click("Try this stone again") }
+  always(() => green_places(tab) == 0, () => wait(200ms))
 }
