@@ -15,7 +15,7 @@ import ./survey
 import ./tally { Tally }
 import ./tries
 
-var current = Attempt.resumed(latest(number_in_address() else random_number()))
+var current = Attempt.resumed(latest(number_in_address() else random_number(none)))
 
 pub live number = @current.number
 pub live is_practice = @current.is_practice
@@ -57,11 +57,7 @@ pub fn try_again() {
   catch_up()
 }
 
-pub fn take_another() {
-  var next = @number
-  while next == @number { next = random_number() }
-  open(next)
-}
+pub fn take_another() { router.push("?stone={random_number(@number)}") }
 
 fn latest(wanted: StoneNumber) -> Progress {
   tries.judged(saves.find(wanted) else Progress { number: wanted }, records.kept)
@@ -93,12 +89,16 @@ task follow_the_ledger {
 // The address always names the stone, so that it can be reloaded or sent to a friend.
 tested claim number_in_address() == some(@number)
 
-task name_the_stone {
-  restart on @number, number_in_address()
+task follow_the_address {
+  restart on number_in_address()
 
+  open(number_in_address() else @number)
   router.replace("?stone={@number}")
 }
 
 fn number_in_address() -> StoneNumber? { StoneNumber.of(try (try router.query("stone")).to_int()) }
 
-fn random_number() -> StoneNumber { 1 + Random.below(99_999) }
+fn random_number(shown: StoneNumber?) -> StoneNumber {
+  choices = tries.next_stones(saves.played(), shown)
+  choices[Random.below(choices.size)]
+}

@@ -134,11 +134,10 @@ test "the address still names the stone after going back over a fragment" {
   tab = open_still("/?stone=4")
   tab.visit("/?stone=4#top")
   tab.click("New stone")
-  named = tab.address()
-  tab.back()
-  expect tab.texts(css(".stone-number"))
-    == ["Stone no. {tab.address().strip_prefix("/?stone=") else ""}"]
-  expect tab.address() == named
+  for _ in 0..2 {
+    tab.back()
+    expect tab.texts(css(".stone-number")) == ["Stone no. 4"] and tab.address() == "/?stone=4"
+  }
 }
 
 test "the next stone starts afresh, with its rind on" {

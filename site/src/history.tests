@@ -1,6 +1,9 @@
+import json
 import sim { always }
 import test_tabs { BrowserTab, css, wait }
+import ./ledger { Ledger }
 import ./playing { estimate, green_places, open_still, saw_at, slice_like_a_loaf }
+import ./tries
 
 with test_tabs
 
@@ -62,4 +65,36 @@ test "a bare stone's jade isn't shown for a moment on an unfinished one" {
   expect green_places(tab) >= 5
   if each(false, true) { tab.forward() } else { tab.click("Try this stone again") }
   always(() => green_places(tab) == 0, () => wait(200ms))
+}
+
+test "each press is one step, and Back finds the cuts that the browser wouldn't store" {
+  set_time_limit(120s)
+  tab = open_still("/?stone=4")
+  tab.set_storage_full(true)
+  saw_at(tab, -20)
+  for _ in 0..2 { tab.press_in("New stone", "enter") }
+  tab.back()
+  expect tab.is_visible("Cut 1 of 3")
+  tab.back()
+  expect tab.address() == "/?stone=4" and tab.is_visible("Cut 2 of 3")
+}
+
+test "a new stone is one that has been neither cut nor estimated" {
+  set_time_limit(120s)
+  tab = open_still("/?stone=4")
+  estimated = tries.next_stones(Set(), none).filter(number => number > 100)
+  tab.store(:local, "ledger", json.encode(Ledger { cleared: estimated }))
+  saw_at(tab, 0)
+  cut = tab.stored(:local, "stone/4") else ""
+  for number in 1..100 {
+    tab.store(
+      :local,
+      "stone/{number}",
+      cut.replace(`"number":4`, `"number":` + "{number}"),
+      is_heard: false,
+    )
+  }
+
+  tab.click("New stone")
+  expect tab.address() == "/?stone=100"
 }

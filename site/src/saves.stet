@@ -29,6 +29,12 @@ pub fn keep(progress: Progress) {
     stored(number) != progress and not Storage.set(:local, key_of(number), json.encode(progress))
 }
 
+// Every stone that this browser has cut or estimated.
+pub fn played() -> Set<StoneNumber> {
+  cut = Storage.keys(:local).filter_map(key => StoneNumber.of(try (try key.strip_prefix(key_prefix)).to_int()))
+  Set.of(cut + @held.keys() + records.kept.estimated())
+}
+
 fn key_of(number: StoneNumber) -> Text { "{key_prefix}{number}" }
 
 fn stored(number: StoneNumber) -> Progress? {

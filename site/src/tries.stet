@@ -1,5 +1,6 @@
-// How a stone's saved progress is squared with the ledger, and with what other tabs have done.
+// The rules that go beyond one try: which are practice, how tabs share one, and what comes next.
 import ./attempt { Attempt, Progress }
+import ./boulder { StoneNumber }
 import ./grid { Plane }
 import ./ledger { Ledger }
 import ./round { cuts_allowed }
@@ -21,11 +22,16 @@ pub fn judged(progress: Progress, ledger: Ledger) -> Progress {
 pub fn again(progress: Progress) -> Progress? {
   claim (result is none) == (progress.estimate is none)
   claim if result is some(next) {
-    next.number == progress.number and next.planes.is_empty() and next.estimate is none and next.is_practice
+    next.number == progress.number
+      and next.planes.is_empty()
+      and next.estimate is none
+      and next.is_practice
   }
 
   // A tab that still holds the finished try follows.
-  claim if result is some(next) { merged(next, progress) == next and merged(progress, next) == next }
+  claim if result is some(next) {
+    merged(next, progress) == next and merged(progress, next) == next
+  }
 
   if progress.estimate is none { return none }
   Progress { number: progress.number, retries: progress.retries + 1, is_practice: true }
@@ -79,4 +85,20 @@ pub fn merged(stored: Progress, held: Progress) -> Progress {
     estimate: stored.estimate else held.estimate,
     is_practice: stored.is_practice or held.is_practice or planes.size > cuts_allowed,
   }
+}
+
+// The stones that may come after `shown`. They're the unplayed ones, for as long as there are any.
+pub fn next_stones(played: Set<StoneNumber>, shown: StoneNumber?) -> List<StoneNumber> {
+  spec has_unplayed = any number: StoneNumber { shown != number and not played.has(number) }
+  claim every number: StoneNumber {
+    result.has(number) == (shown != number and not (has_unplayed and played.has(number)))
+  }
+
+  var others = List<StoneNumber>()
+  for number in 1..=99_999 {
+    if shown != number { others.push(number) }
+  }
+
+  unplayed = others.filter(number => not played.has(number))
+  if unplayed.is_empty() { others } else { unplayed }
 }

@@ -36,3 +36,10 @@ test "an old save's small cut is free, but getting a later move back makes it pr
   expect taken_up(moves([1, 40, 3]), Ledger {}) == practice(moves([1]))
   expect taken_up(moves([1, 2, 40], estimate: 28), Ledger {}) == practice(moves([1, 2]))
 }
+
+test "the last unplayed stone comes next, and after that any other may" {
+  var played = Set.of(next_stones(Set(), 77))
+  expect played.size == 99_998 and next_stones(played, 4) == [77]
+  played.add(77)
+  expect next_stones(played, 4).size == 99_998 and not next_stones(played, 4).has(4)
+}
