@@ -1,6 +1,6 @@
 import json
-import test_tabs { BrowserTab, TestColor, css, wait }
-import ./playing { estimate, open_still, saw_at, slice_like_a_loaf, stage_color }
+import test_tabs { BrowserTab, css, wait }
+import ./playing { estimate, open_still, saw_at, slice_like_a_loaf, stage_color, stage_colors }
 import ./samples { at_x }
 import ./tally { percent_text }
 
@@ -153,12 +153,6 @@ test "the next stone starts afresh, with its rind on" {
   expect rind.a == 255 and rind.g < rind.r + 30
   slice_like_a_loaf(tab)
   expect tab.value("Percent green") == ""
-}
-
-// The colors at a row of places across the stage.
-fn stage_colors(tab: BrowserTab) -> List<TestColor> {
-  wait(1s)
-  List.filled_by(9, place => stage_color(tab, 0.34 + 0.04 * F64(place), 0.45))
 }
 
 test "a later stone is drawn, counted and entered as the one that its number names" {

@@ -1,5 +1,5 @@
 // Steps and readings that the page's tests share.
-import test_tabs { BrowserTab, TestColor, css, open_blank_tab }
+import test_tabs { BrowserTab, TestColor, css, open_blank_tab, wait }
 
 // Opens the page with its animations off, which are slow to paint.
 pub fn open_still(address: Str, browser: Str = "tab") -> BrowserTab {
@@ -40,6 +40,12 @@ pub fn clear_ledger(tab: BrowserTab) {
 pub fn stage_color(tab: BrowserTab, across: F64, down: F64) -> TestColor {
   box = tab.bounding_box(css("#stage"))
   tab.color_at(css("#stage"), across * box.width, down * box.height)
+}
+
+// The colors at a row of places across the stage.
+pub fn stage_colors(tab: BrowserTab) -> List<TestColor> {
+  wait(1s)
+  List.filled_by(9, place => stage_color(tab, 0.34 + 0.04 * F64(place), 0.45))
 }
 
 // How many of nine places across the stone are plainly green.
