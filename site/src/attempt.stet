@@ -80,7 +80,7 @@ pub data Progress {
   is_practice: Bool = false,
 }
 
-pub Progress is Json { is_saved = true }
+pub Progress is Json
 
 pub fn Attempt.progress(self) -> Progress {
   Progress {

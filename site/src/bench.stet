@@ -12,9 +12,9 @@ import ./sheet { Sheet }
 import ./vector { vector }
 
 // The next cut always goes by `turn`, even while the picture is still catching up with it.
-var turn: Turn = Quat.identity()
+var turn = resumed_turn()
 var lag: Turn = Quat.identity()
-pub var saw_position: saw.Position = 0
+pub var saw_position = resumed_position()
 
 // Why the last cut wasn't made, until the player lines up another.
 pub var refusal: Refusal? = none
@@ -87,7 +87,7 @@ pub fn make_cut() {
   if @is_sawing { return }
   (aimed, position) = (@turn, @saw_position)
   plane = saw.plane(aimed, position)
-  game.cut(plane) catch why {
+  game.cut(plane, aimed) catch why {
     @refusal = why
     return
   }
@@ -115,8 +115,15 @@ pub fn set_out() {
   (@plunge, @opening, @dissolved, @lag) = (none, none, 0.0, Quat.identity())
   @slid_layers = Map()
   @sitting += 1
-  line_up(Quat.identity(), 0)
+  line_up(resumed_turn(), resumed_position())
 }
+
+fn resumed_turn() -> Turn {
+  saw.turn_for(game.planes.last() else return Quat.identity(), game.saved_turn())
+}
+
+// Only a save that was edited can have a cut beyond the saw's reach.
+fn resumed_position() -> saw.Position { saw.Position.of(game.planes.last()?.layer else 0) else 0 }
 
 pub fn next_stone() {
   game.take_another()

@@ -9,7 +9,8 @@ import ./polish
 import ./records
 import ./report { Percent }
 import ./round { Cut }
-import ./saves
+import ./saves { Save }
+import ./scene { Turn }
 import ./sheet { Face, Sheet }
 import ./survey
 import ./tally { Tally }
@@ -23,6 +24,8 @@ pub live rough = @current.rough
 pub live planes = @current.round.planes()
 pub live outcome = @current.round.report()
 pub live whole = @current.round.stone.whole
+
+pub fn saved_turn() -> Turn? { saves.find(@number)?.turn }
 
 pub fn count_at(plane: Plane) -> Tally { @current.round.stone.face(plane) }
 
@@ -38,29 +41,29 @@ pub fn face_at(plane: Plane) -> Face {
 }
 
 // A tab may not have heard of another's move yet, so each move begins by catching up.
-pub fn cut(plane: Plane) {
+pub fn cut(plane: Plane, turn: Turn) {
   catch_up()
   @current.saw(plane)
-  saves.keep(@current.progress())
+  saves.keep(Save { progress: @current.progress(), turn })
 }
 
 pub fn commit(estimate: Percent) {
   if catch_up() or not @current.commit(estimate) { return }
-  saves.keep(@current.progress())
+  saves.keep(Save { progress: @current.progress(), turn: saved_turn() })
 
   // If the browser isn't keeping cuts, a reload may have given some back.
   if not saves.has_failed and @current.entry() is some(entry) { records.enter(entry) }
 }
 
 pub fn try_again() {
-  if tries.again(latest(@number)) is some(uncut) { saves.keep(uncut) }
+  if tries.again(latest(@number)) is some(uncut) { saves.keep(Save { progress: uncut }) }
   catch_up()
 }
 
 pub fn take_another() { router.push("?stone={random_number(@number)}") }
 
 fn latest(wanted: StoneNumber) -> Progress {
-  tries.judged(saves.find(wanted) else Progress { number: wanted }, records.kept)
+  tries.judged(saves.find(wanted)?.progress else Progress { number: wanted }, records.kept)
 }
 
 // Puts a stone on the bench as it was left, in whichever tab. Returns false if it's there already.

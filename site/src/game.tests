@@ -61,7 +61,7 @@ test "an old save resumes just before a cut that's now too small" {
 
 // Writes a stone's save, as another tab would.
 fn save_elsewhere(tab: BrowserTab, progress: Progress, is_heard: Bool = true) {
-  tab.store(:local, "stone/{progress.number}", json.encode(progress), is_heard: is_heard)
+  tab.store(:local, "stone/{progress.number}", json.encode(Save { progress }), is_heard: is_heard)
 }
 
 test "a page that missed the end of its round gives no move back" {
@@ -249,9 +249,10 @@ test "a double click doesn't also press the button that appears under it" {
 
 // The directions of the cuts that have been made, in the stone's own space.
 fn normals(tab: BrowserTab) -> List<(Int, Int, Int)> {
-  saved =
-    json.decode<Progress>(tab.stored(:local, tab.address().replace("/?stone=", "stone/")) else "")
-  saved.planes.map(plane => (Int(plane.normal.x), Int(plane.normal.y), Int(plane.normal.z)))
+  saved = json.decode<Save>(tab.stored(:local, tab.address().replace("/?stone=", "stone/")) else "")
+  saved.progress.planes.map(
+    plane => (Int(plane.normal.x), Int(plane.normal.y), Int(plane.normal.z))
+  )
 }
 
 test "the two buttons set the cuts square to each other" {

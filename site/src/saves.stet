@@ -1,10 +1,15 @@
 // Every stone's progress as it's kept in the browser, where every tab shares it.
-import json
+import json { Json }
 import storage
 import ./attempt { Progress }
 import ./boulder { StoneNumber }
 import ./records
+import ./scene { Turn }
 import ./tries
+
+// `turn` is how the stone lay for its last cut, if that's known.
+pub data Save { progress: Progress, turn: Turn? = none }
+pub Save is Json { is_saved = true }
 
 // Each stone has its own key, so that tabs on different stones never save over each other.
 pub const key_prefix = "stone/"
@@ -17,35 +22,41 @@ var held = old_save_taken_up()
 
 pub var has_failed = false
 
-pub fn find(number: StoneNumber) -> Progress? {
+pub fn find(number: StoneNumber) -> Save? {
   known = @held.get(number) else return stored(number)
-  tries.merged(stored(number) else known, known)
+  kept = stored(number) else return known
+  progress = tries.merged(kept.progress, known.progress)
+  Save {
+    progress,
+    turn: if progress.planes == kept.progress.planes { kept.turn } else { known.turn },
+  }
 }
 
-pub fn keep(progress: Progress) {
-  number = progress.number
-  @held[number] = progress
+pub fn keep(save: Save) {
+  number = save.progress.number
+  @held[number] = save
   @has_failed =
-    stored(number) != progress and not Storage.set(:local, key_of(number), json.encode(progress))
+    stored(number) != save and not Storage.set(:local, key_of(number), json.encode(save))
 }
 
 // Every stone that this browser has cut or estimated.
 pub fn played() -> Set<StoneNumber> {
-  cut = Storage.keys(:local).filter_map(key => StoneNumber.of(try (try key.strip_prefix(key_prefix)).to_int()))
+  cut = Storage.keys(:local)
+    .filter_map(key => StoneNumber.of(try (try key.strip_prefix(key_prefix)).to_int()))
   Set.of(cut + @held.keys() + records.kept.estimated())
 }
 
 fn key_of(number: StoneNumber) -> Text { "{key_prefix}{number}" }
 
-fn stored(number: StoneNumber) -> Progress? {
-  progress = try json.try_decode<Progress>(try Storage.get(:local, key_of(number)))
-  if progress.number == number { progress } else { none }
+fn stored(number: StoneNumber) -> Save? {
+  save = try json.try_decode<Save>(try Storage.get(:local, key_of(number)))
+  if save.progress.number == number { save } else { none }
 }
 
-fn old_save_taken_up() -> Map<StoneNumber, Progress> {
-  var found = Map<StoneNumber, Progress>()
+fn old_save_taken_up() -> Map<StoneNumber, Save> {
+  var found = Map<StoneNumber, Save>()
   if @old_save.value is some(saved) and stored(saved.number) is none {
-    found[saved.number] = tries.taken_up(saved, records.kept)
+    found[saved.number] = Save { progress: tries.taken_up(saved, records.kept) }
   }
 
   found
@@ -53,5 +64,5 @@ fn old_save_taken_up() -> Map<StoneNumber, Progress> {
 
 // The old save is stored as the page opens, even if it opens at another stone.
 task store_old_save {
-  for progress in @held.values() { keep(progress) }
+  for save in @held.values() { keep(save) }
 }

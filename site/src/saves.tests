@@ -175,7 +175,7 @@ test "a stone whose save is damaged can still be played" {
     `{"number":4,"estimate":9}`,
     `{"number":4,"planes":[` + no_plane + "]}",
   )
-  tab.store(:local, "stone/4", damaged)
+  tab.store(:local, "stone/4", `{"progress":` + damaged + "}")
   tab.reload()
   slice_like_a_loaf(tab)
   estimate(tab, "30")

@@ -1,8 +1,9 @@
 // The saw. It keeps its direction on the stage and only slides, while the stone is turned under it.
+import extra/space { Quat }
 import ./colors { Color, Paint }
 import ./grain
 import ./grid { Plane }
-import ./sheet
+import ./sheet { Sheet }
 import ./scene { Turn }
 import ./vector { Vector, ramp, vector }
 
@@ -20,6 +21,19 @@ const laser: Color = vector(1.0, 0.97, 0.88)
 pub fn plane(turn: Turn, position: Position) -> Plane {
   aimed = sheet.nearest_plane(turn.inverse().rotate(axle), position)
   Plane { ..aimed, normal: grain.steer_clear(aimed.normal) }
+}
+
+// A turn at which the blade goes through this cut again. That's the one that was saved with it,
+// unless the save was edited, or is too old to have one.
+pub fn turn_for(cut: Plane, saved: Turn?) -> Turn {
+  if saved?.normalize() is some(turn) and plane(turn, 0).normal == cut.normal { return turn }
+
+  // Scaling the normal to a unit's length could change how it rounds, and so give another cut.
+  // Stretching each part by the same amount doesn't.
+  normal = Sheet.of(cut).normal
+  signs = vector(normal.x.sign(), normal.y.sign(), normal.z.sign())
+  aim = normal + signs * ((1.0 - normal.length()) / normal.dot(signs))
+  Quat.rotation_between(aim, axle) else panic("a cut has a direction")
 }
 
 // Until it plunges, the blade is only a glassy disc that shows where it will go.

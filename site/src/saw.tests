@@ -47,6 +47,17 @@ test "the saw strays less than three degrees from its aim, and alike from either
   expect plane(turn_about(forward, 180.0.to_radians()).times(turn), -9) == cut.flipped()
 }
 
+test "the turn for a cut gives that very cut, whatever was saved with it" (seed: u32) {
+  set_time_limit(300s)
+  var rng = random.new(seed)
+  for turn in [turn_near_a_slope(seed), turn_about(random_direction(edit rng), 6.3 * rng.float())] {
+    cut = plane(turn, 9)
+    for saved in [some(turn), none, some(Quat.identity()), some(Quat { parts: [0.0; 4] })] {
+      expect plane(turn_for(cut, saved), 9) == cut
+    }
+  }
+}
+
 // How large a face looks, in no particular unit.
 fn area_of(rough: Boulder, cut: Sheet) -> F64 {
   (right, up) = cut.axes()
