@@ -96,6 +96,8 @@ pub fn next_stones(played: Set<StoneNumber>, shown: StoneNumber?) -> List<StoneN
 
   var others = List<StoneNumber>()
   for number in 1..=99_999 {
+    invariant every other: StoneNumber { others.has(other) == (other < number and shown != other) }
+
     if shown != number { others.push(number) }
   }
 
