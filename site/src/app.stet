@@ -20,7 +20,7 @@ const config = site.Config {
 view Page() {
   <div class="workshop dark">
     <Masthead/>
-    if saves.has_failed {
+    if saves.unsaved == game.number {
       <p class="unsaved" role="alert">
         "This stone couldn't be saved on this device, so it can't go in your ledger."
       </p>

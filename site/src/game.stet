@@ -52,7 +52,7 @@ pub fn commit(estimate: Percent) {
   saves.keep(Save { progress: @current.progress(), turn: saved_turn() })
 
   // If the browser isn't keeping cuts, a reload may have given some back.
-  if not saves.has_failed and @current.entry() is some(entry) { records.enter(entry) }
+  if saves.unsaved != @number and @current.entry() is some(entry) { records.enter(entry) }
 }
 
 pub fn try_again() {
@@ -69,6 +69,7 @@ fn latest(wanted: StoneNumber) -> Progress {
 // Puts a stone on the bench as it was left, in whichever tab. Returns false if it's there already.
 // Nothing else replaces the try, so the bench never shows one try with another's rind or cuts.
 fn open(wanted: StoneNumber) -> ignorable Bool {
+  // This stores any move that only this tab has.
   if saves.find(wanted) is some(found) { saves.keep(found) }
   progress = latest(wanted)
   if progress == @current.progress() { return false }

@@ -74,8 +74,9 @@ test "each press is one step, and Back finds the cuts that the browser wouldn't 
   saw_at(tab, -20)
   for _ in 0..2 { tab.press_in("New stone", "enter") }
   tab.back()
-  expect tab.is_visible("Cut 1 of 3")
+  expect tab.is_visible("Cut 1 of 3") and tab.count(css(".unsaved")) == 0
   tab.back()
+  expect tab.count(css(".unsaved")) == 1
   expect tab.address() == "/?stone=4" and tab.is_visible("Cut 2 of 3")
 }
 

@@ -20,7 +20,8 @@ live old_save = storage.slot<Progress?>("progress", none, area: :session)
 // What this page has seen of each stone, which it remembers even if the browser won't.
 var held = old_save_taken_up()
 
-pub var has_failed = false
+// The stone of the last save, if the browser refused it.
+pub var unsaved: StoneNumber? = none
 
 pub fn find(number: StoneNumber) -> Save? {
   known = @held.get(number) else return stored(number)
@@ -35,8 +36,8 @@ pub fn find(number: StoneNumber) -> Save? {
 pub fn keep(save: Save) {
   number = save.progress.number
   @held[number] = save
-  @has_failed =
-    stored(number) != save and not Storage.set(:local, key_of(number), json.encode(save))
+  is_stored = stored(number) == save or Storage.set(:local, key_of(number), json.encode(save))
+  @unsaved = if is_stored { none } else { number }
 }
 
 // Every stone that this browser has cut or estimated.
