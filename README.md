@@ -18,14 +18,6 @@ The address names the stone, as in `?stone=4`, so a friend can try the same one.
 
 It's written in Stet, whose pages are experimental. This one has only been tried in Chromium.
 
-## Questions for the owner
-
-- **Should a tab remember every stone's cuts?** It keeps only the last stone that it cut. Cut stone 4
-  twice, cut stone 5, and open stone 4 again: its cuts are gone, and an estimate made after five faces
-  enters the ledger as a first try. A new tab does the same. Keeping them all would stop that, but
-  also stop a player from trying a stone again.
-- **Should *New stone* ask first?** One press drops a half-cut stone, and Back doesn't return to it.
-
 ## The rules
 
 The brief doesn't say how faces are combined, or what a deliberate adjustment counts as. These are
@@ -44,9 +36,30 @@ the choices made here.
 - A cut is refused, at no cost, if it repeats a plane exactly or would bare fewer than 200 cells. So is
   one whose direction isn't a unit long, which only a save that was edited by hand can have.
   The charts show slices of 50 cells or more.
-- A reload, or going Back, keeps that tab's cuts and estimate, for the last stone that it cut. An
-  edited save is replayed up to the first move that's refused.
-- Only the first estimate of a stone goes in the ledger, which stays in the browser.
+
+### What the browser keeps
+
+Two rules always hold. No reload, tab, Back or visit to another stone gives a cut or an estimate
+back. And every new ledger entry is the first estimate of its stone, from the only three cuts made in it.
+
+- The browser keeps every stone's cuts and estimate. A stone opens where it was left, lying as it did
+  for its last cut, with the saw where it was.
+- Tabs on one stone share its cuts and follow each other, and that includes how it lies. If two cut
+  at the same moment, both cuts are spent. If that makes more than three, the try becomes practice.
+- Only *Try this stone again*, on the report, starts a stone afresh. Any try at a stone that has been
+  estimated says "Practice", and leaves the ledger alone.
+- *Clear the ledger* empties only the ledger. Cuts stay, and its stones still count as estimated.
+- *New stone* and *Next stone* each add a step to the history. They choose another stone that has been
+  neither cut nor estimated, while there is one. So does an address that names no stone.
+- If the browser won't store a stone, the page says so, and remembers it until a reload. The round can
+  be finished, but an estimate that can't be stored isn't entered, since its cuts may have come back.
+  There's room for over 10,000 stones. A browser that crashes can lose its last minute of saves.
+- An earlier version's ledger still opens, and its stones count as estimated. That version's save for a
+  tab is taken up if nothing is kept for its stone. It doesn't say how the stone lay, so the stone is
+  given the shortest turn that puts the saw in its last cut.
+- An old or edited save is replayed up to the first move that's refused, such as a cut of under 200
+  cells. That cut is free. If a cut or an estimate came after it, the try becomes practice, since
+  the player has seen what that showed.
 
 ## What's proved
 
@@ -58,10 +71,16 @@ page is given: what it then draws or prints, and when it saves, is only tested.
   always belong together, and a ledger entry is made from that stone's own truth (attempt.stet,
   boulder.stet).
 - A round's stone never changes, and no move takes back a cut or an estimate (round.stet, attempt.stet).
-- Resuming from a save, or catching up with a later one, gives the same cuts and estimate that were
-  saved. One stone's moves are never made on another, and no save, however it's edited, gives a round
-  that breaks these rules. Cuts still come back if their save is edited, deleted or replaced by
-  another stone's, or if the stone is opened in a new tab (attempt.stet).
+- Resuming from a try's progress gives the same cuts and estimate, and practice stays practice. No
+  save, however it's edited, gives a round that breaks these rules. Cuts still come back if their
+  save is edited or deleted (attempt.stet).
+- Joining two tabs' copies of a try keeps its estimate, and either keeps every cut of both or makes it
+  practice. A later try always replaces an earlier one. Only a finished try can be started again, and
+  it's then uncut and practice (tries.stet).
+- An unfinished try is practice if its stone is in the ledger, or was cleared from it. Practice earns
+  no entry, and any other finished try earns one (tries.stet, attempt.stet).
+- The stones that may come next are just the other unplayed ones, or all the others if none is
+  unplayed. Finding which have been played is only tested (tries.stet).
 - The true share is an exact count of the green cells among all the stone's cells, rounded to the
   nearest tenth of a percent. Each face is counted exactly too (stone.stet, tally.stet).
 - A cut's face has the cells whose centers are within half a cell of it, give or take a thousandth
@@ -79,8 +98,8 @@ page is given: what it then draws or prints, and when it saves, is only tested.
   has each of them that has 50 cells or more, in order, with its true count (survey.stet).
 - The seller's slice is a real face of at least 1,000 cells, with its true count. That there is one,
   and that it's the greenest of those tried, is only tested (survey.stet).
-- A stone is added to the ledger just when it isn't there already. The averages are those of the
-  last ten entries, to the nearest tenth of a point (ledger.stet).
+- The ledger takes an entry just when it has never had that stone, and clearing it forgets no stone.
+  The averages are those of the last ten entries, to the nearest tenth of a point (ledger.stet).
 
 ## What's only tested
 
@@ -100,8 +119,11 @@ page is given: what it then draws or prints, and when it saves, is only tested.
 - That a card's picture is within a tenth of a point of its counted share, on generated stones and
   cuts, and that the opened stone is about as green. A picture is smoother than the cells, so the
   edge of its green is moved to match the count, usually by a fraction of a cell.
-- That each move is saved and each first estimate entered, two tabs at once, the ledger's verdict,
-  and a phone's screen.
+- That each move is saved and each first estimate entered, so the two rules that always hold are
+  only tested as a whole. A player who wanders among tabs and stones is compared with a plain model.
+- Back and Forward, how a resumed stone lies, old saves and full storage. The test browser has no
+  back/forward cache, so a page that's restored from one was checked by hand.
+- The ledger's verdict, and a phone's screen.
 - That evenly spaced cuts beat three through the middle, on average. The report's other tips are
   rules of thumb.
 
@@ -109,10 +131,10 @@ page is given: what it then draws or prints, and when it saves, is only tested.
 
 | In site/src | |
 |-|-|
-| The rules | grid, grain, tally, stone, round, attempt, report, survey, ledger, wording |
+| The rules | grid, grain, tally, stone, round, attempt, tries, report, survey, ledger, wording |
 | Growing a boulder | boulder, deposit, field, noise, vector |
 | Painting, by rays in Wasm, onto a 2D canvas | scene, sheet, piece, ray, saw, colors, ghost, render, polish, painter, canvas |
-| The state | game, bench, records, motion |
+| The state | game, bench, saves, records, motion |
 | The views | app, masthead, stage, captions, sawing, estimating, reporting, faces, profile, reviewing |
 
 The page uses Stet's look, icons, dialogs, data table and gestures. It leaves out extra/zoomable,
