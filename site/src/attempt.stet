@@ -122,6 +122,7 @@ fn Attempt.catch_up(edit self, saved: Progress) {
 pub fn Attempt.resumed(saved: Progress) -> Attempt {
   // One stone's moves are never made on another.
   claim result.number == saved.number and result.retries == saved.retries
+  claim saved.planes.starts_with(result.round.planes())
   claim if saved.is_practice { result.is_practice }
 
   // Resuming any attempt from its progress loses no move, and gives none back.
