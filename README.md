@@ -5,8 +5,9 @@ estimate how much of the whole is green. The rind then dissolves, and a report s
 two, so that you learn whether your eye or your sampling needs work.
 
 1. **Cut.** Drag the stone or use the arrow keys to turn it, slide the saw, and press *Saw here*.
-2. **Estimate** the green share, as a whole percentage.
-3. **Look back.** Turn the bare jade, slide through the slices that you didn't cut, and see the one
+2. **Read** each face, if you like, by typing on its card how green it looks.
+3. **Estimate** the whole stone's green share, as a whole percentage.
+4. **Look back.** Turn the bare jade, slide through the slices that you didn't cut, and see the one
    that a seller would have shown you. The *Ledger* shows which way you err over your last ten stones.
 
 The address names the stone, as in `?stone=4`, so a friend can try the same one.
@@ -21,7 +22,7 @@ It's written in Stet, whose pages are experimental. This one has only been tried
 ## The rules
 
 The brief doesn't say how faces are combined, or what a deliberate adjustment counts as. These are
-the choices made here.
+the owner's later rules, and the choices made here.
 
 - A stone is about 140,000 cells, each green or not. The rind counts as stone.
 - A face is the cells whose centers are within half a cell of the cut. The three faces' cells are
@@ -29,13 +30,36 @@ the choices made here.
 - Along a diagonal of the cells' grid, a face would count for much more or less than its size. So for
   about one aim in thirty, the saw strays from its line, by less than three degrees.
 - **Sampling error** is the faces' share less the stone's. **Reading error** is the estimate less
-  the faces' share, so shading an estimate on purpose counts as reading.
+  the faces' share. Without readings, shading an estimate on purpose can't be told from misreading.
 - Shares are rounded to a tenth of a percent before they're subtracted, so the figures add up as shown.
 - An error of up to three points is good. If both are larger, both need work, unless one is at
   least twice the other.
 - A cut is refused, at no cost, if it repeats a plane exactly or would bare fewer than 200 cells. So is
   one whose direction isn't a unit long, which only a save that was edited by hand can have.
   The charts show slices of 50 cells or more.
+- The three charts share one top: the lowest multiple of 10% that holds every bar and the dashed line.
+
+### Readings
+
+Three rules always hold. Sampling error, eye and allowance add up to the miss, exactly as shown. With
+readings, the estimate never changes the eye or the slips, and nothing changes a reading after the
+estimate. And before the estimate, nothing tells how good a reading is.
+
+- A cut face takes a reading, which can be changed or erased until the estimate. The rind stays on
+  unless all three faces are read, or none. Three *come to* their mean, weighed by their faces' cells.
+- Every box takes a whole number from 0 to 100, with or without "%". Any other text keeps the rind on
+  in its tab. It isn't saved, so after a reload, or in another tab, that face is unread.
+- **Eye** is what the readings come to, less the faces' share. **Allowance** is the estimate, less what
+  they come to. Its **cost** is the size of the miss, less the size that it would have with no allowance.
+- A face's **slip** is its reading less its share. The **average slip** has no signs, and is weighed by
+  cells. Every average is rounded to a tenth, with halves away from zero, before it's used.
+- The verdict takes the average slip in place of the reading error. But a cost that's over three points,
+  and larger than both the average slip and the sampling error's size, gets "Trust your readings".
+- When the eye is blamed, alone or with the sampling, the face with the largest slip is named, whatever
+  its size, and the earliest on a tie.
+- Errors are only said to hide each other if the eye and the sampling did so, without the allowance's help.
+- In the ledger's averages and its plot of errors, a stone without readings has its reading error as its
+  eye, that error's size as its slip, and no cost. Each of the last ten stones counts equally.
 
 ### What the browser keeps
 
@@ -46,8 +70,11 @@ back. And every new ledger entry is the first estimate of its stone, from the on
   for its last cut, with the saw where it was.
 - Tabs on one stone share its cuts and follow each other, and that includes how it lies. If two cut
   at the same moment, both cuts are spent. If that makes more than three, the try becomes practice.
-- Only *Try this stone again*, on the report, starts a stone afresh. Any try at a stone that has been
-  estimated says "Practice", and leaves the ledger alone.
+- Readings are kept and shared too, as they're typed. One from another tab doesn't move the stone or
+  the saw. If two tabs differ over a face, as after a failed save, the one that has changed its reading
+  more often wins. An estimate always keeps the readings that it was made with.
+- Only *Try this stone again*, on the report, starts a stone afresh, with no readings. Any try at a stone
+  that has been estimated says "Practice", and leaves the ledger alone.
 - *Clear the ledger* empties only the ledger. Cuts stay, and its stones still count as estimated.
 - *New stone* and *Next stone* each add a step to the history. They choose another stone that has been
   neither cut nor estimated, while there is one. So does an address that names no stone.
