@@ -2,6 +2,7 @@
 import json { Json }
 import ./boulder { StoneNumber }
 import ./report { Lesson, Report, lesson_from }
+import ./tally { is_mean, nearest }
 
 pub data Entry { stone: StoneNumber, report: Report }
 pub Entry is Json
@@ -53,11 +54,6 @@ pub data Average { size: Int, lean: Int }
 
 pub data Summary { reading: Average, sampling: Average }
 
-// Whether `mean` is within half a tenth of a point of `total / count`.
-spec fn is_mean(mean: Int, total: Int, count: Int) -> Bool {
-  2 * (mean * count - total).abs() <= count
-}
-
 spec fn Average.describes(self, errors: [Int]) -> Bool {
   is_mean(@size, errors.sum(error => error.abs()), errors.size)
     and is_mean(@lean, errors.sum(), errors.size)
@@ -78,17 +74,11 @@ pub fn Ledger.summary(self) -> Summary? {
   }
 }
 
-pub fn Summary.lesson(self) -> Lesson { lesson_from(@reading.size, @sampling.size) }
+pub fn Summary.lesson(self) -> Lesson { lesson_from(@reading.size, @sampling.size, 0) }
 
 fn average(errors: [Int]) -> Average {
   Average {
     size: nearest(errors.sum(error => error.abs()), errors.size),
     lean: nearest(errors.sum(), errors.size),
   }
-}
-
-// Divides and rounds, in the same way on both sides of zero.
-fn nearest(total: Int, count: Int) -> Int {
-  size = (2 * total.abs() + count) / (2 * count)
-  if total < 0 { -size } else { size }
 }

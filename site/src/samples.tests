@@ -1,6 +1,10 @@
 // Stones and cuts that are simple enough to count by hand.
+import arrays
 import ./grid { Direction, Layer, Plane }
+import ./reading { FaceSize, ReadFace, ReadFaces }
+import ./report { Percent, Report }
 import ./stone { Cell, Stone }
+import ./tally { Share }
 
 // A block of 21 by 11 by 5 cells about the center. It's green where x is 6 or more, which is 5 of
 // its 21 layers.
@@ -20,3 +24,17 @@ fn block(height: Int, depth: Int) -> Stone {
 pub fn at_x(layer: Layer) -> Plane { Plane { normal: Direction { x: 1001, y: 0, z: 0 }, layer } }
 pub fn at_y(layer: Layer) -> Plane { Plane { normal: Direction { x: 0, y: 1001, z: 0 }, layer } }
 pub fn at_z(layer: Layer) -> Plane { Plane { normal: Direction { x: 0, y: 0, z: 1001 }, layer } }
+
+pub fn read_faces(percents: [Percent; 3], shares: [Share; 3], cells: [FaceSize; 3]) -> ReadFaces {
+  arrays.filled_by(place => ReadFace {
+    percent: percents[place],
+    share: shares[place],
+    cells: cells[place],
+  })
+}
+
+// The report on stone 4, when it's sawn at -20, 3 and 25.
+pub fn stone_4_read(percents: [Percent; 3], estimate: Percent) -> Report {
+  readings = read_faces(percents, shares: [183, 321, 408], cells: [1958, 2865, 1626])
+  Report { estimate, faces: 301, truth: 255, readings }
+}

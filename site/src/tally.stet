@@ -20,6 +20,20 @@ pub fn Tally.share(self) -> Share {
   (2000 * @green + @cells) / (2 * @cells)
 }
 
+// Whether `mean` is `total / count` to the nearest tenth of a point, with halves away from zero.
+pub spec fn is_mean(mean: Int, total: Int, count: Int) -> Bool {
+  if total < 0 { return -count <= 2 * (mean * count - total) < count }
+  -count < 2 * (mean * count - total) <= count
+}
+
+// Divides and rounds, in the same way on both sides of zero.
+pub fn nearest(total: Int, count: Int) -> Int {
+  claim if count > 0 { is_mean(result, total, count) }
+
+  size = (2 * total.abs() + count) / (2 * count)
+  if total < 0 { -size } else { size }
+}
+
 // Writes tenths of a percent with one decimal place and no sign.
 pub fn size_text(tenths: Int) -> Text { "{tenths.abs() / 10}.{tenths.abs() % 10}" }
 
@@ -33,5 +47,6 @@ pub fn signed_text(tenths: Int) -> Text {
 expect Tally { green: 1, cells: 3 }.share() == 333
 expect Tally { green: 2, cells: 3 }.share() == 667
 expect Tally { green: 1, cells: 2000 }.share() == 1
+expect [nearest(5, 2), nearest(-5, 2), nearest(-4, 3)] == [3, -3, -1]
 expect percent_text(1000) == "100.0%" and percent_text(7) == "0.7%"
 expect [signed_text(-4), signed_text(0), signed_text(125)] == ["−0.4", "0.0", "+12.5"]

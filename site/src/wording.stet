@@ -4,10 +4,11 @@ import ./report { Lesson, Report }
 import ./tally { size_text }
 
 pub table headline(lesson: Lesson) -> Str {
-  :nothing  => "A true eye, and fair cuts"
-  :eye      => "Your eye needs the work"
-  :sampling => "Your sampling needs the work"
-  :both     => "Eye and sampling both need work"
+  :nothing   => "A true eye, and fair cuts"
+  :eye       => "Your eye needs the work"
+  :sampling  => "Your sampling needs the work"
+  :both      => "Eye and sampling both need work"
+  :allowance => "Trust your readings"
 }
 
 pub fn sampling_words(report: Report) -> Str {
@@ -42,6 +43,8 @@ pub fn coaching(report: Report, habit: Habit) -> Str {
       "Green draws the eye. Try judging the gray and the rind, and take that from 100."
     :eye => "Scattered green adds up. Imagine sweeping it all into one corner of the face."
     :sampling | :both => sampling_advice(habit)
+    :allowance =>
+      "Your readings were nearer than your bid. Leave them only if you know how your faces mislead."
   }
 }
 
