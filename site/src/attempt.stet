@@ -4,6 +4,7 @@ import json { Json }
 import ./boulder { Boulder, StoneNumber }
 import ./grid { Plane }
 import ./ledger { Entry }
+import ./reading { Readings, is_all_or_none, unread }
 import ./report { Percent }
 import ./round { Cut, Round }
 
@@ -22,7 +23,9 @@ pub type Attempt {
     @number == old @number and @round.cuts.starts_with(old @round.cuts)
   }
   claim every method {
-    if old @round.estimate is not none { @round.estimate == old @round.estimate }
+    if old @round.estimate is not none {
+      @round.estimate == old @round.estimate and @round.readings == old @round.readings
+    }
   }
   claim every method {
     @retries == old @retries and @is_practice == old @is_practice
@@ -47,9 +50,22 @@ pub fn Attempt.saw(edit self, plane: Plane) {
   @round.saw(plane)
 }
 
-// Returns false if it's too early for an estimate, or too late.
+pub fn Attempt.read(edit self, readings: Readings) {
+  claim @round.cuts == old @round.cuts and @round.estimate == old @round.estimate
+  claim if @round.estimate is none {
+    every place in 0..@round.cuts.size { @round.readings[place] == readings[place] }
+  }
+
+  @round.read(readings)
+}
+
+// Returns false if it's too early for an estimate, or too late, or only some faces are read.
 pub fn Attempt.commit(edit self, estimate: Percent) -> Bool {
-  claim result == (old @round.cuts.size == 3 and old @round.estimate is none)
+  claim result
+    == (old @round.cuts.size == 3
+      and old @round.estimate is none
+      and is_all_or_none(old @round.readings))
+  claim @round.readings == old @round.readings
   claim if result { @round.estimate == some(estimate) } else { identical(self, old self) }
 
   @round.commit(estimate)
@@ -78,6 +94,7 @@ pub data Progress {
   estimate: Percent? = none,
   retries: Size = 0,
   is_practice: Bool = false,
+  readings: Readings = unread,
 }
 
 pub Progress is Json
@@ -89,6 +106,7 @@ pub fn Attempt.progress(self) -> Progress {
     estimate: @round.estimate,
     retries: @retries,
     is_practice: @is_practice,
+    readings: @round.readings,
   }
 }
 
@@ -104,7 +122,9 @@ fn Attempt.catch_up(edit self, saved: Progress) {
         and saved == later.progress()
         and later.round.planes().starts_with(old @round.planes())
         and old @round.estimate is none {
-      @round.cuts == later.round.cuts and @round.estimate == later.round.estimate
+      @round.cuts == later.round.cuts
+        and @round.estimate == later.round.estimate
+        and @round.readings == later.round.readings
     }
   }
 
@@ -116,6 +136,8 @@ fn Attempt.catch_up(edit self, saved: Progress) {
     @saw(saved.planes[made]) catch _ { return }
   }
 
+  // An edited save may have an estimate with only some readings. It's the estimate that's kept.
+  if saved.estimate is none or is_all_or_none(saved.readings) { @read(saved.readings) }
   if saved.estimate is some(estimate) { _ = @commit(estimate) }
 }
 
@@ -130,6 +152,7 @@ pub fn Attempt.resumed(saved: Progress) -> Attempt {
     if saved == before.progress() {
       result.round.cuts == before.round.cuts
         and result.round.estimate == before.round.estimate
+        and result.round.readings == before.round.readings
         and result.is_practice == before.is_practice
     }
   }

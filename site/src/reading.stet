@@ -4,13 +4,42 @@ import ./grid { cell_count }
 import ./report { Percent }
 import ./tally { Share, is_mean, nearest }
 
+// What's written on a face's card. `changes` lets tabs tell a later reading, or an erasure, from an
+// earlier one.
+pub data Reading { percent: Percent? = none, changes: Size = 0 }
+pub Reading is Json
+
+// Readings are saved without their fields' names, so that the browser has room for more stones.
+pub Reading is StandIn {
+  fn stand_in(self) -> (Percent?, Size) { (@percent, @changes) }
+
+  fn from_stand_in(take parts: (Percent?, Size)) -> Reading? {
+    Reading { percent: parts.0, changes: parts.1 }
+  }
+}
+
+pub fn Reading.changed_to(self, percent: Percent?) -> Reading {
+  Reading { percent, changes: @changes + 1 }
+}
+
+// There's one for each card, in the order of the cuts.
+pub type Readings = [Reading; 3]
+
+pub const unread: Readings = [Reading {}; 3]
+
+pub fn is_all_or_none(readings: Readings) -> Bool {
+  claim result == (readings.count(reading => reading.percent is not none) is 0 | 3)
+
+  readings.all(reading => reading.percent is none)
+    or readings.all(reading => reading.percent is not none)
+}
+
 pub type FaceSize = Int where 1 <= it <= cell_count
 
 // A reading beside the count of its face.
 pub data ReadFace { percent: Percent, share: Share, cells: FaceSize }
 pub ReadFace is Json
 
-// It's saved without its fields' names, so that the browser has room for more stones.
 pub ReadFace is StandIn {
   fn stand_in(self) -> (Percent, Share, FaceSize) { (@percent, @share, @cells) }
 

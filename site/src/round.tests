@@ -1,5 +1,5 @@
 import ./grid { Direction }
-import ./samples { at_x, at_y, at_z, large_block }
+import ./samples { at_x, at_y, at_z, large_block, readings_of }
 import ./stone { Cell }
 
 test "the faces are weighed by their size, and compared with the whole" {
@@ -52,4 +52,22 @@ test "there are three cuts and then one estimate" {
   expect round.saw(at_x(3)) fails Refusal.no_cuts_left
   expect round.commit(0) and not round.commit(24)
   expect round.report() == some(Report { estimate: 0, faces: 0, truth: 238 })
+}
+
+test "only cut faces are read, all or none, and the estimate fixes the readings" {
+  var round = Round(large_block())
+  round.saw(at_x(8))
+  round.read(readings_of([90, 20, 30]))
+  expect round.readings == readings_of([90])
+  for plane in [at_y(0), at_z(0)] { round.saw(plane) }
+  expect not round.commit(40) and round.combined_reading() is none
+  round.read(readings_of([90, none, 30]))
+  expect not round.commit(40) and round.combined_reading() is none
+
+  // 90% of 341, 20% of 231 and 30% of 651 are 548.4 of 1,223 cells.
+  round.read(readings_of([90, 20, 30]))
+  expect round.combined_reading() == 448 and round.commit(40)
+  round.read(readings_of([100, 24, 24]))
+  faces = round.report()?.readings else panic("the faces were read")
+  expect faces.map(face => face.slip()) == [-100, -38, 62]
 }

@@ -1,7 +1,7 @@
 // Stones and cuts that are simple enough to count by hand.
 import arrays
 import ./grid { Direction, Layer, Plane }
-import ./reading { FaceSize, ReadFace, ReadFaces }
+import ./reading { FaceSize, ReadFace, ReadFaces, Readings }
 import ./report { Percent, Report }
 import ./stone { Cell, Stone }
 import ./tally { Share }
@@ -37,4 +37,11 @@ pub fn read_faces(percents: [Percent; 3], shares: [Share; 3], cells: [FaceSize; 
 pub fn stone_4_read(percents: [Percent; 3], estimate: Percent) -> Report {
   readings = read_faces(percents, shares: [183, 321, 408], cells: [1958, 2865, 1626])
   Report { estimate, faces: 301, truth: 255, readings }
+}
+
+// Readings that have each been changed once. Those that aren't given are blank.
+pub fn readings_of(percents: [Percent?]) -> Readings {
+  var readings = reading.unread
+  for place, percent in percents { readings[place] = readings[place].changed_to(percent) }
+  readings
 }

@@ -3,6 +3,7 @@ import ./attempt { Attempt, Progress }
 import ./boulder { StoneNumber }
 import ./grid { Plane }
 import ./ledger { Ledger }
+import ./reading { unread }
 import ./round { cuts_allowed }
 
 // An unfinished try is practice if the ledger knows of an estimate, which must be an earlier try's.
@@ -25,6 +26,7 @@ pub fn again(progress: Progress) -> Progress? {
     next.number == progress.number
       and next.planes.is_empty()
       and next.estimate is none
+      and next.readings.all(reading => reading.percent is none)
       and next.is_practice
   }
 
@@ -34,7 +36,12 @@ pub fn again(progress: Progress) -> Progress? {
   }
 
   if progress.estimate is none { return none }
-  Progress { number: progress.number, retries: progress.retries + 1, is_practice: true }
+  Progress {
+    number: progress.number,
+    retries: progress.retries + 1,
+    is_practice: true,
+    readings: unread,
+  }
 }
 
 // An old page's save doesn't say if it's practice. It is, unless it made the ledger's entry.
