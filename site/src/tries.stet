@@ -3,7 +3,7 @@ import ./attempt { Attempt, Progress }
 import ./boulder { StoneNumber }
 import ./grid { Plane }
 import ./ledger { Ledger }
-import ./reading { unread }
+import ./reading { Reading, Readings, unread }
 import ./round { cuts_allowed }
 
 // An unfinished try is practice if the ledger knows of an estimate, which must be an earlier try's.
@@ -68,7 +68,11 @@ pub fn merged(stored: Progress, held: Progress) -> Progress {
     result.number == stored.number and result.retries == stored.retries
   }
 
-  claim if is_one_try and stored.planes.size <= 3 { result.planes.starts_with(stored.planes) }
+  spec has_fixed_faces = stored.estimate is none
+    and held.estimate is not none
+    and any reading in held.readings { reading.percent is not none }
+  spec leading = if has_fixed_faces { held.planes } else { stored.planes }
+  claim if is_one_try and leading.size <= 3 { result.planes.starts_with(leading) }
   claim if is_one_try {
     result.estimate == if stored.estimate is none { held.estimate } else { stored.estimate }
   }
@@ -80,18 +84,54 @@ pub fn merged(stored: Progress, held: Progress) -> Progress {
     every plane in stored.planes + held.planes { has_cut(result, plane) }
   }
 
+  // An estimate keeps the readings that it was made with.
+  claim if is_one_try and result.estimate is not none {
+    result.readings == if stored.estimate is none { held.readings } else { stored.readings }
+  }
+
   if held.retries > stored.retries { return held }
   if held.retries < stored.retries { return stored }
-  unsaved = held.planes.filter(
-    plane => not stored.planes.has(plane) and not stored.planes.has(plane.flipped())
-  )
-  planes = stored.planes + unsaved
+
+  // Readings that an estimate has fixed stay with their faces, so those cuts come first.
+  is_fixed = stored.estimate is none
+    and held.estimate is not none
+    and held.readings.any(reading => reading.percent is not none)
+  planes = if is_fixed {
+    joined(held.planes, stored.planes)
+  } else {
+    joined(stored.planes, held.planes)
+  }
+
+  kept = planes[..min(planes.size, cuts_allowed)]
   Progress {
     ..stored,
-    planes: planes[..min(planes.size, cuts_allowed)].list(),
+    planes: kept.list(),
+    readings: merged_readings(stored, held, kept),
     estimate: stored.estimate else held.estimate,
     is_practice: stored.is_practice or held.is_practice or planes.size > cuts_allowed,
   }
+}
+
+fn joined(first: [Plane], second: [Plane]) -> List<Plane> {
+  first + second.filter(plane => not first.has(plane) and not first.has(plane.flipped()))
+}
+
+// Two tabs may have their cuts in different orders, so a reading is found by its plane.
+fn merged_readings(stored: Progress, held: Progress, planes: [Plane]) -> Readings {
+  if stored.estimate is not none { return stored.readings }
+  if held.estimate is not none { return held.readings }
+  var readings = unread
+  for place, plane in planes {
+    (saved, unsaved) = (reading_of(stored, plane), reading_of(held, plane))
+    readings[place] = if unsaved.changes > saved.changes { unsaved } else { saved }
+  }
+
+  readings
+}
+
+fn reading_of(progress: Progress, plane: Plane) -> Reading {
+  place = progress.planes.find_where(cut => cut == plane or cut == plane.flipped())
+  progress.readings.get(place else return Reading {}) else Reading {}
 }
 
 // The stones that may come after `shown`. They're the unplayed ones, for as long as there are any.

@@ -1,7 +1,7 @@
 import ./grid { Layer }
 import ./ledger { Entry }
 import ./report { Percent }
-import ./samples { at_x }
+import ./samples { at_x, readings_of }
 
 // Stone 4 has no cells at 40.
 fn moves(layers: [Layer], estimate: Percent? = none) -> Progress {
@@ -20,6 +20,40 @@ test "cuts that were made apart are all spent, and more than three make the try 
   expect merged(moves([1, 2]), moves([1, 3])) == moves([1, 2, 3])
   expect merged(moves([1]), Progress { number: 4, planes: [at_x(1).flipped()] }) == moves([1])
   expect merged(moves([1, 2]), moves([3, 4])) == practice(moves([1, 2, 3]))
+}
+
+fn read(progress: Progress, percents: [Percent?]) -> Progress {
+  Progress { ..progress, readings: readings_of(percents) }
+}
+
+test "a change or an erasure replaces an earlier reading, whichever copy has it" {
+  earlier = read(moves([1, 2]), [50, 32])
+  var later = copy earlier
+  later.readings[0] = later.readings[0].changed_to(each<Percent?>(18, none))
+  expect merged(earlier, later) == later and merged(later, earlier) == later
+}
+
+test "tabs that change one reading at the same moment agree on the one that's stored" {
+  expect merged(read(moves([1]), [18]), read(moves([1]), [50])) == read(moves([1]), [18])
+}
+
+test "a reading stays with its face when two tabs' cuts are joined" {
+  expect merged(read(moves([1]), [10]), read(moves([2, 3]), [20, 30]))
+    == read(moves([1, 2, 3]), [10, 20, 30])
+  flipped = read(Progress { number: 4, planes: [at_x(1).flipped()] }, [10])
+  expect merged(moves([1]), flipped) == read(moves([1]), [10])
+}
+
+test "no other tab's cut or reading changes those that an estimate was made with" {
+  finished = read(moves([1, 2, 3], estimate: 26), [10, 20, 30])
+  var busy = read(moves([3, 1]), [77, 88])
+  busy.readings[0].changes = 9
+  expect merged(finished, busy) == finished and merged(busy, finished) == finished
+  expect merged(moves([4]), finished) == practice(finished)
+
+  without = moves([1, 2, 3], estimate: 26)
+  expect merged(without, busy) == without
+    and merged(busy, without) == moves([3, 1, 2], estimate: 26)
 }
 
 test "an old save is practice if another try made the ledger's entry" {
