@@ -96,6 +96,8 @@ main { display: grid; grid-template-columns: minmax(0, 1fr) 26rem; gap: 0.9rem }
 
 .estimate { flex: 1; display: flex; flex-direction: column; gap: 0.5rem; max-width: none }
 .estimate small { color: var(--faint); text-align: center }
+.panel .mistake, .face .mistake { color: #f5b08a }
+.estimate .mistake { min-height: 1lh; margin: -0.25rem 0; font-size: 0.87rem; text-align: center }
 .figure { display: flex; align-items: baseline; justify-content: center; gap: 0.6rem; margin-top: auto }
 .figure, .figure input { font-family: var(--font-heading); font-size: 1.5rem; font-weight: 400 }
 .figure input { width: 8rem; height: 4.6rem; padding: 0; field-sizing: fixed; color: var(--jade); font-size: 3.4rem; text-align: center }

@@ -1,10 +1,11 @@
 // The form for the player's estimate.
 import ./game
-import ./report { Percent }
+import ./typed { is_mistake, mistake_words, percent_in }
 
 pub view EstimatePanel() {
   // It starts empty, since any number here would pull the estimate toward it.
-  var estimate: Percent? = none
+  var text = ""
+  live estimate = percent_in(@text)
 
   <p class="step">"Your estimate"</p>
   <h2 tabindex="-1" autofocus>"How green is the whole stone?"</h2>
@@ -19,17 +20,20 @@ pub view EstimatePanel() {
         inputmode="numeric"
         autocomplete="off"
         placeholder="?"
-        value={edit @estimate}
+        aria-invalid={is_mistake(@text)}
+        aria-describedby="estimate-mistake"
+        value={edit @text}
       />
       <span>"% jade"</span>
     </label>
+    <p id="estimate-mistake" class="mistake" role="alert">if is_mistake(@text) { {mistake_words} }</p>
     <input
       type="range"
       aria-label="Slide to your estimate"
       min="0"
       max="100"
       value={@estimate else 0}
-      on.input={@estimate = Percent.of(value)}
+      on.input={@text = "{value}"}
     />
     <small>"Slide, or type a whole number from 0 to 100."</small>
     <button class="primary" disabled={@estimate is none}>"Dissolve the rind"</button>

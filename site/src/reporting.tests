@@ -49,12 +49,15 @@ test "an estimate has to be given, and be a percentage" {
   tab = open_still("/?stone=4")
   slice_like_a_loaf(tab)
   expect tab.is_disabled("Dissolve the rind")
-  for typed in ["101", "-1", "lots", ""] {
+  for typed in ["101", "-1", "12.5", "lots", ""] {
     tab.type("Percent green", typed)
     tab.press("enter")
     expect tab.count(css(".bars")) == 0
+    expect tab.is_visible("Give a whole number from 0 to 100.") == (typed != "")
   }
 
+  tab.type("Percent green", "28%")
+  expect tab.value("Slide to your estimate") == "28" and tab.is_enabled("Dissolve the rind")
   tab.type("Slide to your estimate", "100")
   expect tab.value("Percent green") == "100"
   tab.click("Dissolve the rind")
