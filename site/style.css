@@ -94,6 +94,7 @@ main { display: grid; grid-template-columns: minmax(0, 1fr) 26rem; gap: 0.9rem }
 .turns button { flex: 1 }
 .onward { display: grid; grid-template-columns: 1fr auto; gap: 0.5rem; margin-top: auto }
 
+.combined strong { color: var(--reading); font-size: 1.15rem }
 .estimate { flex: 1; display: flex; flex-direction: column; gap: 0.5rem; max-width: none }
 .estimate small { color: var(--faint); text-align: center }
 .panel .mistake, .face .mistake { color: #f5b08a }
@@ -158,6 +159,11 @@ main { display: grid; grid-template-columns: minmax(0, 1fr) 26rem; gap: 0.9rem }
 .face p { margin: 0; color: var(--faint); font-size: 0.85rem }
 .count strong { display: block; line-height: 1.1; color: var(--ink); font-size: 1.3rem; font-weight: 500 }
 .face-notes { display: grid; gap: 0.3rem; justify-items: start }
+
+.box { display: flex; flex-wrap: wrap; align-items: baseline; gap: 0.15rem 0.4rem; margin: 0; color: var(--faint); font-size: 0.85rem; font-weight: 400 }
+.box span { width: 100% }
+.box input { width: 4.2rem; field-sizing: fixed; color: var(--ink); font-size: 1.2rem; text-align: center }
+.face .mistake { line-height: 1.25 }
 
 .face [aria-pressed="true"] { box-shadow: 0 0 0 1px var(--cut); color: var(--cut) }
 

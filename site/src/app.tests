@@ -1,5 +1,7 @@
 import test_tabs { BrowserTab, css, open_tab, wait }
-import ./playing { estimate, green_places, open_still, saw_at, slice_like_a_loaf, stage_color }
+import ./playing {
+  estimate, green_places, open_still, read_face, saw_at, slice_like_a_loaf, stage_color,
+}
 
 with test_tabs
 
@@ -108,12 +110,14 @@ test "the jade is hidden until there's an estimate, and then the rind dissolves"
 // Stone 2 is 13% green and stone 5 is 49%, and they differ in size and habit.
 test "until the estimate, the page's words are the same whatever is in the stone" {
   set_time_limit(120s)
+  is_read = each(false, true)
   (poor, rich) = (open_still("/?stone=2"), open_still("/?stone=5"))
-  for position in ["-20", "3", "25"] {
+  for place, position in ["-20", "3", "25"] {
     expect words(poor) == words(rich)
     for tab in [poor, rich] {
       tab.type("Slide the saw", position)
       tab.click("Saw here")
+      if is_read { read_face(tab, place + 1, "13") }
     }
   }
 

@@ -1,5 +1,8 @@
 // The form for the player's estimate.
+import ./boxes
 import ./game
+import ./reading { is_all_or_none }
+import ./tally { percent_text }
 import ./typed { is_mistake, mistake_words, percent_in }
 
 pub view EstimatePanel() {
@@ -7,13 +10,31 @@ pub view EstimatePanel() {
   var text = ""
   live estimate = percent_in(@text)
 
+  fn submit() {
+    if boxes.to_mend is some(place) { return boxes.focus(place) }
+    game.commit(@estimate else return)
+  }
+
   <p class="step">"Your estimate"</p>
   <h2 tabindex="-1" autofocus>"How green is the whole stone?"</h2>
   <p>
-    "Judge the three faces together. A large face counts for more than a small one, "
-    "and the rind counts as stone."
+    if game.combined_reading is none {
+      "Judge the three faces together. A large face counts for more than a small one, "
+      "and the rind counts as stone."
+    } else {
+      "Bid above or below your readings if you think that these faces aren't like the whole."
+    }
   </p>
-  <form class="estimate" on.submit={game.commit(@estimate else return)}>
+  <p class="combined" class.mistake={not is_all_or_none(game.readings)} role="status">
+    if game.combined_reading is some(share) {
+      "Your readings come to " <strong>{percent_text(share)}</strong> "."
+    } else if is_all_or_none(game.readings) {
+      "To test your eye, first read each face on its card."
+    } else {
+      "Read all three faces, or none."
+    }
+  </p>
+  <form class="estimate" on.submit={submit()}>
     <label class="figure">
       <input
         aria-label="Percent green"

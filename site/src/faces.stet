@@ -1,6 +1,7 @@
 // The three faces, side by side and to the same scale.
 import browser
 import ./bench
+import ./boxes { ReadingBox }
 import ./canvas { show_pixels }
 import ./game
 import ./grid { Plane }
@@ -20,6 +21,7 @@ pub view Faces() {
               <Hindsight place={place} viewed={plane} truth={report.truth}/>
             } else {
               <h3>"Cut {place + 1}"</h3>
+              <ReadingBox place={place}/>
               <OpenButton plane={plane} number={place + 1}/>
             }
           </div>

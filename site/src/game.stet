@@ -22,6 +22,8 @@ pub live number = @current.number
 pub live is_practice = @current.is_practice
 pub live rough = @current.rough
 pub live planes = @current.round.planes()
+pub live readings = @current.round.readings
+pub live combined_reading = @current.round.combined_reading()
 pub live outcome = @current.round.report()
 pub live whole = @current.round.stone.whole
 
@@ -47,8 +49,19 @@ pub fn cut(plane: Plane, turn: Turn) {
   saves.keep(Save { progress: @current.progress(), turn })
 }
 
+pub fn read(plane: Plane, percent: Percent?) {
+  catch_up()
+  place = @planes.find(plane) else return
+  var changed = copy @readings
+  changed[place] = changed[place].changed_to(percent)
+  @current.read(changed)
+  saves.keep(Save { progress: @current.progress(), turn: saved_turn() })
+}
+
 pub fn commit(estimate: Percent) {
-  if catch_up() or not @current.commit(estimate) { return }
+  // An estimate never fixes readings that this tab hasn't shown.
+  shown = @readings
+  if catch_up() or @readings != shown or not @current.commit(estimate) { return }
   saves.keep(Save { progress: @current.progress(), turn: saved_turn() })
 
   // If the browser isn't keeping cuts, a reload may have given some back.
@@ -73,6 +86,13 @@ fn open(wanted: StoneNumber) -> ignorable Bool {
   if saves.find(wanted) is some(found) { saves.keep(found) }
   progress = latest(wanted)
   if progress == @current.progress() { return false }
+
+  // Another tab's reading doesn't disturb the bench, or an estimate that's half typed.
+  if progress.estimate is none and Progress { ..progress, readings: @readings } == @current.progress() {
+    @current.read(progress.readings)
+    return false
+  }
+
   @current = Attempt.resumed(progress)
   bench.set_out()
   true

@@ -1,0 +1,84 @@
+import test_tabs { css, wait }
+import ./playing { boxed, estimate, open_still, read_all, read_face, saw_at, slice_like_a_loaf }
+
+with test_tabs
+
+test "three readings are weighed by their faces, and the estimate still starts empty" {
+  set_time_limit(120s)
+  tab = open_still("/?stone=4")
+  slice_like_a_loaf(tab)
+  expect boxed(tab) == ["", "", ""] and not tab.is_visible("Read all three faces, or none.")
+  read_all(tab, [18, 32, 41])
+  expect tab.texts(css(".combined")) == ["Your readings come to 30.0%."]
+  expect tab.value("Percent green") == ""
+}
+
+test "one or two readings, or a mistake in a box, keep the rind on" {
+  set_time_limit(120s)
+  tab = open_still("/?stone=4")
+  slice_like_a_loaf(tab)
+  read_face(tab, 1, "18")
+  estimate(tab, "26")
+  expect tab.is_visible("Read all three faces, or none.") and tab.count(css(".bars")) == 0
+  expect tab.is_focused("Your reading of cut 2")
+  read_face(tab, 2, "12.5")
+  read_face(tab, 3, "101")
+  expect tab.texts(css(".cut-2 .mistake")) == ["Give a whole number from 0 to 100."]
+  expect tab.texts(css(".cut-3 .mistake")) == ["Give a whole number from 0 to 100."]
+  expect not tab.has_text(css(".cut-1"), "whole number") and boxed(tab) == ["18", "12.5", "101"]
+
+  // No face has a reading now, so it's only the mistake that's in the way.
+  for number in 1..=2 { read_face(tab, number, "") }
+  estimate(tab, "26")
+  expect tab.count(css(".bars")) == 0 and tab.is_focused("Your reading of cut 3")
+
+  read_face(tab, 3, "")
+  estimate(tab, "26%")
+  expect tab.texts(css(".errors .amount")) == ["+4.6", "−4.1", "+0.5"]
+  expect tab.is_visible("Eye and sampling both need work")
+  for word in ["allowance", "slip", "your readings"] {
+    expect not tab.screen().lower_ascii().contains(word)
+  }
+}
+
+test "a mistake doesn't leave behind the number that it began with, or go on to another stone" {
+  set_time_limit(120s)
+  tab = open_still("/?stone=4")
+  saw_at(tab, -20)
+  for text in ["1", "10", "101"] { read_face(tab, 1, text) }
+  other = open_still("/?stone=4")
+  expect boxed(other) == [""] and boxed(tab) == ["101"]
+  for text in ["7", ""] { read_face(other, 1, text) }
+  expect boxed(tab) == [""]
+
+  read_face(tab, 1, "lots")
+  tab.click("New stone")
+  saw_at(tab, 0)
+  expect boxed(tab) == [""]
+}
+
+test "another tab's reading disturbs neither a cut that's lined up nor a half-typed estimate" {
+  set_time_limit(120s)
+  (tab, other) = (open_still("/?stone=4"), open_still("/?stone=4"))
+  saw_at(tab, -20)
+  tab.type("Slide the saw", "3")
+  read_face(other, 1, "18")
+  expect boxed(tab) == ["18"] and tab.value("Slide the saw") == "3"
+  for position in [3, 25] { saw_at(tab, position) }
+  tab.type("Percent green", "26")
+  read_face(other, 2, "32")
+  expect boxed(tab) == ["18", "32", ""] and tab.value("Percent green") == "26"
+}
+
+test "a reading that's being typed keeps the focus as the last cut ends" {
+  set_time_limit(120s)
+  tab = open_still("/?stone=4")
+  for position in [-20, 3] { saw_at(tab, position) }
+  tab.set_reduced_motion(false)
+  tab.set_frame_rate(4)
+  saw_at(tab, 25)
+  read_face(tab, 2, "3")
+  expect tab.is_visible("Sawing…") and boxed(tab) == ["", "3"]
+  wait(2s)
+  expect tab.is_visible("Dissolve the rind") and tab.is_focused("Your reading of cut 2")
+}
