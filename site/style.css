@@ -9,6 +9,7 @@
   --jade: #5fd6a0;
   --sampling: #f5a65b;
   --reading: #b9a3f5;
+  --allowance: #6fd3dc;
   --ink: #f1ebdf;
   --faint: #aaa597;
   --panel: #171c1a;
@@ -101,12 +102,13 @@ main { display: grid; grid-template-columns: minmax(0, 1fr) 26rem; gap: 0.9rem }
 .estimate .mistake { min-height: 1lh; margin: -0.25rem 0; font-size: 0.87rem; text-align: center }
 .figure { display: flex; align-items: baseline; justify-content: center; gap: 0.6rem; margin-top: auto }
 .figure, .figure input { font-family: var(--font-heading); font-size: 1.5rem; font-weight: 400 }
-.figure input { width: 8rem; height: 4.6rem; padding: 0; field-sizing: fixed; color: var(--jade); font-size: 3.4rem; text-align: center }
+.figure input { width: 9rem; height: 4.6rem; padding: 0; field-sizing: fixed; color: var(--jade); font-size: 3.4rem; text-align: center }
 
 /* The report */
 
 .sampling { --error: var(--sampling) }
-.reading { --error: var(--reading) }
+.reading, .eye { --error: var(--reading) }
+.allowance { --error: var(--allowance) }
 .amount { margin: 0; font-variant-numeric: tabular-nums; text-align: right }
 
 .bars, .errors { display: grid; gap: 0.3rem; margin: 0 }
@@ -122,6 +124,10 @@ main { display: grid; grid-template-columns: minmax(0, 1fr) 26rem; gap: 0.9rem }
 .errors dt { color: var(--error, var(--ink)); font-weight: 600; line-height: 1.3 }
 .errors small { display: block; color: var(--faint); font-size: 0.85rem; font-weight: 400 }
 .errors .amount { color: var(--error, var(--ink)); font-size: 1.4rem }
+.errors small span { display: block }
+.errors .divided { margin-bottom: -0.3rem }
+.errors .part { margin-right: 3.9rem; padding-left: 0.7rem; border-left: 2px solid var(--error); font-size: 0.93rem }
+.errors .part .amount { font-size: 1.05rem }
 .errors .total { padding-top: 0.35rem; border-top: 1px solid #4a544f }
 
 .panel .coaching { padding-left: 0.7rem; border-left: 2px solid var(--jade); font-size: 0.93rem }
@@ -158,6 +164,9 @@ main { display: grid; grid-template-columns: minmax(0, 1fr) 26rem; gap: 0.9rem }
 .face h3 { margin: 0; color: var(--cut); font-size: 1.2rem; font-weight: 500 }
 .face p { margin: 0; color: var(--faint); font-size: 0.85rem }
 .count strong { display: block; line-height: 1.1; color: var(--ink); font-size: 1.3rem; font-weight: 500 }
+.slip { min-height: 2lh; line-height: 1.3 }
+.slip span { display: block }
+.slip strong { color: var(--reading) }
 .face-notes { display: grid; gap: 0.3rem; justify-items: start }
 
 .box { display: flex; flex-wrap: wrap; align-items: baseline; gap: 0.15rem 0.4rem; margin: 0; color: var(--faint); font-size: 0.85rem; font-weight: 400 }

@@ -7,8 +7,9 @@ import ./game
 import ./grid { Plane }
 import ./polish { picture_width }
 import ./profile { Profile }
+import ./report { Report }
 import ./round { cuts_allowed }
-import ./tally { Share, percent_text }
+import ./tally { percent_text, signed_text }
 
 pub view Faces() {
   <ol class="faces" aria-label="The faces">
@@ -18,7 +19,7 @@ pub view Faces() {
           <FacePicture plane={plane} label="The face of cut {place + 1}"/>
           <div class="face-notes">
             if game.outcome is some(report) {
-              <Hindsight place={place} viewed={plane} truth={report.truth}/>
+              <Hindsight place={place} viewed={plane} report={report}/>
             } else {
               <h3>"Cut {place + 1}"</h3>
               <ReadingBox place={place}/>
@@ -41,7 +42,7 @@ pub view Faces() {
 }
 
 // A face's count, beside those of the slices that the player might have cut instead.
-view Hindsight(place: Int, viewed: Plane, truth: Share) {
+view Hindsight(place: Int, viewed: Plane, report: Report) {
   live sawn = game.planes.get(place) else viewed
   live cuts = game.cuts_along(@sawn.normal)
   live face = game.count_at(viewed)
@@ -55,11 +56,19 @@ view Hindsight(place: Int, viewed: Plane, truth: Share) {
     </strong>
     " {@face.green.with_commas()} of {@face.cells.with_commas()} cells"
   </p>
+  if report.readings is some(faces) {
+    // This keeps its room while it's empty, so that the chart doesn't move under the pointer.
+    <p class="slip">
+      if viewed == @sawn {
+        "You read {faces[place].percent}%, " <span>"a slip of " <strong>{signed_text(faces[place].slip())}</strong></span>
+      }
+    </p>
+  }
   <Profile
     cuts={@cuts}
     sawn={@sawn.layer}
     viewed={viewed.layer}
-    truth={truth}
+    truth={report.truth}
     label="Slices parallel to cut {place + 1}"
     on.slide={bench.view_layer(place, value)}
   />

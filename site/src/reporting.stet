@@ -1,14 +1,15 @@
-// The report, which steps from the truth to the faces to the estimate.
+// The report, which steps from the truth to the faces, to any readings, to the estimate.
 import ./deposit { Habit }
 import ./report { Report }
-import ./tally { Share, Tally, percent_text, signed_text }
+import ./tally { Share, Tally, percent_text, signed_text, size_text }
 import ./wording
 
 pub view ReportPanel(report: Report, whole: Tally, habit: Habit) {
   live estimate = 10 * report.estimate
+  live is_read = report.readings is not none
 
   // The longest bar nearly fills its row, so that small errors can be seen.
-  live scale = max(max(report.truth, report.faces), max(@estimate, 100))
+  live scale = max(max(report.truth, report.faces), max(report.seen(), max(@estimate, 100)))
 
   <p class="step">"{whole.green.with_commas()} of {whole.cells.with_commas()} cells are green"</p>
   <h2 tabindex="-1" autofocus>{wording.headline(report.lesson())}</h2>
@@ -21,21 +22,44 @@ pub view ReportPanel(report: Report, whole: Tally, habit: Habit) {
       scale={@scale}
       class="sampling"
     />
+    if @is_read {
+      <Bar
+        label="Your readings"
+        share={report.seen()}
+        from={report.faces}
+        scale={@scale}
+        class="eye"
+      />
+    }
     <Bar
       label="Your estimate"
       share={@estimate}
-      from={report.faces}
+      from={if @is_read { report.seen() } else { report.faces }}
       scale={@scale}
-      class="reading"
+      class={if @is_read { "allowance" } else { "reading" }}
     />
   </dl>
   <dl class="errors">
     <ErrorLine label="Sampling error" error={report.sampling_error()} class="sampling">
       {wording.sampling_words(report)}
     </ErrorLine>
-    <ErrorLine label="Reading error" error={report.reading_error()} class="reading">
-      {wording.reading_words(report)}
+    <ErrorLine
+      label="Reading error"
+      error={report.reading_error()}
+      class="reading"
+      class.divided={@is_read}
+    >
+      if not @is_read { {wording.eye_words(report)} }
     </ErrorLine>
+    if @is_read {
+      <ErrorLine label="Eye" error={report.eye()} class="part eye">
+        "{wording.eye_words(report)} "
+        <span>"Your average slip is {size_text(report.average_slip())}."</span>
+      </ErrorLine>
+      <ErrorLine label="Allowance" error={report.allowance()} class="part allowance">
+        "It {wording.cost_words(report.cost())}."
+      </ErrorLine>
+    }
     <ErrorLine label="Total miss, in points" error={report.miss()} class="total">
       {wording.miss_words(report)}
     </ErrorLine>

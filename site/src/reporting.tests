@@ -1,6 +1,6 @@
 import test_tabs { BrowserTab, css }
 import ./boulder
-import ./playing { estimate, open_still, slice_like_a_loaf }
+import ./playing { estimate, open_still, read_all, saw_at, slice_like_a_loaf }
 import ./survey
 
 with test_tabs
@@ -63,4 +63,67 @@ test "an estimate has to be given, and be a percentage" {
   tab.click("Dissolve the rind")
   expect tab.texts(css(".errors .amount")) == ["+4.6", "+69.9", "+74.5"]
   expect tab.is_visible("Your eye needs the work")
+}
+
+// The sampling error, the reading error, its eye and allowance, and the miss.
+fn errors(tab: BrowserTab) -> List<Text> { tab.texts(css(".panel .errors .amount")) }
+
+fn slips(tab: BrowserTab) -> List<Text> { tab.texts(css(".slip strong")) }
+
+test "a bid below handsome faces is an allowance, and the eye isn't blamed" {
+  set_time_limit(120s)
+  tab = open_still("/?stone=4")
+  slice_like_a_loaf(tab)
+  read_all(tab, [18, 32, 41])
+  estimate(tab, "26")
+  expect tab.texts(css(".bars .amount")) == ["25.5%", "30.1%", "30.0%", "26.0%"]
+  expect errors(tab) == ["+4.6", "−4.1", "−0.1", "−4.0", "+0.5"]
+  expect tab.is_visible("It saved 4.0 points.") and tab.is_visible("Your average slip is 0.2.")
+  expect tab.is_visible("Your sampling needs the work")
+    and not tab.screen().contains("hid each other")
+  expect slips(tab) == ["−0.3", "−0.1", "+0.2"] and tab.has_text(css(".cut-1"), "You read 18%")
+
+  // Each bar changes from the one above it.
+  drawn = widths(tab, ".kept") + widths(tab, ".change").filter(width => width > 0.0)
+  for place, share in [25.5, 25.5, 30.0, 26.0, 4.6, 0.1, 4.0] {
+    expect (drawn[place] / drawn[0] * 25.5).is_near(share, 0.05)
+  }
+
+  tab.type("Slices parallel to cut 1", "-10")
+  expect tab.texts(css(".cut-1 .count strong")) == ["21.0%"] and slips(tab) == ["−0.1", "+0.2"]
+  expect not tab.has_text(css(".cut-1"), "You read")
+  tab.click("Back to cut 1")
+  expect slips(tab) == ["−0.3", "−0.1", "+0.2"]
+}
+
+test "opposite slips don't cancel, and the worst-read face is named" {
+  set_time_limit(120s)
+  tab = open_still("/?stone=4")
+  tab.click("Quarter turn")
+  for position in [-15, 0, 15] { saw_at(tab, position) }
+  read_all(tab, [34, 20, 25])
+  estimate(tab, "26")
+  expect tab.texts(css(".bars .amount")) == ["25.5%", "25.6%", "25.5%", "26.0%"]
+  expect errors(tab) == ["+0.1", "+0.4", "−0.1", "+0.5", "+0.5"]
+  expect slips(tab) == ["+9.8", "−9.5", "+3.3"]
+  expect tab.is_visible("It cost 0.5 points.") and tab.is_visible("Your average slip is 7.7.")
+  expect tab.is_visible("Your eye needs the work")
+    and tab.has_text(css(".coaching"), "misread cut 1")
+}
+
+test "an allowance that costs over three points is the lesson" {
+  set_time_limit(120s)
+  (bid, allowance, verdict) =
+    each((30, "3.0", "A true eye, and fair cuts"), (31, "4.0", "Trust your readings"))
+  tab = open_still("/?stone=4")
+  for position in [-10, 12, 25] { saw_at(tab, position) }
+  read_all(tab, [21, 25, 40])
+  estimate(tab, "{bid}")
+  expect tab.texts(css(".bars .eye .amount")) == ["27.0%"]
+  expect errors(tab)[..4] == ["+1.5", "+{allowance}", "0.0", "+{allowance}"]
+  expect tab.texts(css(".count strong")) == ["21.0%", "24.5%", "40.8%"]
+  expect slips(tab) == ["0.0", "+0.5", "−0.8"]
+  expect tab.is_visible("It cost {allowance} points.")
+    and tab.is_visible("Your average slip is 0.4.")
+  expect tab.is_visible(verdict) and not tab.screen().contains("exactly")
 }

@@ -1,5 +1,6 @@
 // What the report says in words.
 import ./deposit { Habit }
+import ./reading { worst_read }
 import ./report { Lesson, Report }
 import ./tally { size_text }
 
@@ -17,14 +18,40 @@ pub fn sampling_words(report: Report) -> Str {
   "Your faces were just like the stone."
 }
 
-pub fn reading_words(report: Report) -> Str {
-  if report.reading_error() > 0 { return "You saw more green than they had." }
-  if report.reading_error() < 0 { return "You saw less green than they had." }
+// Whether the slips went both ways, and mostly cancel in the eye.
+fn is_erratic(report: Report) -> Bool {
+  faces = report.readings else return false
+  2 * report.eye().abs() < report.average_slip()
+    and faces.any(face => face.slip() > 0)
+    and faces.any(face => face.slip() < 0)
+}
+
+pub fn eye_words(report: Report) -> Str {
+  if report.readings is some(faces) {
+    worst = faces[worst_read(faces)].slip().abs()
+    if worst == 0 { return "You read them exactly." }
+    if worst <= 10 { return "You read each within a point." }
+    if is_erratic(report) { return "Your slips went both ways." }
+    if report.eye() == 0 { return "Together, your readings match them." }
+  }
+
+  if report.eye() > 0 { return "You saw more green than they had." }
+  if report.eye() < 0 { return "You saw less green than they had." }
   "You read them exactly."
 }
 
+// Follows the allowance's name, or "It".
+pub fn cost_words(cost: Int) -> Text {
+  if cost == 0 { return "changed nothing" }
+  "{if cost > 0 { "cost" } else { "saved" }} {size_text(cost)} points"
+}
+
 pub fn miss_words(report: Report) -> Str {
-  if report.errors_cancel() { return "The two errors partly hid each other." }
+  if report.errors_cancel() {
+    if report.readings is none { return "The two errors partly hid each other." }
+    return "Eye and sampling partly hid each other."
+  }
+
   if report.miss() > 0 { return "You'd have paid too much." }
   if report.miss() < 0 { return "You'd have bid too little." }
   "You'd have paid just what it's worth."
@@ -35,16 +62,27 @@ pub fn lean_words(lean: Int) -> Text {
   "It leans {size_text(lean)} points {if lean > 0 { "high" } else { "low" }}."
 }
 
+pub fn coaching(report: Report, habit: Habit) -> Text {
+  if report.lesson() is :eye | :both and report.readings is some(faces) {
+    return "You misread cut {worst_read(faces) + 1} the most. {tip(report, habit)}"
+  }
+
+  tip(report, habit)
+}
+
 // One thing to try next time, which follows from the lesson.
-pub fn coaching(report: Report, habit: Habit) -> Str {
+fn tip(report: Report, habit: Habit) -> Str {
   match report.lesson() {
+    :nothing if report.cost() < 0 =>
+      "Try the same cuts on a few more stones, to see if they stay this fair."
     :nothing => "Try the same cuts on a few more stones, to tell method from luck."
-    :eye if report.reading_error() > 0 =>
+    :eye if is_erratic(report) =>
+      "Read each face by itself, a quarter at a time, and forget the last one."
+    :eye if report.eye() > 0 =>
       "Green draws the eye. Try judging the gray and the rind, and take that from 100."
     :eye => "Scattered green adds up. Imagine sweeping it all into one corner of the face."
     :sampling | :both => sampling_advice(habit)
-    :allowance =>
-      "Your readings were nearer than your bid. Leave them only if you know how your faces mislead."
+    :allowance => "Your readings beat your estimate. Stray from them only if you can say how your faces mislead."
   }
 }
 
@@ -60,6 +98,6 @@ expect lean_words(-25) == "It leans 2.5 points low."
 expect coaching(Report { estimate: 30, faces: 200, truth: 200 }, :veined).contains("draws the eye")
 expect coaching(Report { estimate: 10, faces: 200, truth: 200 }, :veined).contains("adds up")
 expect sampling_words(Report { estimate: 20, faces: 200, truth: 200 }).contains("just like")
-expect reading_words(Report { estimate: 20, faces: 200, truth: 300 }).contains("exactly")
+expect eye_words(Report { estimate: 20, faces: 200, truth: 300 }).contains("exactly")
 expect miss_words(Report { estimate: 20, faces: 200, truth: 300 }).contains("too little")
 expect miss_words(Report { estimate: 20, faces: 300, truth: 200 }).contains("hid each other")
