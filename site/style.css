@@ -202,17 +202,24 @@ dialog { border: 1px solid var(--edge); background: var(--panel); color: var(--i
 dialog > header { display: flex; align-items: center; justify-content: space-between }
 dialog h2, dialog h3 { margin: 0; font: 400 1.5rem / 1.2 var(--font-heading); letter-spacing: 0 }
 
-.ledger { width: 46rem; max-width: calc(100vw - 1.5rem) }
+.ledger { width: 62rem; max-width: calc(100vw - 1.5rem) }
 .ledger > .ghost { justify-self: end; align-self: end; color: var(--faint) }
-.overview { display: flex; flex-wrap: wrap; align-items: center; justify-content: center; gap: 0.5rem 2rem }
-.habits { flex: 1 1 16rem; display: grid; gap: 0.6rem }
+
+/* The columns share the dialog's width, so that all eight fit in a narrow window. */
+.ledger table { min-width: 0 !important; table-layout: auto !important }
+.ledger col, .ledger th { width: auto !important }
+
+.overview { display: flex; flex-wrap: wrap; align-items: start; justify-content: center; gap: 1rem 2rem }
+.overview figure { width: 16.5rem; margin: 0 }
+.overview figcaption { margin: 0.3rem 0 0; color: var(--faint); font-size: 0.82rem; line-height: 1.3; text-align: center; text-wrap: balance }
+.habits { flex: 1 1 19rem; align-self: center; display: grid; gap: 0.6rem }
 .habits p { margin: 0 }
 
-.target { width: 17rem }
-.target text { fill: var(--error); font-size: 11px; text-anchor: middle }
-.target .axes { fill: none; stroke: #56615b }
+.overview svg { display: block; width: 100% }
+.overview text { fill: var(--error, var(--faint)); font-size: 11px; text-anchor: middle }
+.overview .axes { fill: none; stroke: #56615b }
 .target .good { fill: var(--jade); opacity: 0.14 }
-.target circle { fill: var(--jade); stroke: var(--panel) }
+.overview circle { fill: var(--jade); stroke: var(--panel) }
 .target circle:last-of-type { fill: white }
 
 .help { width: 36rem; max-width: calc(100vw - 1.5rem) }
@@ -226,6 +233,10 @@ dialog h2, dialog h3 { margin: 0; font: 400 1.5rem / 1.2 var(--font-heading); le
   .face canvas, .uncut { width: 100%; max-width: 14rem; margin: 0 auto }
   .face-notes { justify-items: center; text-align: center }
   .sellers { right: 0.4rem; width: 7rem }
+}
+
+@media (max-width: 63rem) {
+  .habits { flex-basis: 100% }
 }
 
 @media (max-width: 52rem) {

@@ -1,6 +1,7 @@
 // The player's record. One stone's errors are partly luck, but a run of them shows a habit.
 import json { Json }
 import ./boulder { StoneNumber }
+import ./reading { ReadFace }
 import ./report { Lesson, Report, lesson_from }
 import ./tally { is_mean, nearest }
 
@@ -49,36 +50,49 @@ pub fn Ledger.recent(self) -> List<Report> {
   @entries[max(0, @entries.size - recent_count)..].map(entry => entry.report)
 }
 
+// The faces that were read on those stones.
+pub fn Ledger.recent_faces(self) -> List<ReadFace> {
+  @recent().filter_map(report => report.readings).flat_map(faces => faces.list())
+}
+
 // `size` is the mean of some errors without their signs, and `lean` is the mean with them.
 pub data Average { size: Int, lean: Int }
 
-pub data Summary { reading: Average, sampling: Average }
-
-spec fn Average.describes(self, errors: [Int]) -> Bool {
-  is_mean(@size, errors.sum(error => error.abs()), errors.size)
-    and is_mean(@lean, errors.sum(), errors.size)
-}
+// The eye's size is that of its slips, so that opposite ones don't cancel.
+pub data Summary { eye: Average, sampling: Average, cost: Int }
 
 pub fn Ledger.summary(self) -> Summary? {
+  spec stones = @recent()
   claim (result is none) == @entries.is_empty()
   claim if result is some(summary) {
-    summary.reading.describes(@recent().map(report => report.reading_error()))
-      and summary.sampling.describes(@recent().map(report => report.sampling_error()))
+    is_mean(summary.eye.size, stones.sum(report => report.average_slip()), stones.size)
+      and is_mean(summary.eye.lean, stones.sum(report => report.eye()), stones.size)
+      and is_mean(
+        summary.sampling.size,
+        stones.sum(report => report.sampling_error().abs()),
+        stones.size,
+      )
+      and is_mean(summary.sampling.lean, stones.sum(report => report.sampling_error()), stones.size)
+      and is_mean(summary.cost, stones.sum(report => report.cost()), stones.size)
   }
 
   reports = @recent()
   if reports.is_empty() { return none }
   Summary {
-    reading: average(reports.map(report => report.reading_error())),
-    sampling: average(reports.map(report => report.sampling_error())),
+    eye: Average {
+      size: mean(reports, report => report.average_slip()),
+      lean: mean(reports, report => report.eye()),
+    },
+    sampling: Average {
+      size: mean(reports, report => report.sampling_error().abs()),
+      lean: mean(reports, report => report.sampling_error()),
+    },
+    cost: mean(reports, report => report.cost()),
   }
 }
 
-pub fn Summary.lesson(self) -> Lesson { lesson_from(@reading.size, @sampling.size, 0) }
+pub fn Summary.lesson(self) -> Lesson { lesson_from(@eye.size, @sampling.size, @cost) }
 
-fn average(errors: [Int]) -> Average {
-  Average {
-    size: nearest(errors.sum(error => error.abs()), errors.size),
-    lean: nearest(errors.sum(), errors.size),
-  }
+fn mean(reports: [Report], figure: fn(Report) -> Int) -> Int {
+  nearest(reports.sum(figure), reports.size)
 }

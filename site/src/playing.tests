@@ -36,7 +36,7 @@ pub fn estimate(tab: BrowserTab, percent: Str) {
   tab.click("Dissolve the rind")
 }
 
-// The ledger's table, with six cells for each stone, and the latest stone first.
+// The ledger's table, with eight cells for each stone, and the latest stone first.
 pub fn ledger_cells(tab: BrowserTab) -> List<Text> {
   tab.click("Ledger")
   cells = tab.texts(css(".ledger tbody td"))

@@ -2,10 +2,11 @@
 import fields
 import extra/data_table
 import widgets/dialog
-import ./ledger { Average, Entry, Summary }
+import ./ledger { Entry, Summary }
+import ./reading { ReadFace }
 import ./records
 import ./report { Report, tolerance }
-import ./tally { percent_text, signed_text, size_text }
+import ./tally { chart_top, percent_text, signed_text, size_text }
 import ./wording
 
 pub view LedgerDialog(on.close) {
@@ -16,8 +17,23 @@ pub view LedgerDialog(on.close) {
     </header>
     if records.kept.summary() is some(summary) {
       <div class="overview">
-        <Target reports={records.kept.recent()}/>
         <Habits summary={summary} count={records.kept.recent().size}/>
+        <figure>
+          <Target reports={records.kept.recent()}/>
+          <figcaption>
+            "Each dot is a stone, and the latest is white. Along the dashed line, eye and sampling cancel."
+          </figcaption>
+        </figure>
+        <figure>
+          <ReadingsPlot faces={records.kept.recent_faces()}/>
+          <figcaption>
+            if records.kept.recent_faces().is_empty() {
+              "Read a stone's faces to see whether you overrate dull ones or rich ones."
+            } else {
+              "Each dot is a face. Those above the dashed line were read too green."
+            }
+          </figcaption>
+        </figure>
       </div>
       <Entries entries={records.kept.entries}/>
       <button class="ghost small" on.click={await clear()}>"Clear the ledger"</button>
@@ -42,26 +58,33 @@ view Habits(summary: Summary, count: Int) {
     </p>
     <h3>{wording.headline(summary.lesson())}</h3>
     <dl class="errors">
-      <AverageLine label="Average sampling error" average={summary.sampling} class="sampling"/>
-      <AverageLine label="Average reading error" average={summary.reading} class="reading"/>
+      <AverageLine
+        label="Average sampling error"
+        amount={size_text(summary.sampling.size)}
+        class="sampling"
+      >
+        "It {wording.lean_words(summary.sampling.lean)}."
+      </AverageLine>
+      <AverageLine label="Average slip" amount={size_text(summary.eye.size)} class="eye">
+        "Your eye {wording.lean_words(summary.eye.lean)}."
+      </AverageLine>
+      <AverageLine label="Average cost" amount={signed_text(summary.cost)} class="allowance">
+        "Your allowance {wording.cost_words(summary.cost)} on average."
+      </AverageLine>
     </dl>
-    <p class="muted">
-      "Each dot is a stone, and the latest is white. Along the dashed line, the two errors cancel."
-    </p>
   </div>
 }
 
-view AverageLine(label: Str, average: Average, ...div) {
+view AverageLine(label: Str, amount: Str, children: view(), ...div) {
   <div ...>
-    <dt>{label}<small>{wording.lean_words(average.lean)}</small></dt>
-    <dd class="amount">{size_text(average.size)}</dd>
+    <dt>{label}<small>children()</small></dt>
+    <dd class="amount">{amount}</dd>
   </div>
 }
 
-// Plots each stone's sampling error across and its reading error up. The edges are 100 units out.
+// Plots each stone's sampling error across and its eye up. The edges are 100 units out.
 view Target(reports: List<Report>) {
-  live largest =
-    reports.map(report => max(report.sampling_error().abs(), report.reading_error().abs())).max()
+  live largest = reports.map(report => max(report.sampling_error().abs(), report.eye().abs())).max()
   live scale = 85.0 / F64(max(@largest else 0, 100))
   live good = @scale * F64(tolerance)
 
@@ -79,11 +102,33 @@ view Target(reports: List<Report>) {
     <text class="sampling" y="-107" transform="rotate(90)">"faces too green"</text>
     <text class="sampling" y="-107" transform="rotate(-90)">"faces too dull"</text>
     for place, report in reports key place {
-      <circle
-        cx={@scale * F64(report.sampling_error())}
-        cy={@scale * F64(-report.reading_error())}
-        r="4.5"
-      />
+      <circle cx={@scale * F64(report.sampling_error())} cy={@scale * F64(-report.eye())} r="4.5"/>
+    }
+  </svg>
+}
+
+// Plots each face's true share across and its reading up, in a square that's 200 units wide.
+view ReadingsPlot(faces: List<ReadFace>) {
+  live top = chart_top(faces.map(face => max(face.share, 10 * face.percent)).max() else 1000)
+  live scale = 200.0 / F64(@top)
+
+  <svg
+    class="readings-plot"
+    viewBox="-32 -210 240 240"
+    role="img"
+    aria-label="A plot of your recent readings against their faces' true shares"
+  >
+    <path class="axes" d="M 0 -200 V 0 H 200"/>
+    <path class="axes" d="M 0 0 L 200 -200" stroke-dasharray="3 4"/>
+    <text x="-8" y="13">"0"</text>
+    <text x="192" y="15">"{@top / 10}%"</text>
+    <text x="-17" y="-194">"{@top / 10}%"</text>
+    <text x="100" y="24">"the face's true share"</text>
+    <text x="100" y="-16" transform="rotate(-90)">"your reading"</text>
+    <text class="eye" x="52" y="-188">"read too green"</text>
+    <text class="eye" x="162" y="-9">"read too dull"</text>
+    for place, face in faces key place {
+      <circle cx={@scale * F64(face.share)} cy={@scale * F64(-10 * face.percent)} r="3.5"/>
     }
   </svg>
 }
@@ -96,6 +141,8 @@ data Line {
   estimate: Int,
   sampling: Int,
   reading: Int,
+  eye: Int?,
+  allowance: Int?,
   miss: Int,
 }
 
@@ -111,19 +158,25 @@ fn line_of(turn: Int, entry: Entry) -> Line {
     estimate: report.estimate,
     sampling,
     reading,
+    eye: report.readings.map(_ => report.eye()),
+    allowance: report.readings.map(_ => report.allowance()),
     miss: report.miss(),
   }
 }
 
+fn signed_or_dash(tenths: Int?) -> Text { signed_text(tenths else return "—") }
+
 view Entries(entries: List<Entry>) {
   live lines = List.filled_by(entries.size, place => line_of(place + 1, entries[place])).reversed()
   live columns = [
-    data_table.column("stone", "Stone", width: 104),
-    data_table.column("truth", "Jade", width: 104, numeric: true),
-    data_table.column("estimate", "Estimate", width: 104, numeric: true),
-    data_table.column("sampling", "Sampling", width: 104, numeric: true),
-    data_table.column("reading", "Reading", width: 104, numeric: true),
-    data_table.column("miss", "Miss", width: 104, numeric: true),
+    data_table.column("stone", "Stone"),
+    data_table.column("truth", "Jade", numeric: true),
+    data_table.column("estimate", "Estimate", numeric: true),
+    data_table.column("sampling", "Sampling", numeric: true),
+    data_table.column("reading", "Reading", numeric: true),
+    data_table.column("eye", "Eye", numeric: true),
+    data_table.column("allowance", "Allowance", numeric: true),
+    data_table.column("miss", "Miss", numeric: true),
   ]
   live table = data_table.table(@lines, line => "{line.turn}", @columns, is_paged: false)
 
@@ -135,6 +188,8 @@ view Entries(entries: List<Entry>) {
         "estimate" => "{line.estimate}%"
         "sampling" => "{signed_text(line.sampling)}"
         "reading" => "{signed_text(line.reading)}"
+        "eye" => "{signed_or_dash(line.eye)}"
+        "allowance" => "{signed_or_dash(line.allowance)}"
         else => "{signed_text(line.miss)}"
       }
     }

@@ -9,7 +9,7 @@ with test_tabs
 fn figures(tab: BrowserTab) -> List<Text> { tab.texts(css(".panel .amount")) }
 
 const first_figures: List<Text> = ["25.5%", "30.1%", "30.0%", "+4.6", "−0.1", "+4.5"]
-const first_entry: List<Text> = ["No. 4", "25.5%", "30%", "+4.6", "−0.1", "+4.5"]
+const first_entry: List<Text> = ["No. 4", "25.5%", "30%", "+4.6", "−0.1", "—", "—", "+4.5"]
 
 // Cuts stone 4 twice and stone 5 once, and then finishes stone 4 in a new tab.
 fn play_two_stones() -> BrowserTab {

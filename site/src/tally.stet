@@ -34,6 +34,14 @@ pub fn nearest(total: Int, count: Int) -> Int {
   if total < 0 { -size } else { size }
 }
 
+// The lowest multiple of 10% that holds this share. A chart of nothing still needs a height.
+pub fn chart_top(highest: Share) -> Share {
+  claim result % 100 == 0 and highest <= result
+  claim if highest > 0 { result - 100 < highest } else { result == 100 }
+
+  100 * max(highest.ceil_div(100), 1)
+}
+
 // Writes tenths of a percent with one decimal place and no sign.
 pub fn size_text(tenths: Int) -> Text { "{tenths.abs() / 10}.{tenths.abs() % 10}" }
 

@@ -64,5 +64,5 @@ test "no route gives a move back, and the ledger has just the first estimates" {
 
   cells = ledger_cells(seats[0].tab)
   expect not entries.is_empty()
-  expect List.filled_by(cells.size / 6, row => (cells[6 * row], cells[6 * row + 2])) == entries
+  expect List.filled_by(cells.size / 8, row => (cells[8 * row], cells[8 * row + 2])) == entries
 }

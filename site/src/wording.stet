@@ -40,7 +40,6 @@ pub fn eye_words(report: Report) -> Str {
   "You read them exactly."
 }
 
-// Follows the allowance's name, or "It".
 pub fn cost_words(cost: Int) -> Text {
   if cost == 0 { return "changed nothing" }
   "{if cost > 0 { "cost" } else { "saved" }} {size_text(cost)} points"
@@ -58,8 +57,8 @@ pub fn miss_words(report: Report) -> Str {
 }
 
 pub fn lean_words(lean: Int) -> Text {
-  if lean.abs() < 10 { return "It leans neither way." }
-  "It leans {size_text(lean)} points {if lean > 0 { "high" } else { "low" }}."
+  if lean.abs() < 10 { return "leans neither way" }
+  "leans {size_text(lean)} points {if lean > 0 { "high" } else { "low" }}"
 }
 
 pub fn coaching(report: Report, habit: Habit) -> Text {
@@ -94,7 +93,7 @@ table sampling_advice(habit: Habit) -> Str {
   :skin_deep => "End cuts flatter a green skin, and middle cuts slight it. Take some of each."
 }
 
-expect lean_words(-25) == "It leans 2.5 points low."
+expect lean_words(-25) == "leans 2.5 points low"
 expect coaching(Report { estimate: 30, faces: 200, truth: 200 }, :veined).contains("draws the eye")
 expect coaching(Report { estimate: 10, faces: 200, truth: 200 }, :veined).contains("adds up")
 expect sampling_words(Report { estimate: 20, faces: 200, truth: 200 }).contains("just like")
