@@ -184,7 +184,8 @@ main { display: grid; grid-template-columns: minmax(0, 1fr) 26rem; gap: 0.9rem }
 }
 
 /* The slider lies unseen over its chart, which shows where it stands. */
-.profile { position: relative; width: 100%; height: 4rem; border-radius: 4px; background: #0e1211 }
+.profile { position: relative; grid-column: 1 / -1; height: 8rem; margin: 0 0 0.3rem 2.4rem; border-top: 1px solid #4a544f; background: #0e1211 }
+.profile .top { position: absolute; top: 0; right: calc(100% + 0.3rem); translate: 0 -50%; color: var(--faint); font-size: 0.8rem }
 .profile:has(:focus-visible) { outline: 2px solid var(--cut); outline-offset: 2px }
 .profile svg, .profile input { position: absolute; inset: 0; width: 100%; height: 100%; margin: 0 }
 .profile input { appearance: none; opacity: 0; cursor: ew-resize; touch-action: pan-y }

@@ -2,7 +2,7 @@ import json
 import test_tabs { BrowserTab, css }
 import ./attempt { Progress }
 import ./grid { Direction }
-import ./playing { estimate, open_still, slice_like_a_loaf }
+import ./playing { estimate, open_still, saw_at, slice_like_a_loaf }
 import ./tally { Tally }
 
 with test_tabs
@@ -80,12 +80,14 @@ test "a chart has the other slices, and looking at them doesn't change the repor
   tab = open_still("/?stone=4")
   slice_like_a_loaf(tab)
   estimate(tab, "28")
-  expect tab.attribute(css(".cut-1 .truth"), "y1") == "745"
+  expect tab.texts(css(".profile .top")) == ["50%", "50%", "50%"]
+  expect (tab.attribute(css(".cut-1 .profile svg"), "viewBox") else "").ends_with(" 500")
+  expect tab.attribute(css(".cut-1 .truth"), "y1") == "245"
   expect tab.attribute(css(".cut-1 .sawn"), "x") == "-20"
   expect tab.attribute(css(".cut-1 .sawn"), "height") == "183"
 
   // The cuts are parallel, so the third is in the first one's chart.
-  expect tab.attribute(css(".cut-1 .slice[x='25']"), "y") == "592"
+  expect tab.attribute(css(".cut-1 .slice[x='25']"), "y") == "92"
   tab.type("Slices parallel to cut 1", "25")
   expect tab.texts(css(".cut-1 h3")) == ["Beside cut 1"]
   expect tab.texts(css(".cut-1 .count")) == ["40.8% 664 of 1,626 cells"]
@@ -100,4 +102,16 @@ test "a chart has the other slices, and looking at them doesn't change the repor
   slice_like_a_loaf(tab)
   estimate(tab, "28")
   expect tab.texts(css(".face h3")) == ["Cut 1", "Cut 2", "Cut 3"]
+}
+
+// Across its width, stone 4 has no slice that's over 40% green.
+test "charts in different directions have the same top" {
+  set_time_limit(120s)
+  tab = open_still("/?stone=4")
+  saw_at(tab, 0)
+  tab.click("Quarter turn")
+  for position in [0, 15] { saw_at(tab, position) }
+  estimate(tab, "28")
+  expect tab.texts(css(".profile .top")) == ["50%", "50%", "50%"]
+  expect tab.bounding_boxes(css(".profile")).all(chart => chart.height >= 120.0)
 }

@@ -3,12 +3,13 @@ import ./grid { Layer }
 import ./round { Cut }
 import ./tally { Share, percent_text }
 
-// The chart is 1,000 units high, one for each tenth of a percent, and a layer is one unit wide.
+// The chart has a unit of height for each tenth of a percent up to `top`, and one of width for each layer.
 pub view Profile(
   cuts: List<Cut>,
   sawn: Layer,
   viewed: Layer,
   truth: Share,
+  top: Share,
   label: Str,
   on.slide: Layer,
 ) {
@@ -17,23 +18,24 @@ pub view Profile(
   live viewed_share = cuts.first_where(cut => cut.plane.layer == viewed)?.face.share() else 0
 
   <div class="profile">
+    <span class="top">"{top / 10}%"</span>
     <svg
-      viewBox="{@first} 0 {@last - @first + 1} 1000"
+      viewBox="{@first} 0 {@last - @first + 1} {top}"
       preserveAspectRatio="none"
       aria-hidden="true"
     >
-      <rect class="viewed" x={viewed} y="0" width="1" height="1000"/>
+      <rect class="viewed" x={viewed} y="0" width="1" height={top}/>
       for cut in cuts key cut.plane.layer {
         <rect
           class="slice"
           class.sawn={cut.plane.layer == sawn}
           x={cut.plane.layer}
-          y={1000 - cut.face.share()}
+          y={top - cut.face.share()}
           width="1"
           height={cut.face.share()}
         />
       }
-      <line class="truth" x1={@first} x2={@last + 1} y1={1000 - truth} y2={1000 - truth}/>
+      <line class="truth" x1={@first} x2={@last + 1} y1={top - truth} y2={top - truth}/>
     </svg>
     <input
       type="range"

@@ -85,6 +85,7 @@ test "stones with readings join an old ledger, whose figures are unchanged" {
   expect tab.texts(css(".errors .amount")) == ["+5.0", "+0.6", "+6.2", "−5.6", "+5.6"]
   expect tab.is_visible("Your average slip is 6.2.") and tab.is_visible("It saved 5.6 points.")
   expect tab.is_visible("Eye and sampling both need work")
+  expect tab.texts(css(".profile .top")) == ["70%", "70%", "70%"]
   play(tab, 7, [22, 45, 20], "34")
   expect tab.texts(css(".errors .amount")) == ["−2.2", "+6.9", "+4.8", "+2.1", "+4.7"]
   expect tab.is_visible("Your average slip is 4.7.") and tab.is_visible("It cost 2.1 points.")

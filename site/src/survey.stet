@@ -3,6 +3,7 @@ import ./grid { Direction, Plane, last_layer }
 import ./round { Cut }
 import ./sheet
 import ./stone { Stone }
+import ./tally { Share, chart_top }
 import ./vector { vector }
 
 // A chart goes further toward the stone's ends than the saw may.
@@ -29,6 +30,26 @@ pub fn cuts_along(stone: Stone, normal: Direction) -> List<Cut> {
   }
 
   cuts
+}
+
+// The top that some charts share, so that their bars can be compared.
+pub fn shared_top(charts: [List<Cut>], truth: Share) -> Share {
+  claim result % 100 == 0 and truth <= result
+  claim every cuts in charts {
+    every cut in cuts { cut.face.share() <= result }
+  }
+
+  // No lower top would do.
+  claim result == 100 or truth > result - 100 or any cuts in charts {
+    any cut in cuts { cut.face.share() > result - 100 }
+  }
+
+  var highest = truth
+  for cuts in charts {
+    for cut in cuts { highest = max(highest, cut.face.share()) }
+  }
+
+  chart_top(highest)
 }
 
 // A face has to be this large, about a third of the largest, to impress a buyer.

@@ -1,10 +1,18 @@
 import ./boulder
 import ./samples { at_x, at_y, at_z, green_ended_block }
+import ./tally { Tally }
 
 test "the cuts along a block go from its gray end to its green end" {
   cuts = cuts_along(green_ended_block(), at_x(0).normal)
   expect cuts.map(cut => cut.plane) == List.filled_by(21, place => at_x(place - 10))
   expect cuts.map(cut => cut.face.share()) == List.filled(16, 0) + List.filled(5, 1000)
+}
+
+test "the charts' top is the lowest multiple of 10% that holds every bar and the whole stone" {
+  (green, truth, top) = each((400, 255, 400), (401, 255, 500), (200, 301, 400), (1000, 255, 1000))
+  charts: List<List<Cut>> =
+    [1, green, 2].map(count => [Cut { plane: at_x(0), face: Tally { green: count, cells: 1000 } }])
+  expect shared_top(charts, truth) == top
 }
 
 test "a seller's cut is a real face, which flatters the stone" {
