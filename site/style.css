@@ -99,7 +99,7 @@ main { display: grid; grid-template-columns: minmax(0, 1fr) 26rem; gap: 0.9rem }
 .estimate { flex: 1; display: flex; flex-direction: column; gap: 0.5rem; max-width: none }
 .estimate small { color: var(--faint); text-align: center }
 .panel .mistake, .face .mistake { color: #f5b08a }
-.estimate .mistake { min-height: 1lh; margin: -0.25rem 0; font-size: 0.87rem; text-align: center }
+.estimate .mistake { font-size: 0.87rem; text-align: center }
 .figure { display: flex; align-items: baseline; justify-content: center; gap: 0.6rem; margin-top: auto }
 .figure, .figure input { font-family: var(--font-heading); font-size: 1.5rem; font-weight: 400 }
 .figure input { width: 9rem; height: 4.6rem; padding: 0; field-sizing: fixed; color: var(--jade); font-size: 3.4rem; text-align: center }
@@ -171,7 +171,7 @@ main { display: grid; grid-template-columns: minmax(0, 1fr) 26rem; gap: 0.9rem }
 
 .box { display: flex; flex-wrap: wrap; align-items: baseline; gap: 0.15rem 0.4rem; margin: 0; color: var(--faint); font-size: 0.85rem; font-weight: 400 }
 .box span { width: 100% }
-.box input { width: 4.2rem; field-sizing: fixed; color: var(--ink); font-size: 1.2rem; text-align: center }
+.box input { width: 4.2rem; padding-inline: 0; field-sizing: fixed; color: var(--ink); font-size: 1.2rem; text-align: center }
 .face .mistake { line-height: 1.25 }
 
 .face [aria-pressed="true"] { box-shadow: 0 0 0 1px var(--cut); color: var(--cut) }
@@ -233,6 +233,7 @@ dialog h2, dialog h3 { margin: 0; font: 400 1.5rem / 1.2 var(--font-heading); le
   .face { grid-template-columns: minmax(0, 1fr); align-content: start; padding: 0.5rem 0.6rem 0.7rem }
   .face canvas, .uncut { width: 100%; max-width: 14rem; margin: 0 auto }
   .face-notes { justify-items: center; text-align: center }
+  .box { justify-content: center }
   .sellers { right: 0.4rem; width: 7rem }
 }
 
@@ -268,8 +269,16 @@ dialog h2, dialog h3 { margin: 0; font: 400 1.5rem / 1.2 var(--font-heading); le
   .sellers canvas { flex: none; width: 7rem }
   .sellers.aside { opacity: 1 }
 
-  .face { gap: 0; padding: 0.2rem 0.2rem 0.5rem }
+  /* Each card is a row. While there are cuts to make, the saw's controls stay next to the stone. */
+  .faces { grid-template-columns: minmax(0, 1fr) }
+  .faces:has(.uncut) { order: 2 }
+  .face:has(.uncut) { display: none }
   .face h3 { font-size: 1rem }
-  .faces:has(.profile) { grid-template-columns: minmax(0, 1fr) }
-  .face:has(.profile) { grid-template-columns: 1fr 1fr; gap: 0.5rem; padding: 0.7rem }
+}
+
+/* On a phone, held either way, a face is beside its box, so that the keyboard hides neither. */
+@media (max-width: 40rem), (max-width: 72rem) and (max-height: 32rem) {
+  .face { grid-template-columns: minmax(0, 1fr) minmax(0, 1fr); align-content: center; padding: 0.4rem 0.7rem 0.4rem 0.4rem }
+  .face-notes { justify-items: start; text-align: start }
+  .box { justify-content: start }
 }

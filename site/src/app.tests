@@ -151,7 +151,8 @@ test "the help opens and closes without disturbing the stone" {
   tab = open_still("/?stone=4")
   tab.click("Saw here")
   tab.click("How it works")
-  expect tab.has_text(css(".help"), "The two always add up to your miss")
+  expect tab.has_text(css(".help"), "The two errors always add up to your miss")
+  expect tab.texts(css(".help strong")) == ["Sampling error", "Reading error", "Eye", "Allowance"]
   tab.press("escape")
   expect tab.count(css(".help")) == 0 and tab.is_visible("Cut 2 of 3")
 }

@@ -82,3 +82,25 @@ test "a reading that's being typed keeps the focus as the last cut ends" {
   wait(2s)
   expect tab.is_visible("Dissolve the rind") and tab.is_focused("Your reading of cut 2")
 }
+
+test "on a phone, each face is beside its box, and a chart stays put as it's dragged" {
+  set_time_limit(120s)
+  tab = open_still("/?stone=4")
+  (width, height) = each((320, 640), (390, 800), (844, 390))
+  tab.resize(width, height)
+  for place, position in [-20, 3, 25] {
+    saw_at(tab, position)
+    read_face(tab, place + 1, "30")
+    face = tab.bounding_box(css(".cut-{place + 1} canvas"))
+    box = tab.bounding_box("Your reading of cut {place + 1}")
+    expect face.width >= 110.0 and face.x + face.width <= box.x
+    expect face.y <= box.y and box.y + box.height <= face.y + face.height
+    expect not tab.overflows_horizontally(css("html"))
+  }
+
+  estimate(tab, "26")
+  expect not tab.overflows_horizontally(css("html"))
+  card = tab.bounding_box(css(".cut-1"))
+  tab.type("Slices parallel to cut 1", "-10")
+  expect tab.bounding_box(css(".cut-1")).height == card.height
+}

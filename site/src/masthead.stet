@@ -46,12 +46,24 @@ view HelpDialog(on.close) {
     </p>
     <p>
       <strong class="reading">"Reading error"</strong>
-      " is how far your estimate is above the faces. If you shade your estimate on purpose, "
-      "because you distrust your faces, that shows up here too."
+      " is how far your estimate is above the faces. The two errors always add up to your miss, "
+      "and one of three points or less is good."
     </p>
     <p>
-      "The two always add up to your miss, and an error of three points or less is good. "
-      "To set a friend the same stone, send them this page's address."
+      "To tell what you saw from what you believe, type a reading on each face's card before you "
+      "estimate. Read all three, or none. Readings divide the reading error in two."
     </p>
+    <p>
+      <strong class="eye">"Eye"</strong>
+      " is how far your readings, weighed by their faces' sizes, are above the faces. Each face has "
+      "a slip, which is your reading less its true share. Your eye is judged by the average slip, "
+      "in which opposite slips don't cancel."
+    </p>
+    <p>
+      <strong class="allowance">"Allowance"</strong>
+      " is how far your estimate is above your readings. Bid below them if you think that your "
+      "faces flatter the stone, and the report says how many points that cost or saved."
+    </p>
+    <p>"To set a friend the same stone, send them this page's address."</p>
   </dialog.Dialog>
 }
