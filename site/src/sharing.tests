@@ -1,0 +1,133 @@
+// Readings across reloads, tabs and tries.
+import test_tabs { BrowserTab, css }
+import ./playing {
+  boxed, estimate, ledger_cells, open_still, read_all, read_face, saw_at, slice_like_a_loaf,
+}
+
+with test_tabs
+
+// The sampling error, the reading error, its eye and allowance, the miss, and the three slips.
+fn figures(tab: BrowserTab) -> List<Text> { tab.texts(css(".panel .errors .amount, .slip strong")) }
+
+const first_figures: List<Text> = ["+4.6", "−4.1", "−0.1", "−4.0", "+0.5", "−0.3", "−0.1", "+0.2"]
+const first_entry: List<Text> = ["No. 4", "25.5%", "26%", "+4.6", "−4.1", "−0.1", "−4.0", "+0.5"]
+
+test "readings are kept and shared until the estimate, and trying again empties them" {
+  set_time_limit(240s)
+  first = open_still("/?stone=4")
+  saw_at(first, -20)
+  read_face(first, 1, "50")
+  first.reload()
+  expect boxed(first) == ["50"]
+  second = open_still("/?stone=4")
+  read_face(second, 1, "18")
+  expect boxed(first) == ["18"]
+  for position in [3, 25] { saw_at(first, position) }
+  read_face(first, 2, "32")
+  read_face(second, 3, "41%")
+  read_face(second, 2, "")
+  expect boxed(first) == ["18", "", "41"] and boxed(second) == ["18", "", "41%"]
+  first.reload()
+  expect boxed(first) == ["18", "", "41"]
+  read_face(first, 2, "32")
+  estimate(first, "26")
+  for tab in [first, second] {
+    expect figures(tab) == first_figures and boxed(tab).is_empty()
+  }
+
+  second.click("Try this stone again")
+  saw_at(second, -10)
+  expect boxed(first) == [""] and boxed(second) == [""]
+  for position in [12, 25] { saw_at(second, position) }
+  read_all(second, [21, 25, 40])
+  estimate(second, "31")
+  expect second.is_visible("Practice") and second.is_visible("Trust your readings")
+  expect ledger_cells(second) == first_entry
+}
+
+// A tab that has read stone 4, and one in another browser that starts from the same save.
+fn tabs_apart() -> (BrowserTab, BrowserTab) {
+  (tab, elsewhere) = (open_still("/?stone=4"), open_still("/?stone=4", browser: "other"))
+  slice_like_a_loaf(tab)
+  read_all(tab, [18, 32, 41])
+  copy_save(tab, elsewhere)
+  (tab, elsewhere)
+}
+
+fn copy_save(from: BrowserTab, to: BrowserTab, is_heard: Bool = true) {
+  to.store(:local, "stone/4", from.stored(:local, "stone/4"), is_heard: is_heard)
+}
+
+test "a tab that missed the estimate can't change a reading" {
+  set_time_limit(120s)
+  (tab, elsewhere) = tabs_apart()
+  estimate(elsewhere, "26")
+  copy_save(elsewhere, tab, is_heard: false)
+  read_face(tab, 1, "90")
+  expect figures(tab) == first_figures
+  tab.reload()
+  expect figures(tab) == first_figures
+}
+
+test "a reading that's saved at the same moment as the estimate doesn't replace it" {
+  set_time_limit(120s)
+  (tab, elsewhere) = tabs_apart()
+  estimate(tab, "26")
+  read_face(elsewhere, 1, "90")
+  copy_save(elsewhere, tab)
+  expect figures(tab) == first_figures and figures(open_still("/?stone=4")) == first_figures
+  expect ledger_cells(tab) == first_entry
+}
+
+test "an estimate waits until its tab has shown another's reading" {
+  set_time_limit(120s)
+  (tab, elsewhere) = tabs_apart()
+  read_face(elsewhere, 1, "90")
+  copy_save(elsewhere, tab, is_heard: false)
+  estimate(tab, "26")
+  expect boxed(tab) == ["90", "32", "41"] and tab.value("Percent green") == "26"
+}
+
+test "if two tabs change different readings at the same moment, both changes are kept" {
+  set_time_limit(120s)
+  (tab, elsewhere) = tabs_apart()
+  read_face(tab, 1, "")
+  read_face(elsewhere, 3, "45")
+  copy_save(elsewhere, tab)
+  expect boxed(tab) == ["", "32", "45"] and boxed(open_still("/?stone=4")) == ["", "32", "45"]
+}
+
+test "readings that the browser wouldn't store are kept, and saved with the next move" {
+  set_time_limit(120s)
+  tab = open_still("/?stone=4")
+  slice_like_a_loaf(tab)
+  read_all(tab, [50, 50])
+  tab.set_storage_full(true)
+  read_all(tab, [18, 32, 41])
+  expect boxed(tab) == ["18", "32", "41"] and tab.count(css(".unsaved")) == 1
+  tab.set_storage_full(false)
+  estimate(tab, "26")
+  tab.reload()
+  expect figures(tab) == first_figures and ledger_cells(tab) == first_entry
+}
+
+test "a save from before there were readings opens as it was, and takes them if it's unfinished" {
+  set_time_limit(120s)
+  tab = open_still("/?stone=4")
+  is_finished = each(false, true)
+  cuts = [-20, 3, 25].map(layer => `{"normal":{"x":961,"y":0,"z":280},"layer":` + "{layer}}")
+  moves = `"planes":[` + cuts.join(",") + if is_finished { `],"estimate":26` } else { "]" }
+  tab.store(
+    :local,
+    "stone/4",
+    `{"progress":{"number":4,` + moves + `,"retries":0,"is_practice":false}}`,
+  )
+  tab.reload()
+  if is_finished {
+    expect figures(tab) == ["+4.6", "−4.1", "+0.5"]
+  } else {
+    read_all(tab, [18, 32, 41])
+    estimate(tab, "26")
+    expect figures(tab) == first_figures and ledger_cells(tab) == first_entry
+  }
+}
