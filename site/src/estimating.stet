@@ -47,7 +47,9 @@ pub view EstimatePanel() {
       />
       <span>"% jade"</span>
     </label>
-    <p id="estimate-mistake" class="mistake" role="alert">if is_mistake(@text) { {mistake_words} }</p>
+    <p id="estimate-mistake" class="mistake" role="alert">
+      if is_mistake(@text) { {mistake_words} }
+    </p>
     <input
       type="range"
       aria-label="Slide to your estimate"

@@ -88,7 +88,8 @@ fn open(wanted: StoneNumber) -> ignorable Bool {
   if progress == @current.progress() { return false }
 
   // Another tab's reading doesn't disturb the bench, or an estimate that's half typed.
-  if progress.estimate is none and Progress { ..progress, readings: @readings } == @current.progress() {
+  if progress.estimate is none
+      and Progress { ..progress, readings: @readings } == @current.progress() {
     @current.read(progress.readings)
     return false
   }

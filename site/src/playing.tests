@@ -20,7 +20,9 @@ pub fn slice_like_a_loaf(tab: BrowserTab) {
 }
 
 // `number` counts the cuts from 1.
-pub fn read_face(tab: BrowserTab, number: Int, text: Str) { tab.type("Your reading of cut {number}", text) }
+pub fn read_face(tab: BrowserTab, number: Int, text: Str) {
+  tab.type("Your reading of cut {number}", text)
+}
 
 pub fn read_all(tab: BrowserTab, percents: [Int]) {
   for place, percent in percents { read_face(tab, place + 1, "{percent}") }
@@ -28,7 +30,10 @@ pub fn read_all(tab: BrowserTab, percents: [Int]) {
 
 // What's in each card's box.
 pub fn boxed(tab: BrowserTab) -> List<Text> {
-  List.filled_by(tab.count(css(".face input[inputmode]")), place => tab.value("Your reading of cut {place + 1}"))
+  List.filled_by(
+    tab.count(css(".face input[inputmode]")),
+    place => tab.value("Your reading of cut {place + 1}"),
+  )
 }
 
 pub fn estimate(tab: BrowserTab, percent: Str) {

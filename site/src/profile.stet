@@ -3,7 +3,8 @@ import ./grid { Layer }
 import ./round { Cut }
 import ./tally { Share, percent_text }
 
-// The chart has a unit of height for each tenth of a percent up to `top`, and one of width for each layer.
+// The chart has a unit of height for each tenth of a percent up to `top`, and one of width for each
+// layer.
 pub view Profile(
   cuts: List<Cut>,
   sawn: Layer,

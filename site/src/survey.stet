@@ -3,7 +3,7 @@ import ./grid { Direction, Plane, last_layer }
 import ./round { Cut }
 import ./sheet
 import ./stone { Stone }
-import ./tally { Share, chart_top }
+import ./tally { Share, Tally, chart_top }
 import ./vector { vector }
 
 // A chart goes further toward the stone's ends than the saw may.
@@ -32,16 +32,19 @@ pub fn cuts_along(stone: Stone, normal: Direction) -> List<Cut> {
   cuts
 }
 
+// Whether a face's share is no more than `top`, once it's rounded to a tenth.
+spec fn fits_under(face: Tally, top: Int) -> Bool { 2000 * face.green < (2 * top + 1) * face.cells }
+
 // The top that some charts share, so that their bars can be compared.
 pub fn shared_top(charts: [List<Cut>], truth: Share) -> Share {
   claim result % 100 == 0 and truth <= result
   claim every cuts in charts {
-    every cut in cuts { cut.face.share() <= result }
+    every cut in cuts { fits_under(cut.face, result) }
   }
 
   // No lower top would do.
   claim result == 100 or truth > result - 100 or any cuts in charts {
-    any cut in cuts { cut.face.share() > result - 100 }
+    any cut in cuts { not fits_under(cut.face, result - 100) }
   }
 
   var highest = truth

@@ -1,6 +1,5 @@
 import ./boulder
 import ./samples { at_x, at_y, at_z, green_ended_block }
-import ./tally { Tally }
 
 test "the cuts along a block go from its gray end to its green end" {
   cuts = cuts_along(green_ended_block(), at_x(0).normal)

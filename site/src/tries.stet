@@ -56,6 +56,10 @@ spec fn has_cut(progress: Progress, plane: Plane) -> Bool {
   any cut in progress.planes { cut == plane or cut == plane.flipped() }
 }
 
+spec fn is_later_of(kept: Reading, one: Reading, other: Reading) -> Bool {
+  (kept == one or kept == other) and kept.changes >= max(one.changes, other.changes)
+}
+
 // Joins what the browser has stored for a stone with what this tab holds. Each may have moves that
 // the other lacks, if a save failed, or if two tabs saved at the same moment.
 pub fn merged(stored: Progress, held: Progress) -> Progress {
@@ -87,6 +91,17 @@ pub fn merged(stored: Progress, held: Progress) -> Progress {
   // An estimate keeps the readings that it was made with.
   claim if is_one_try and result.estimate is not none {
     result.readings == if stored.estimate is none { held.readings } else { stored.readings }
+  }
+
+  // Until then, each face has whichever of its own two readings was changed more often.
+  claim if is_one_try and result.estimate is none {
+    every place in 0..result.planes.size {
+      is_later_of(
+        result.readings[place],
+        reading_of(stored, result.planes[place]),
+        reading_of(held, result.planes[place]),
+      )
+    }
   }
 
   if held.retries > stored.retries { return held }
