@@ -1,5 +1,4 @@
 // Stones and cuts that are simple enough to count by hand.
-import arrays
 import ./grid { Direction, Layer, Plane }
 import ./reading { FaceSize, ReadFace, ReadFaces, Readings }
 import ./report { Percent, Report }
@@ -26,11 +25,8 @@ pub fn at_y(layer: Layer) -> Plane { Plane { normal: Direction { x: 0, y: 1001, 
 pub fn at_z(layer: Layer) -> Plane { Plane { normal: Direction { x: 0, y: 0, z: 1001 }, layer } }
 
 pub fn read_faces(percents: [Percent; 3], shares: [Share; 3], cells: [FaceSize; 3]) -> ReadFaces {
-  arrays.filled_by(place => ReadFace {
-    percent: percents[place],
-    share: shares[place],
-    cells: cells[place],
-  })
+  faces = List.filled_by(3, place => ReadFace { percent: percents[place], share: shares[place], cells: cells[place] })
+  [faces[0], faces[1], faces[2]]
 }
 
 // The report on stone 4, when it's sawn at -20, 3 and 25.
