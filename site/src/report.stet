@@ -32,7 +32,9 @@ pub proof fn errors_add_up(report: Report) {
   claim report.reading_error() + report.sampling_error() == report.miss()
   claim report.sampling_error() + report.eye() + report.allowance() == report.miss()
   claim report.cost() == report.miss().abs() - (report.miss() - report.allowance()).abs()
-  claim if report.readings is none {
+  claim if report.readings is some(faces) {
+    report.eye() == reading.combined(faces) - report.faces
+  } else {
     report.eye() == report.reading_error()
       and report.average_slip() == report.reading_error().abs()
       and report.cost() == 0

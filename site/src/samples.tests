@@ -25,7 +25,12 @@ pub fn at_y(layer: Layer) -> Plane { Plane { normal: Direction { x: 0, y: 1001, 
 pub fn at_z(layer: Layer) -> Plane { Plane { normal: Direction { x: 0, y: 0, z: 1001 }, layer } }
 
 pub fn read_faces(percents: [Percent; 3], shares: [Share; 3], cells: [FaceSize; 3]) -> ReadFaces {
-  faces = List.filled_by(3, place => ReadFace { percent: percents[place], share: shares[place], cells: cells[place] })
+  faces = List.filled_by(3, place => ReadFace {
+    percent: percents[place],
+    share: shares[place],
+    cells: cells[place],
+  })
+
   [faces[0], faces[1], faces[2]]
 }
 

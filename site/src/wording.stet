@@ -81,7 +81,8 @@ fn tip(report: Report, habit: Habit) -> Str {
       "Green draws the eye. Try judging the gray and the rind, and take that from 100."
     :eye => "Scattered green adds up. Imagine sweeping it all into one corner of the face."
     :sampling | :both => sampling_advice(habit)
-    :allowance => "Your readings beat your estimate. Stray from them only if you can say how your faces mislead."
+    :allowance =>
+      "Your readings beat your estimate. Leave them only if you can say how your faces mislead."
   }
 }
 
