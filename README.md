@@ -2,7 +2,8 @@
 
 A dull boulder hides veins, clouds and pockets of jade. Saw it three times, study the faces, and
 estimate how much of the whole is green. The rind then dissolves, and a report splits your miss in
-two, so that you learn whether your eye or your sampling needs work.
+two, so that you learn whether your eye or your sampling needs work. If you also give your reading of
+each face, it tells what you saw from the allowance that you made for unrepresentative faces.
 
 1. **Cut.** Drag the stone or use the arrow keys to turn it, slide the saw, and press *Saw here*.
 2. **Read** each face, if you like, by typing on its card how green it looks.
@@ -72,7 +73,8 @@ back. And every new ledger entry is the first estimate of its stone, from the on
   at the same moment, both cuts are spent. If that makes more than three, the try becomes practice.
 - Readings are kept and shared too, as they're typed. One from another tab doesn't move the stone or
   the saw. If two tabs differ over a face, as after a failed save, the one that has changed its reading
-  more often wins. An estimate always keeps the readings that it was made with.
+  more often wins. An estimate keeps the readings that it was made with. If two tabs estimate at the
+  same moment, the one that's stored stands, with its own readings.
 - Only *Try this stone again*, on the report, starts a stone afresh, with no readings. Any try at a stone
   that has been estimated says "Practice", and leaves the ledger alone.
 - *Clear the ledger* empties only the ledger. Cuts stay, and its stones still count as estimated.
@@ -84,9 +86,12 @@ back. And every new ledger entry is the first estimate of its stone, from the on
 - An earlier version's ledger still opens, and its stones count as estimated. That version's save for a
   tab is taken up if nothing is kept for its stone. It doesn't say how the stone lay, so the stone is
   given the shortest turn that puts the saw in its last cut.
+- A tab that's still running an earlier version drops the ledger's readings if it saves the ledger.
+  Those entries then count as stones without readings.
 - An old or edited save is replayed up to the first move that's refused, such as a cut of under 200
   cells. That cut is free. If a cut or an estimate came after it, the try becomes practice, since
-  the player has seen what that showed.
+  the player has seen what that showed. An edited save with an estimate and only some readings opens
+  without them.
 
 ## What's proved
 
@@ -98,12 +103,17 @@ page is given: what it then draws or prints, and when it saves, is only tested.
   always belong together, and a ledger entry is made from that stone's own truth (attempt.stet,
   boulder.stet).
 - A round's stone never changes, and no move takes back a cut or an estimate (round.stet, attempt.stet).
-- Resuming from a try's progress gives the same cuts and estimate, and practice stays practice. No
+- Only a cut face has a reading. An estimate is taken only with three readings or none, and no move
+  changes one after it (round.stet, attempt.stet).
+- Resuming from a try's progress gives the same cuts, readings and estimate, and practice stays practice. No
   save, however it's edited, gives a round that breaks these rules. Cuts still come back if their
   save is edited or deleted (attempt.stet).
 - Joining two tabs' copies of a try keeps its estimate, and either keeps every cut of both or makes it
   practice. A later try always replaces an earlier one. Only a finished try can be started again, and
-  it's then uncut and practice (tries.stet).
+  it's then uncut, unread and practice (tries.stet).
+- The joined try has the readings of the copy whose estimate it keeps. Before an estimate, each face has
+  the reading that was changed more often. Finding a face's reading in each copy is only tested
+  (tries.stet).
 - An unfinished try is practice if its stone is in the ledger, or was cleared from it. Practice earns
   no entry, and any other finished try earns one (tries.stet, attempt.stet).
 - The stones that may come next are just the other unplayed ones, or all the others if none is
@@ -114,15 +124,26 @@ page is given: what it then draws or prints, and when it saves, is only tested.
   of a cell, and so is never a thick part of the stone (grid.stet, round.stet).
 - The reading error and the sampling error add up to the total miss. All three are within a tenth
   of a point of the exact fractions (report.stet, round.stet).
+- The sampling error, the eye and the allowance add up to the miss too, and they and the cost are as the
+  rules above say. With readings, the estimate has no effect on the eye or the average slip (report.stet).
+- A report has each reading beside the count of its own face. What they come to, and the average slip,
+  are weighed by cells and rounded as the rule says, and the first doesn't depend on how green the faces
+  are. The worst-read face has the largest slip, and is the earliest on a tie (round.stet, reading.stet).
 - There's no report without three different cuts and an estimate. A cut is refused only for the
   reasons above, or because three have been made. It then changes nothing, and the reason that's
   given is true (round.stet).
-- The estimate has no effect on the sampling error. The report's verdict never blames an error of
-  three points or less, and never blames only the smaller one. It gives praise just when both are
-  that small, and blames both just when the rule above says so (report.stet). These errors are
-  measured from the counted cells. That the cards look like those counts is only tested.
+- The estimate has no effect on the sampling error. The report's verdict is "Trust your readings" just
+  when the rule above says so, and then the readings were nearer the truth than the estimate. Otherwise
+  it weighs the sampling error against the average slip, or the reading error if there are no readings.
+  It never blames one of three points or less, and never blames only the smaller one. It gives praise
+  just when both are that small, and blames both just when the rule above says so. So the eye is never
+  blamed if every slip is within three points (report.stet). These errors are measured from the counted
+  cells. That the cards look like those counts is only tested.
+- Errors are only found to hide each other if the eye and the sampling error are large and opposite, and
+  would have done so with no allowance (report.stet).
 - All the parallel faces in a direction add up to the whole stone (stone.stet). The list for a chart
-  has each of them that has 50 cells or more, in order, with its true count (survey.stet).
+  has each of them that has 50 cells or more, in order, with its true count. The charts' top is the
+  lowest multiple of 10%, from 10% up, that holds those lists and the stone's share (survey.stet).
 - The seller's slice is a real face of at least 1,000 cells, with its true count. That there is one,
   and that it's the greenest of those tried, is only tested (survey.stet).
 - The ledger takes an entry just when it has never had that stone, and clearing it forgets no stone.
@@ -139,18 +160,21 @@ page is given: what it then draws or prints, and when it saves, is only tested.
   faces, the cards together can be three points from the count.
 - Everything that's drawn or shown. Tests read back the report, the charts and the ledger, and
   compare a later stone with a fresh tab at its address.
+- What a box accepts, and the words and tips about the eye and the allowance.
 - That nothing is given away before the estimate, but for the dull specks on the rind that mark jade
-  just beneath. Two very different stones give the same words, and no bright green shows through.
+  just beneath. Two very different stones give the same words, with the same readings or with none, and
+  no bright green shows through.
 - That the rind stays on, only real cuts are shown, and the address names the stone. `tested claim`s in
   bench.stet and game.stet check these after each event of a page test, but not in the released page.
 - That a card's picture is within a tenth of a point of its counted share, on generated stones and
   cuts, and that the opened stone is about as green. A picture is smoother than the cells, so the
   edge of its green is moved to match the count, usually by a fraction of a cell.
-- That each move is saved and each first estimate entered, so the two rules that always hold are
-  only tested as a whole. A player who wanders among tabs and stones is compared with a plain model.
+- That each move and reading is saved and each first estimate entered, so the two rules for what the
+  browser keeps are only tested as a whole. So is the rule that no reload or tab changes a reading after
+  the estimate. A player who wanders among tabs and stones is compared with a plain model.
 - Back and Forward, how a resumed stone lies, old saves and full storage. The test browser has no
   back/forward cache, so a page that's restored from one was checked by hand.
-- The ledger's verdict, and a phone's screen.
+- The ledger's verdict and plots, and a phone's screen.
 - That evenly spaced cuts beat three through the middle, on average. The report's other tips are
   rules of thumb.
 
@@ -158,13 +182,14 @@ page is given: what it then draws or prints, and when it saves, is only tested.
 
 | In site/src | |
 |-|-|
-| The rules | grid, grain, tally, stone, round, attempt, tries, report, survey, ledger, wording |
+| The rules | grid, grain, tally, stone, reading, typed, round, attempt, tries, report, survey, ledger, wording |
 | Growing a boulder | boulder, deposit, field, noise, vector |
 | Painting, by rays in Wasm, onto a 2D canvas | scene, sheet, piece, ray, saw, colors, ghost, render, polish, painter, canvas |
 | The state | game, bench, saves, records, motion |
-| The views | app, masthead, stage, captions, sawing, estimating, reporting, faces, profile, reviewing |
+| The views | app, masthead, stage, captions, sawing, estimating, reporting, faces, boxes, profile, reviewing |
 
 The page uses Stet's look, icons, dialogs, data table and gestures. It leaves out extra/zoomable,
 since a drag here turns the stone and doesn't pan a picture, and widgets/shortcuts, since the only
 keys are the arrows on the focused stone. A refused cut is explained beside the saw's controls
-and not in a toast, so that the reason stays until the saw is moved.
+and not in a toast, so that the reason stays until the saw is moved. A mistake in a box is explained beside
+it for the same reason.
