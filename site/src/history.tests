@@ -20,7 +20,10 @@ test "Back returns to a half-cut stone, and Forward to the one after it" {
   expect tab.address() == "/?stone=4" and tab.is_visible("Stone no. 4")
   expect tab.is_visible("Cut 2 of 3") and tab.count(css(".face canvas")) == 1
   wait(1s)
-  expect green_places(tab) == 0 and not tab.screen().contains("%")
+  expect green_places(tab) == 0
+
+  // The only percent sign is the unit beside the empty box.
+  expect not tab.screen().replace(`<Your reading of cut 1: ""> % jade`, "").contains("%")
   tab.forward()
   wait(1s)
   expect tab.screen() == report
