@@ -115,6 +115,9 @@ pub fn Attempt.progress(self) -> Progress {
 // first that's refused.
 fn Attempt.catch_up(edit self, saved: Progress) {
   claim if saved.number != @number { identical(self, old self) }
+  claim if saved.planes.starts_with(old @round.planes()) {
+    saved.planes.starts_with(@round.planes())
+  }
 
   // Catching up with a later stage of this try misses none of its moves.
   claim every later: Attempt {
