@@ -11,7 +11,8 @@ each face, it tells what you saw from the allowance that you made for unrepresen
 4. **Look back.** Turn the bare jade, slide through the slices that you didn't cut, and see the one
    that a seller would have shown you. The *Ledger* shows which way you err over your last ten stones.
 
-The address names the stone, as in `?stone=4`, so a friend can try the same one.
+The address names the stone, as in `?stone=4`, so a friend can try the same one. To have her judge
+your very faces, press *Copy a link to these cuts* on the report.
 
     stet run --watch    # serves it at http://127.0.0.1:8080
     stet test           # needs Node 22.15 or later, and Chromium
@@ -62,6 +63,24 @@ estimate. And before the estimate, nothing tells how good a reading is.
 - In the ledger's averages and its plot of errors, a stone without readings has its reading error as its
   eye, that error's size as its slip, and no cost. Each of the last ten stones counts equally.
 
+### Links
+
+Two rules always hold. The faces that a link opens are the sender's, cell for cell. And a link tells
+nothing of the sender's readings or estimate, or of how green the stone is.
+
+- Every report has a link, which holds the stone's number and the three cuts that were sawn, in order.
+  If the browser won't copy it, it's shown for copying by hand.
+- A link starts a new try, as practice, with its cuts made, the rind on and every box empty. It does so
+  each time it's opened, even at a stone that has been estimated. The address then becomes the plain one.
+- A link is used whole or not at all. One that's damaged, or has a cut that the saw would refuse, opens
+  what its plain address would, and the page says so until the estimate or another try. A link ends in a
+  checksum, so one that's cut short, or has a digit or its stone changed, counts as damaged.
+- **The ticket doesn't say what a link does to a stone that's half played.** No cut is ever given back, so
+  a link isn't used while its stone's try is unfinished and has a cut that the link lacks. The page then
+  says to finish that try and open the link again.
+- A link doesn't say how the stone lay, so the stone is given the shortest turn that puts the saw in its
+  last cut.
+
 ### What the browser keeps
 
 Two rules always hold. No reload, tab, Back or visit to another stone gives a cut or an estimate
@@ -75,8 +94,8 @@ back. And every new ledger entry is the first estimate of its stone, from the on
   the saw. If two tabs differ over a face, as after a failed save, the one that has changed its reading
   more often wins. An estimate keeps the readings that it was made with. If two tabs estimate at the
   same moment, the one that's stored stands, with its own readings.
-- Only *Try this stone again*, on the report, starts a stone afresh, with no readings. Any try at a stone
-  that has been estimated says "Practice", and leaves the ledger alone.
+- Only *Try this stone again*, on the report, or a link starts a new try, with no readings. Any try at a
+  stone that has been estimated says "Practice", and leaves the ledger alone.
 - *Clear the ledger* empties only the ledger. Cuts stay, and its stones still count as estimated.
 - *New stone* and *Next stone* each add a step to the history. They choose another stone that has been
   neither cut nor estimated, while there is one. So does an address that names no stone.
