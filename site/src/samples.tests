@@ -24,6 +24,12 @@ pub fn at_x(layer: Layer) -> Plane { Plane { normal: Direction { x: 1001, y: 0, 
 pub fn at_y(layer: Layer) -> Plane { Plane { normal: Direction { x: 0, y: 1001, z: 0 }, layer } }
 pub fn at_z(layer: Layer) -> Plane { Plane { normal: Direction { x: 0, y: 0, z: 1001 }, layer } }
 
+// The cuts that the saw makes at -20, 3 and 25 in a stone that hasn't been turned.
+pub fn loaf_cuts() -> [Plane; 3] {
+  normal = Direction { x: 961, y: 0, z: 280 }
+  [Plane { normal, layer: -20 }, Plane { normal, layer: 3 }, Plane { normal, layer: 25 }]
+}
+
 pub fn read_faces(percents: [Percent; 3], shares: [Share; 3], cells: [FaceSize; 3]) -> ReadFaces {
   faces = List.filled_by(3, place => ReadFace {
     percent: percents[place],
