@@ -59,6 +59,29 @@ pub fn Attempt.read(edit self, readings: Readings) {
   @round.read(readings)
 }
 
+// A practice try at cuts that someone else chose. It fails if the saw refuses any of them.
+pub fn Attempt.sawn(number: StoneNumber, planes: [Plane; 3], retries: Size) -> Attempt {
+  claim if succeeds {
+    result.number == number
+      and result.retries == retries
+      and result.is_practice
+      and result.round.planes() == planes
+      and result.round.estimate is none
+      and result.round.readings == unread
+  }
+
+  // Cuts that were made in this stone before are never refused, and bare the same faces.
+  claim every sender: Attempt {
+    if sender.number == number and sender.round.planes() == planes {
+      succeeds and result.round.cuts == sender.round.cuts
+    }
+  }
+
+  var attempt = Attempt(number)
+  for plane in planes { attempt.saw(plane) }
+  Attempt { ..attempt, retries, is_practice: true }
+}
+
 // Returns false if it's too early for an estimate, or too late, or only some faces are read.
 pub fn Attempt.commit(edit self, estimate: Percent) -> Bool {
   claim result

@@ -3,6 +3,7 @@ import ./attempt { Attempt, Progress }
 import ./boulder { StoneNumber }
 import ./grid { Plane }
 import ./ledger { Ledger }
+import ./link { Link }
 import ./reading { Reading, Readings, unread }
 import ./round { cuts_allowed }
 
@@ -19,7 +20,7 @@ pub fn judged(progress: Progress, ledger: Ledger) -> Progress {
   Progress { ..progress, is_practice: progress.is_practice or is_repeat }
 }
 
-// Only a finished stone starts afresh, and only as practice.
+// Only a finished stone is made uncut again, and only as practice.
 pub fn again(progress: Progress) -> Progress? {
   claim (result is none) == (progress.estimate is none)
   claim if result is some(next) {
@@ -42,6 +43,50 @@ pub fn again(progress: Progress) -> Progress? {
     is_practice: true,
     readings: unread,
   }
+}
+
+pub type LinkRefusal = bad_link | unfinished_try
+
+// The try that a link starts, in place of the one that its stone has reached.
+pub fn linked(progress: Progress, link: Link) -> Attempt {
+  require link.number == progress.number
+
+  // It has all three cuts, the rind on and no readings, and it's practice.
+  claim if succeeds {
+    result.number == link.number
+      and result.round.planes() == link.planes
+      and result.round.estimate is none
+      and result.round.readings.all(reading => reading.percent is none)
+      and result.is_practice
+  }
+
+  // No cut of an unfinished try is given back.
+  spec would_give_back = progress.estimate is none and any plane in progress.planes {
+    not link.planes.has(plane) and not link.planes.has(plane.flipped())
+  }
+
+  claim if succeeds { not would_give_back }
+  claim if fails LinkRefusal.unfinished_try { would_give_back }
+
+  // Otherwise a link that was made from any try is used, and its faces are that try's.
+  claim every sender: Attempt {
+    if Link.of(sender) == some(link) and not would_give_back {
+      succeeds
+        and result.round.stone.cells == sender.round.stone.cells
+        and result.round.cuts == sender.round.cuts
+    }
+  }
+
+  // A tab that still holds the earlier try follows.
+  claim if succeeds { result.retries > progress.retries }
+
+  attempt = Attempt.sawn(link.number, link.planes, progress.retries + 1) catch _ {
+    fail LinkRefusal.bad_link
+  }
+
+  has_other_cuts = joined(link.planes, progress.planes).size > cuts_allowed
+  if progress.estimate is none and has_other_cuts { fail LinkRefusal.unfinished_try }
+  attempt
 }
 
 // An old page's save doesn't say if it's practice. It is, unless it made the ledger's entry.

@@ -1,4 +1,4 @@
-import ./grid { Layer }
+import ./grid { Direction, Layer }
 import ./ledger { Entry }
 import ./report { Percent }
 import ./samples { at_x, readings_of }
@@ -54,6 +54,37 @@ test "no other tab's cut or reading changes those that an estimate was made with
   without = moves([1, 2, 3], estimate: 26)
   expect merged(without, busy) == without
     and merged(busy, without) == moves([3, 1, 2], estimate: 26)
+}
+
+fn link_to(layers: [Layer; 3]) -> Link {
+  Link { number: 4, planes: [at_x(layers[0]), at_x(layers[1]), at_x(layers[2])] }
+}
+
+test "a link starts a later try, as practice and unread, wherever that gives no cut back" {
+  before = each(
+    moves([]),
+    read(moves([3, 1]), [30, 10]),
+    Progress { number: 4, planes: [at_x(2).flipped()] },
+    practice(read(moves([1, 2, 3]), [22])),
+    read(moves([7, 8, 9], estimate: 28), [10, 20, 30]),
+  )
+  after = linked(before, link_to([1, 2, 3])).progress()
+  expect after == Progress { ..practice(moves([1, 2, 3])), retries: 1 }
+  expect merged(before, after) == after and merged(after, before) == after
+}
+
+test "a link doesn't replace an unfinished try that has another cut" {
+  before = each(moves([7]), moves([1, 2, 7]), practice(moves([7, 8, 9])))
+  expect linked(before, link_to([1, 2, 3])) fails LinkRefusal.unfinished_try
+}
+
+test "a link isn't used if the saw would refuse any one of its cuts" {
+  var link = link_to([1, 2, 3])
+  place = each(0..3)
+  other = link.planes[(place + 1) % 3]
+  no_plane = Plane { normal: Direction { x: 0, y: 0, z: 0 }, layer: 0 }
+  link.planes[place] = each(at_x(40), other, other.flipped(), no_plane)
+  expect linked(moves([]), link) fails LinkRefusal.bad_link
 }
 
 test "an old save is practice if another try made the ledger's entry" {
