@@ -24,7 +24,7 @@ html, body, .workshop { background: #0e1211 }
 .masthead h1 { margin: 0; font-size: 1.6rem; font-weight: 500; letter-spacing: 0 }
 .masthead em { color: var(--jade) }
 .stone-number { margin: 0 auto 0 0.75rem; color: var(--faint) }
-.unsaved { margin: 0 0 0.7rem; color: #f5b08a }
+.unsaved, .unused-link { margin: 0 0 0.7rem; color: #f5b08a }
 
 main { display: grid; grid-template-columns: minmax(0, 1fr) 26rem; gap: 0.9rem }
 

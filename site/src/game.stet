@@ -5,6 +5,7 @@ import ./attempt { Attempt, Progress }
 import ./bench
 import ./boulder { StoneNumber }
 import ./grid { Direction, Plane }
+import ./link { Link }
 import ./polish
 import ./records
 import ./report { Percent }
@@ -14,7 +15,7 @@ import ./scene { Turn }
 import ./sheet { Face, Sheet }
 import ./survey
 import ./tally { Tally }
-import ./tries
+import ./tries { LinkRefusal }
 
 var current = Attempt.resumed(latest(number_in_address() else random_number(none)))
 
@@ -26,6 +27,9 @@ pub live readings = @current.round.readings
 pub live combined_reading = @current.round.combined_reading()
 pub live outcome = @current.round.report()
 pub live whole = @current.round.stone.whole
+
+// Why the address's link wasn't used, until there's an estimate or another try is set out.
+pub var link_refusal: LinkRefusal? = none
 
 pub fn saved_turn() -> Turn? { saves.find(@number)?.turn }
 
@@ -62,6 +66,7 @@ pub fn commit(estimate: Percent) {
   // An estimate never fixes readings that this tab hasn't shown.
   shown = @readings
   if catch_up() or @readings != shown or not @current.commit(estimate) { return }
+  @link_refusal = none
   saves.keep(Save { progress: @current.progress(), turn: saved_turn() })
 
   // If the browser isn't keeping cuts, a reload may have given some back.
@@ -95,6 +100,7 @@ fn open(wanted: StoneNumber) -> ignorable Bool {
   }
 
   @current = Attempt.resumed(progress)
+  @link_refusal = none
   bench.set_out()
   true
 }
@@ -118,7 +124,18 @@ task follow_the_address {
   restart on number_in_address()
 
   open(number_in_address() else @number)
+  if router.query("cuts") is some(cuts) {
+    follow_link(cuts) catch why { @link_refusal = why }
+  }
+
   router.replace("?stone={@number}")
+}
+
+fn follow_link(cuts: Str) {
+  named = number_in_address() else fail LinkRefusal.bad_link
+  sent = Link.read(named, cuts) else fail LinkRefusal.bad_link
+  saves.keep(Save { progress: tries.linked(latest(named), sent).progress() })
+  catch_up()
 }
 
 fn number_in_address() -> StoneNumber? { StoneNumber.of(try (try router.query("stone")).to_int()) }

@@ -19,6 +19,9 @@ pub fn slice_like_a_loaf(tab: BrowserTab) {
   for position in [-20, 3, 25] { saw_at(tab, position) }
 }
 
+// The link to those cuts in stone 4.
+pub const loaf_link = "/?stone=4&cuts=961.0.280.-20_961.0.280.3_961.0.280.25_268117746"
+
 // `number` counts the cuts from 1.
 pub fn read_face(tab: BrowserTab, number: Int, text: Str) {
   tab.type("Your reading of cut {number}", text)

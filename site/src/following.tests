@@ -1,0 +1,115 @@
+// What a link does in the browser that opens it.
+import test_tabs { BrowserTab, css, wait }
+import ./link { Link }
+import ./playing {
+  boxed, estimate, green_places, ledger_cells, loaf_link, open_still, read_all, read_face, saw_at,
+  slice_like_a_loaf,
+}
+import ./samples { at_x }
+
+with test_tabs
+
+const refusal = "This link's cuts couldn't be used."
+const loaf_shares: List<Text> = ["18.3%", "32.1%", "40.8%"]
+
+fn expect_just_linked(tab: BrowserTab) {
+  expect tab.count(css(".face canvas")) == 3 and boxed(tab) == ["", "", ""]
+  expect tab.value("Percent green") == "" and tab.is_visible("Practice")
+  expect tab.address() == "/?stone=4" and not tab.is_visible(refusal)
+  wait(1s)
+  expect green_places(tab) == 0
+}
+
+test "a link's round is kept like any other, and trying again leaves the stone uncut" {
+  set_time_limit(120s)
+  tab = open_still(loaf_link)
+  expect_just_linked(tab)
+  read_face(tab, 1, "22")
+  tab.reload()
+  expect tab.count(css(".face canvas")) == 3 and boxed(tab) == ["22", "", ""]
+  tab.click("New stone")
+  expect not tab.is_visible("Practice")
+  tab.back()
+  expect boxed(tab) == ["22", "", ""] and tab.is_visible("Practice")
+
+  read_all(tab, [22, 35, 45])
+  estimate(tab, "33")
+  expect tab.texts(css(".count strong")) == loaf_shares
+  tab.click("Try this stone again")
+  expect tab.is_visible("Cut 1 of 3") and tab.is_visible("Practice")
+  slice_like_a_loaf(tab)
+  estimate(tab, "26")
+  expect ledger_cells(tab).is_empty()
+}
+
+test "a damaged link, or one with a cut that's refused, leaves a stone that still counts" {
+  set_time_limit(120s)
+  too_small = Link { number: 4, planes: [at_x(1), at_x(2), at_x(40)] }
+  tab = open_still(each("/?stone=4&cuts=junk", "/?stone=4&cuts=", "/{too_small.query()}"))
+  expect tab.texts(css(".unused-link")) == [refusal] and tab.address() == "/?stone=4"
+  expect tab.is_visible("Cut 1 of 3") and not tab.is_visible("Practice")
+  expect tab.stored(:local, "stone/4") is none
+  slice_like_a_loaf(tab)
+  estimate(tab, "30")
+  expect ledger_cells(tab)[..3] == ["No. 4", "25.5%", "30%"] and not tab.is_visible(refusal)
+}
+
+test "a link's cuts aren't made in any stone but its own" {
+  set_time_limit(120s)
+  tab = open_still(loaf_link.replace("stone=4&", each("", "stone=0&", "stone=7&")))
+  wait(1s)
+  expect tab.is_visible(refusal) and tab.is_visible("Cut 1 of 3")
+  tab.click("New stone")
+  expect not tab.is_visible(refusal)
+}
+
+test "a link opens a stone that has been estimated, in every tab, and leaves its entry alone" {
+  set_time_limit(120s)
+  first = open_still("/?stone=4")
+  for position in [-10, 12, 25] { saw_at(first, position) }
+  read_all(first, [21, 25, 40])
+  estimate(first, "31")
+  entry = ledger_cells(first)
+  first.visit("/?stone=4&cuts=junk")
+  expect first.is_visible(refusal) and first.is_visible("Try this stone again")
+
+  tab = open_still(loaf_link)
+  for shown in [tab, first] { expect_just_linked(shown) }
+  estimate(tab, "26")
+  expect tab.texts(css(".count strong")) == loaf_shares
+  expect entry.size == 8 and ledger_cells(tab) == entry
+}
+
+test "a link gives back no cut of a half-played stone, and works once that's finished" {
+  set_time_limit(120s)
+  tab = open_still("/?stone=4")
+  saw_at(tab, -10)
+  read_face(tab, 1, "21")
+  tab.visit(loaf_link)
+  expect tab.is_visible(refusal) and tab.has_text(css(".unused-link"), "Finish this try")
+  expect boxed(tab) == ["21"] and not tab.is_visible("Practice") and tab.address() == "/?stone=4"
+  for position in [12, 25] { saw_at(tab, position) }
+  read_all(tab, [21, 25, 40])
+  estimate(tab, "31")
+  expect ledger_cells(tab)[..3] == ["No. 4", "25.5%", "31%"]
+  tab.visit(loaf_link)
+  expect_just_linked(tab)
+}
+
+test "a link that's opened twice starts over, and no tab brings its readings back" {
+  set_time_limit(120s)
+  first = open_still(loaf_link)
+  read_face(first, 1, "22")
+  for shown in [open_still(loaf_link), first] { expect_just_linked(shown) }
+}
+
+test "a link opens in a browser that won't store it" {
+  set_time_limit(120s)
+  tab = open_still("/?stone=5")
+  tab.set_storage_full(true)
+  tab.visit(loaf_link)
+  expect_just_linked(tab)
+  expect tab.has_text(css(".unsaved"), "couldn't be saved")
+  estimate(tab, "33")
+  expect tab.texts(css(".count strong")) == loaf_shares
+}
