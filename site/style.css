@@ -94,6 +94,9 @@ main { display: grid; grid-template-columns: minmax(0, 1fr) 26rem; gap: 0.9rem }
 .panel .refusal ~ .primary { margin-top: 0 }
 .turns button { flex: 1 }
 .onward { display: grid; grid-template-columns: 1fr auto; gap: 0.5rem; margin-top: auto }
+.send { align-self: center; margin-block: -0.3rem -0.45rem; color: var(--faint) }
+.uncopied { margin: 0; color: var(--faint); font-size: 0.85rem; font-weight: 400 }
+.uncopied textarea { width: 100%; min-height: 0; color: var(--ink); resize: none; word-break: break-all }
 
 .combined strong { color: var(--reading); font-size: 1.15rem }
 .estimate { flex: 1; display: flex; flex-direction: column; gap: 0.5rem; max-width: none }

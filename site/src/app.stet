@@ -1,5 +1,6 @@
 // Three Cuts in Jade: saw a boulder three times, and estimate how much of it is green.
 import site
+import widgets/toasts
 import ./bench
 import ./captions { Captions }
 import ./estimating { EstimatePanel }
@@ -10,12 +11,15 @@ import ./reporting { ReportPanel }
 import ./round { cuts_allowed }
 import ./saves
 import ./sawing { SawPanel }
+import ./sending { BrowserCopier, Copier, CopyLink }
 import ./stage { Stage }
 
 const config = site.Config {
   base: "./",
   wasm: ["site/src/boulder", "site/src/polish", "site/src/render"],
 }
+
+with Copier = BrowserCopier {}
 
 view Page() {
   <div class="workshop dark">
@@ -40,6 +44,7 @@ view Page() {
       <section class="panel" tabindex="-1"><Panel/></section>
       <Faces/>
     </main>
+    <toasts.ToastList/>
   </div>
 }
 
@@ -54,6 +59,7 @@ view Panel() {
       <button class="primary" on.click={bench.next_stone()}>"Next stone"</button>
       <button on.click={bench.try_again()}>"Try this stone again"</button>
     </div>
+    if game.link_to_cuts is some(link) { <CopyLink key={bench.sitting} link={link}/> }
   } else if bench.finished_planes.size == cuts_allowed {
     <EstimatePanel key={bench.sitting}/>
   } else {

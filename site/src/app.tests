@@ -153,6 +153,7 @@ test "the help opens and closes without disturbing the stone" {
   tab.click("How it works")
   expect tab.has_text(css(".help"), "The two errors always add up to your miss")
   expect tab.texts(css(".help strong")) == ["Sampling error", "Reading error", "Eye", "Allowance"]
+  expect tab.has_text(css(".help"), "press Copy a link to these cuts on your report")
   tab.press("escape")
   expect tab.count(css(".help")) == 0 and tab.is_visible("Cut 2 of 3")
 }

@@ -27,6 +27,7 @@ pub live readings = @current.round.readings
 pub live combined_reading = @current.round.combined_reading()
 pub live outcome = @current.round.report()
 pub live whole = @current.round.stone.whole
+pub live link_to_cuts = Link.of(@current)
 
 // Why the address's link wasn't used, until there's an estimate or another try is set out.
 pub var link_refusal: LinkRefusal? = none

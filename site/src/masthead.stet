@@ -64,6 +64,12 @@ view HelpDialog(on.close) {
       " is how far your estimate is above your readings. Bid below them if you think that your "
       "faces flatter the stone, and the report says how many points that cost or saved."
     </p>
-    <p>"To set a friend the same stone, send them this page's address."</p>
+    <p>
+      "To set a friend the same stone, send them this page's address. To have them judge your very "
+      "faces, press "
+      <em>"Copy a link to these cuts"</em>
+      " on your report. The link tells nothing "
+      "of your readings, your estimate or the jade, and their round is practice."
+    </p>
   </dialog.Dialog>
 }
