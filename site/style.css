@@ -24,7 +24,7 @@ html, body, .workshop { background: #0e1211 }
 .masthead h1 { margin: 0; font-size: 1.6rem; font-weight: 500; letter-spacing: 0 }
 .masthead em { color: var(--jade) }
 .stone-number { margin: 0 auto 0 0.75rem; color: var(--faint) }
-.unsaved, .unused-link { margin: 0 0 0.7rem; color: #f5b08a }
+.unsaved { margin: 0 0 0.7rem; color: #f5b08a }
 
 main { display: grid; grid-template-columns: minmax(0, 1fr) 26rem; gap: 0.9rem }
 
@@ -84,6 +84,7 @@ main { display: grid; grid-template-columns: minmax(0, 1fr) 26rem; gap: 0.9rem }
 .panel h2 { font-size: 1.65rem; font-weight: 500; line-height: 1.15; letter-spacing: 0 }
 .panel > p { color: #cfcabd }
 .panel .step, .habits .step { color: var(--jade); font-size: 0.75rem; letter-spacing: 0.12em; text-transform: uppercase }
+.panel .unused-link { color: #f5b08a }
 .panel .practice { color: var(--faint); font-size: 0.85rem }
 .practice strong { margin-right: 0.3rem; padding: 0.1rem 0.55rem; border: 1px solid; border-radius: 1rem; color: var(--ink) }
 .panel:focus, .panel h2:focus { outline: none }

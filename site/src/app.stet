@@ -29,14 +29,6 @@ view Page() {
         "This stone couldn't be saved on this device, so it can't go in your ledger."
       </p>
     }
-    if game.link_refusal is some(refusal) {
-      <p class="unused-link" role="alert">
-        <span>"This link's cuts couldn't be used."</span>
-        if refusal == :unfinished_try {
-          " You have other cuts in this stone. Finish this try, and then open the link again."
-        }
-      </p>
-    }
     <main>
       <section class="bench" aria-label="The bench">
         <Stage key={bench.sitting}/><Captions/>
@@ -49,6 +41,15 @@ view Page() {
 }
 
 view Panel() {
+  if game.link_refusal is some(refusal) {
+    <p class="unused-link" role="alert">
+      <span>"This link's cuts couldn't be used."</span>
+      if refusal == :unfinished_try {
+        " You have other cuts in this stone. Finish this try, and then open the link again."
+      }
+    </p>
+  }
+
   if game.is_practice {
     <p class="practice"><strong>"Practice"</strong>" This try doesn't go in your ledger."</p>
   }

@@ -96,6 +96,19 @@ test "a link gives back no cut of a half-played stone, and works once that's fin
   expect_just_linked(tab)
 }
 
+test "a refusal is in sight on a phone, however far the stone has been played" {
+  set_time_limit(120s)
+  tab = open_still("/?stone=4")
+  tab.resize(390, 700)
+  moves = each(0, 3, 4)
+  if moves >= 3 { slice_like_a_loaf(tab) }
+  if moves == 4 { estimate(tab, "30") }
+  tab.visit("/?stone=4&cuts=junk")
+  wait(1s)
+  notice = tab.bounding_box(css(".unused-link"))
+  expect notice.y >= 0.0 and notice.y + notice.height <= 700.0
+}
+
 test "a link that's opened twice starts over, and no tab brings its readings back" {
   set_time_limit(120s)
   first = open_still(loaf_link)
