@@ -199,7 +199,7 @@ main { display: grid; grid-template-columns: minmax(0, 1fr) 26rem; gap: 0.9rem }
 .profile .sawn { fill: var(--cut) }
 .profile .viewed { fill: var(--cut); opacity: 0.45 }
 .profile .truth { stroke: var(--ink); stroke-dasharray: 3 3; vector-effect: non-scaling-stroke }
-.legend { grid-column: 1 / -1; margin: -0.3rem 0 0; color: var(--faint); font-size: 0.87rem; text-align: center }
+.legend { grid-column: 1 / -1; margin: 0; color: var(--faint); font-size: 0.87rem; text-align: center }
 
 /* Dialogs */
 
@@ -213,6 +213,7 @@ dialog h2, dialog h3 { margin: 0; font: 400 1.5rem / 1.2 var(--font-heading); le
 /* The columns share the dialog's width, so that all eight fit in a narrow window. */
 .ledger table { min-width: 0 !important; table-layout: auto !important }
 .ledger col, .ledger th { width: auto !important }
+.ledger tr > :last-child { padding-inline-end: 1rem }
 
 .overview { display: flex; flex-wrap: wrap; align-items: start; justify-content: center; gap: 1rem 2rem }
 .overview figure { width: 16.5rem; margin: 0 }
@@ -249,6 +250,7 @@ dialog h2, dialog h3 { margin: 0; font: 400 1.5rem / 1.2 var(--font-heading); le
   .workshop { padding: 0 0.6rem 1rem }
   main { grid-template-columns: minmax(0, 1fr) }
   main, .faces { gap: 0.5rem }
+  .legend { margin: 0.4rem 0.5rem 0 }
   #stage { width: min(100%, 100dvh) }
 
   /* The faces stay next to the bench until there's a report, which then takes that place. */

@@ -100,6 +100,8 @@ test "on a phone, each face is beside its box, and a chart stays put as it's dra
 
   estimate(tab, "26")
   expect not tab.overflows_horizontally(css("html"))
+  last_card = tab.bounding_box(css(".cut-3"))
+  expect tab.bounding_box(css(".legend")).y >= last_card.y + last_card.height + 10.0
   card = tab.bounding_box(css(".cut-1"))
   tab.type("Slices parallel to cut 1", "-10")
   expect tab.bounding_box(css(".cut-1")).height == card.height

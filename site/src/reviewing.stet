@@ -190,7 +190,7 @@ view Entries(entries: List<Entry>) {
         "reading" => "{signed_text(line.reading)}"
         "eye" => "{signed_or_dash(line.eye)}"
         "allowance" => "{signed_or_dash(line.allowance)}"
-        else => "{signed_text(line.miss)}"
+        else => <span>{signed_text(line.miss)}</span>
       }
     }
   </data_table.Table>

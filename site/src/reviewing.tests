@@ -47,6 +47,9 @@ test "the ledger averages and plots the errors, and is only cleared on purpose" 
   tab.resize(each(1280, 800), 800)
   (last_cell, ledger) = (tab.bounding_boxes(css(".ledger td"))[7], tab.bounding_box(css(".ledger")))
   expect last_cell.x + last_cell.width < ledger.x + ledger.width
+  for words in tab.bounding_boxes(css(".ledger td:last-child span, .ledger th:last-child button")) {
+    expect words.x + words.width + 10.0 <= last_cell.x + last_cell.width
+  }
 
   tab.click("Clear the ledger")
   tab.click("Cancel")
