@@ -1,4 +1,4 @@
-import test_tabs { css, wait }
+import test_tabs { BrowserTab, css, wait }
 import ./playing { boxed, estimate, open_still, read_all, read_face, saw_at, slice_like_a_loaf }
 
 with test_tabs
@@ -55,6 +55,36 @@ test "a mistake doesn't leave behind the number that it began with, or go on to 
   tab.click("New stone")
   saw_at(tab, 0)
   expect boxed(tab) == [""]
+}
+
+// The class and style of an element and of all that's in it, each with its place in the page.
+fn styling(tab: BrowserTab, selector: Str) -> List<Text> {
+  var found: List<Text> = []
+  for name in ["class", "style"] {
+    if tab.attribute(css(selector), name) is some(value) { found.push("{selector}: {value}") }
+  }
+
+  for child in 1..=tab.count(css("{selector} > *")) {
+    found.append(styling(tab, "{selector} > :nth-child({child})"))
+  }
+
+  found
+}
+
+// The faces are 18.3%, 32.1% and 40.8% green. A test can't read colors, so test/hints.mjs does
+// that.
+test "until the estimate, a good reading is styled just like a bad one" {
+  set_time_limit(240s)
+  tab = open_still("/?stone=4")
+  for place, (position, share) in [(-20, 18), (3, 32), (25, 41)] {
+    saw_at(tab, position)
+    read_face(tab, place + 1, "99")
+    far_off = styling(tab, ".workshop")
+    for percent in [0, share + 2, share] {
+      read_face(tab, place + 1, "{percent}")
+      expect styling(tab, ".workshop") == far_off
+    }
+  }
 }
 
 test "another tab's reading disturbs neither a cut that's lined up nor a half-typed estimate" {
