@@ -37,17 +37,13 @@ fn plane_text(plane: Plane) -> Text {
 pub fn Link.read(number: StoneNumber, text: Str) -> Link? {
   claim if result is some(link) { link.number == number and link.cuts_text() == text }
 
-  (first, some(after_first)) = text.cut('_') else return none
-  (second, some(after_second)) = after_first.cut('_') else return none
-  (third, _) = after_second.cut('_')
+  (first, second, third, _) = try four_parts(text, '_')
   link = Link { number, planes: [try plane_in(first), try plane_in(second), try plane_in(third)] }
   if link.cuts_text() == text { link } else { none }
 }
 
 fn plane_in(text: Str) -> Plane? {
-  (x, some(after_x)) = text.cut('.') else return none
-  (y, some(after_y)) = after_x.cut('.') else return none
-  (z, some(layer)) = after_y.cut('.') else return none
+  (x, y, z, layer) = try four_parts(text, '.')
   Plane {
     normal: Direction { x: try component_in(x), y: try component_in(y), z: try component_in(z) },
     layer: try Layer.of(try layer.to_int()),
@@ -56,8 +52,46 @@ fn plane_in(text: Str) -> Plane? {
 
 fn component_in(text: Str) -> Component? { Component.of(try text.to_int()) }
 
+fn four_parts(text: Str, separator: u8) -> (Str, Str, Str, Str)? {
+  (first, some(after_first)) = text.cut(separator) else return none
+  (second, some(after_second)) = after_first.cut(separator) else return none
+  (third, some(fourth)) = after_second.cut(separator) else return none
+  (first, second, third, fourth)
+}
+
 pub proof fn links_read_back(link: Link) {
   claim Link.read(link.number, link.cuts_text()) == some(link)
+
+  planes_read_back(link.planes[0])
+  planes_read_back(link.planes[1])
+  planes_read_back(link.planes[2])
+  spec (first, second, third) =
+    (plane_text(link.planes[0]), plane_text(link.planes[1]), plane_text(link.planes[2]))
+  spec cuts = "{first}_{second}_{third}"
+  spec checksum = crc.crc32(0, "{link.number}_{cuts}")
+  parts_read_back(link.cuts_text(), '_', first, second, third, "{checksum}")
+}
+
+proof fn planes_read_back(plane: Plane) {
+  claim plane_in(plane_text(plane)) == some(plane)
+  claim not plane_text(plane).has('_')
+
+  spec normal = plane.normal
+  parts_read_back(plane_text(plane), '.', "{normal.x}", "{normal.y}", "{normal.z}", "{plane.layer}")
+}
+
+proof fn parts_read_back(text: Str, separator: u8, a: Str, b: Str, c: Str, d: Str) {
+  require separator < 128
+    and not a.bytes.has(separator)
+    and not b.bytes.has(separator)
+    and not c.bytes.has(separator)
+  require text.bytes
+    == a.bytes + [separator] + b.bytes + [separator] + c.bytes + [separator] + d.bytes
+  claim four_parts(text, separator) == some((a, b, c, d))
+
+  cut_join(a, separator, b.bytes + [separator] + c.bytes + [separator] + d.bytes)
+  cut_join(b, separator, c.bytes + [separator] + d.bytes)
+  cut_join(c, separator, d)
 }
 
 // Two tries with the same cuts have the same link, however they were read and estimated.
