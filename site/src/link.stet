@@ -91,7 +91,6 @@ proof fn parts_read_back(text: Str, separator: u8, a: Str, b: Str, c: Str, d: St
 
   cut_join(a, separator, b.bytes + [separator] + c.bytes + [separator] + d.bytes)
   cut_join(b, separator, c.bytes + [separator] + d.bytes)
-  cut_join(c, separator, d)
 }
 
 // Two tries with the same cuts have the same link, however they were read and estimated.
