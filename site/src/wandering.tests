@@ -1,7 +1,9 @@
 // A player wanders among tabs and stones, and the pages are compared with a plain model.
 import random
 import test_tabs { BrowserTab, css }
+import ./link { Link }
 import ./playing { boxed, estimate, ledger_cells, open_still, read_face, saw_at }
+import ./samples { at_x }
 
 with test_tabs
 
@@ -9,6 +11,7 @@ data Played {
   cuts: Int = 0,
   estimate: Int? = none,
   is_practice: Bool = false,
+  is_linked: Bool = false,
   readings: List<Text> = [],
 }
 
@@ -39,9 +42,21 @@ fn write(seat: Seat, edit played: Played, place: Int, take text: Text) {
   played.readings[place] = text
 }
 
+// The player never makes this link's cuts herself, so it would give back any that she has made.
+fn open_link(seat: Seat, edit played: Played) {
+  sent = Link { number: seat.stone, planes: [at_x(-15), at_x(0), at_x(15)] }
+  seat.tab.visit("/{sent.query()}")
+  is_used = played.cuts == 0 or played.is_linked or played.estimate is not none
+  expect seat.tab.is_visible("This link's cuts couldn't be used.") == not is_used
+  if is_used {
+    played = Played { cuts: 3, is_practice: true, is_linked: true, readings: ["", "", ""] }
+  }
+}
+
 test "no route gives a move back, and the ledger has just the first estimates" {
   set_time_limit(600s)
-  var rng = random.new(each(1, 2, 3))
+  (seed, has_links) = each((1, false), (2, false), (3, false), (2, true))
+  var rng = random.new(seed)
   var seats = [seat_at(4), seat_at(4)]
   var stones = Map<Int, Played>(), entries = List<(Text, Text)>()
   for step in 0..20 {
@@ -60,6 +75,8 @@ test "no route gives a move back, and the ledger has just the first estimates" {
     }
 
     edit played = stones.get_or_insert(seat.stone, Played {})
+    is_link_due = step % 5 == 4 or (step % 2 == 1 and played.estimate is not none)
+    if has_links and is_link_due { open_link(seat, edit played) }
     expect_shown(seat, played)
     if played.cuts > 0 and played.estimate is none {
       write(
