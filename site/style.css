@@ -246,6 +246,11 @@ dialog h2, dialog h3 { margin: 0; font: 400 1.5rem / 1.2 var(--font-heading); le
   .habits { flex-basis: 100% }
 }
 
+/* The ledger's last column keeps its room, even just before the rows turn into cards. */
+@media (48rem < width <= 52rem) {
+  .ledger tr > :not(:last-child) { padding-inline: 0.5rem }
+}
+
 @media (max-width: 52rem) {
   .workshop { padding: 0 0.6rem 1rem }
   main { grid-template-columns: minmax(0, 1fr) }
