@@ -15,7 +15,7 @@ The address names the stone, as in `?stone=4`, so a friend can try the same one.
 your very faces, press *Copy a link to these cuts* on the report.
 
     stet run --watch    # serves it at http://127.0.0.1:8080
-    stet test           # needs Node 22.15 or later, and Chromium
+    stet test --scripts # needs Node 22.15 or later, and Chromium
     stet prove
     stet release        # writes the site to site/dist
 
@@ -73,11 +73,11 @@ nothing of the sender's readings or estimate, or of how green the stone is.
 - A link starts a new try, as practice, with its cuts made, the rind on and every box empty. It does so
   each time it's opened, even at a stone that has been estimated. The address then becomes the plain one.
 - A link is used whole or not at all. One that's damaged, or has a cut that the saw would refuse, opens
-  what its plain address would, and the page says so until the estimate or another try. A link ends in a
-  checksum, so one that's cut short, or has a digit or its stone changed, counts as damaged.
+  what its plain address would, and the page says so. A link ends in a checksum, so one that's cut
+  short, or has a digit or its stone changed, counts as damaged.
 - **The ticket doesn't say what a link does to a stone that's half played.** No cut is ever given back, so
   a link isn't used while its stone's try is unfinished and has a cut that the link lacks. The page then
-  says to finish that try and open the link again.
+  says to finish that try and open the link again. A try whose cuts are all in the link gives way to it.
 - A link doesn't say how the stone lay, so the stone is given the shortest turn that puts the saw in its
   last cut.
 
@@ -128,13 +128,19 @@ page is given: what it then draws or prints, and when it saves, is only tested.
   save, however it's edited, gives a round that breaks these rules. Cuts still come back if their
   save is edited or deleted (attempt.stet).
 - Joining two tabs' copies of a try keeps its estimate, and either keeps every cut of both or makes it
-  practice. A later try always replaces an earlier one. Only a finished try can be started again, and
-  it's then uncut, unread and practice (tries.stet).
+  practice. A later try always replaces an earlier one. Only a finished try can be made uncut again,
+  and it's then unread and practice (tries.stet).
 - The joined try has the readings of the copy whose estimate it keeps. Before an estimate, each face has
   the reading that was changed more often. Finding a face's reading in each copy is only tested
   (tries.stet).
 - An unfinished try is practice if its stone is in the ledger, or was cleared from it. Practice earns
   no entry, and any other finished try earns one (tries.stet, attempt.stet).
+- A link holds its try's stone and three cuts, in order. Two tries with the same stone and cuts have the
+  same link, however they were read or estimated, and a link's cuts read back as they were written. That
+  only a link's exact text is read, checksum and all, is checked on every call (link.stet).
+- The try that a link starts has all three of its cuts, in its stone, with no readings or estimate, and is
+  practice. A link that was made from a try gives that try's cells and faces. It's refused just when it
+  would give back a cut of an unfinished try (tries.stet, attempt.stet).
 - The stones that may come next are just the other unplayed ones, or all the others if none is
   unplayed. Finding which have been played is only tested (tries.stet).
 - The true share is an exact count of the green cells among all the stone's cells, rounded to the
@@ -182,7 +188,12 @@ page is given: what it then draws or prints, and when it saves, is only tested.
 - What a box accepts, and the words and tips about the eye and the allowance.
 - That nothing is given away before the estimate, but for the dull specks on the rind that mark jade
   just beneath. Two very different stones give the same words, with the same readings or with none, and
-  no bright green shows through.
+  no bright green shows through. Good and bad readings of one stone give the same elements, attributes,
+  computed styles and pictures, apart from the figure that they come to (test/hints.mjs).
+- That a link's text has nothing of how green the stone is: one link is pinned letter for letter. That
+  the checksum catches damage, which it could miss about once in four billion times. Copying a link,
+  finding it in the address, and saving its try. The test browser always copies, so a stand-in refuses
+  for it, and a real refusal was checked by hand.
 - That the rind stays on, only real cuts are shown, and the address names the stone. `tested claim`s in
   bench.stet and game.stet check these after each event of a page test, but not in the released page.
 - That a card's picture is within a tenth of a point of its counted share, on generated stones and
@@ -190,7 +201,7 @@ page is given: what it then draws or prints, and when it saves, is only tested.
   edge of its green is moved to match the count, usually by a fraction of a cell.
 - That each move and reading is saved and each first estimate entered, so the two rules for what the
   browser keeps are only tested as a whole. So is the rule that no reload or tab changes a reading after
-  the estimate. A player who wanders among tabs and stones is compared with a plain model.
+  the estimate. A player who wanders among tabs, stones and links is compared with a plain model.
 - Back and Forward, how a resumed stone lies, old saves and full storage. The test browser has no
   back/forward cache, so a page that's restored from one was checked by hand.
 - The ledger's verdict and plots, and a phone's screen.
@@ -201,14 +212,14 @@ page is given: what it then draws or prints, and when it saves, is only tested.
 
 | In site/src | |
 |-|-|
-| The rules | grid, grain, tally, stone, reading, typed, round, attempt, tries, report, survey, ledger, wording |
+| The rules | grid, grain, tally, stone, reading, typed, round, attempt, link, tries, report, survey, ledger, wording |
 | Growing a boulder | boulder, deposit, field, noise, vector |
 | Painting, by rays in Wasm, onto a 2D canvas | scene, sheet, piece, ray, saw, colors, ghost, render, polish, painter, canvas |
 | The state | game, bench, saves, records, motion |
-| The views | app, masthead, stage, captions, sawing, estimating, reporting, faces, boxes, profile, reviewing |
+| The views | app, masthead, stage, captions, sawing, estimating, reporting, sending, faces, boxes, profile, reviewing |
 
-The page uses Stet's look, icons, dialogs, data table and gestures. It leaves out extra/zoomable,
+The page uses Stet's look, icons, dialogs, toasts, data table and gestures. It leaves out extra/zoomable,
 since a drag here turns the stone and doesn't pan a picture, and widgets/shortcuts, since the only
 keys are the arrows on the focused stone. A refused cut is explained beside the saw's controls
 and not in a toast, so that the reason stays until the saw is moved. A mistake in a box is explained beside
-it for the same reason.
+it for the same reason, and a link that wasn't used is explained in the panel.
