@@ -22,11 +22,12 @@ const types = {
 };
 
 const server = createServer(async (request, response) => {
-  const path = new URL(request.url, process.env.URL).pathname.replace(/\/$/, "/index.html");
+  const path = new URL(request.url, "http://127.0.0.1").pathname.replace(/\/$/, "/index.html");
   const body = await readFile(join(process.env.SITE, path)).catch(() => null);
   response.writeHead(body ? 200 : 404, { "content-type": types[extname(path)] ?? "text/plain" });
   response.end(body);
-}).listen(process.env.PORT, "127.0.0.1");
+}).listen(0, "127.0.0.1");
+await once(server, "listening");
 
 const profile = await mkdtemp(join(tmpdir(), "hints-"));
 const chromium = spawn(
@@ -66,7 +67,7 @@ async function waitFor(selector) {
 
 // Loads the page afresh, so that the stage has only one scene to paint, and waits for its sharp picture.
 async function openStone() {
-  await send("Page.navigate", { url: new URL("/?stone=4", process.env.URL).href });
+  await send("Page.navigate", { url: `http://127.0.0.1:${server.address().port}/?stone=4` });
   await waitFor("#stage[width='1080'], #stage[width='1440']");
 }
 
