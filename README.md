@@ -115,64 +115,75 @@ back. And every new ledger entry is the first estimate of its stone, from the on
 ## What's proved
 
 These hold for every stone and every order of moves. The claims are in site/src, in the files named.
-They're about calls that return, so they don't rule out a panic. They stop at the values that the
-page is given: what it then draws or prints, and when it saves, is only tested.
 
-- The number that names a stone, the boulder that's kept for drawing and the cells that are counted
-  always belong together, and a ledger entry is made from that stone's own truth (attempt.stet,
-  boulder.stet).
-- A round's stone never changes, and no move takes back a cut or an estimate (round.stet, attempt.stet).
+They share two gaps. They don't rule out a panic. And they're about the rules, and not the page that
+uses them: what it draws or prints, and when it saves or loads a try, are only tested.
+
+**The stone and its cuts** (attempt, boulder, grid, round, stone, tally)
+
+- The stone that's counted, and the one that's handed over for drawing, are the one that its number names.
+  It never changes during a try.
+- The true share is an exact count of the green cells among all the stone's cells, rounded to a tenth of a
+  percent. Each face is counted exactly too, and all the parallel faces in a direction add up to the stone.
+- A face has the cells whose centers are within half a cell of its cut, give or take a thousandth of a
+  cell. So no cut bares a thick part of the stone.
+- A cut is refused only for the reasons above, or because three have been made. It then changes nothing,
+  and the reason that's given is true.
+- There's no report without three different cuts and an estimate. Within a try, no move takes either back.
 - Only a cut face has a reading. An estimate is taken only with three readings or none, and no move
-  changes one after it (round.stet, attempt.stet).
-- Resuming from a try's progress gives the same cuts, readings and estimate, and practice stays practice. No
-  save, however it's edited, gives a round that breaks these rules. Cuts still come back if their
-  save is edited or deleted (attempt.stet).
-- Joining two tabs' copies of a try keeps its estimate, and either keeps every cut of both or makes it
-  practice. A later try always replaces an earlier one. Only a finished try can be made uncut again,
-  and it's then unread and practice (tries.stet).
-- The joined try has the readings of the copy whose estimate it keeps. Before an estimate, each face has
-  the reading that was changed more often. Finding a face's reading in each copy is only tested
-  (tries.stet).
-- An unfinished try is practice if its stone is in the ledger, or was cleared from it. Practice earns
-  no entry, and any other finished try earns one (tries.stet, attempt.stet).
-- A link holds its try's stone and three cuts, in order. Two tries with the same stone and cuts have the
-  same link, however they were read or estimated, and a link's cuts read back as they were written. That
-  only a link's exact text is read, checksum and all, is checked on every call (link.stet).
-- The try that a link starts has all three of its cuts, in its stone, with no readings or estimate, and is
-  practice. A link that was made from a try gives that try's cells and faces. It's refused just when it
-  would give back a cut of an unfinished try (tries.stet, attempt.stet).
-- The stones that may come next are just the other unplayed ones, or all the others if none is
-  unplayed. Finding which have been played is only tested (tries.stet).
-- The true share is an exact count of the green cells among all the stone's cells, rounded to the
-  nearest tenth of a percent. Each face is counted exactly too (stone.stet, tally.stet).
-- A cut's face has the cells whose centers are within half a cell of it, give or take a thousandth
-  of a cell, and so is never a thick part of the stone (grid.stet, round.stet).
-- The reading error and the sampling error add up to the total miss. All three are within a tenth
-  of a point of the exact fractions (report.stet, round.stet).
-- The sampling error, the eye and the allowance add up to the miss too, and they and the cost are as the
-  rules above say. With readings, the estimate has no effect on the eye or the average slip (report.stet).
-- A report has each reading beside the count of its own face. What they come to, and the average slip,
-  are weighed by cells and rounded as the rule says, and the first doesn't depend on how green the faces
-  are. The worst-read face has the largest slip, and is the earliest on a tie (round.stet, reading.stet).
-- There's no report without three different cuts and an estimate. A cut is refused only for the
-  reasons above, or because three have been made. It then changes nothing, and the reason that's
-  given is true (round.stet).
-- The estimate has no effect on the sampling error. The report's verdict is "Trust your readings" just
-  when the rule above says so, and then the readings were nearer the truth than the estimate. Otherwise
-  it weighs the sampling error against the average slip, or the reading error if there are no readings.
-  It never blames one of three points or less, and never blames only the smaller one. It gives praise
-  just when both are that small, and blames both just when the rule above says so. So the eye is never
-  blamed if every slip is within three points (report.stet). These errors are measured from the counted
-  cells. That the cards look like those counts is only tested.
-- Errors are only found to hide each other if the eye and the sampling error are large and opposite, and
-  would have done so with no allowance (report.stet).
-- All the parallel faces in a direction add up to the whole stone (stone.stet). The list for a chart
-  has each of them that has 50 cells or more, in order, with its true count. The charts' top is the
-  lowest multiple of 10%, from 10% up, that holds those lists and the stone's share (survey.stet).
-- The seller's slice is a real face of at least 1,000 cells, with its true count. That there is one,
-  and that it's the greenest of those tried, is only tested (survey.stet).
+  changes them afterward.
+
+**The report** (reading, report, round, survey)
+
+- The reading error and the sampling error add up to the miss. All three are within a tenth of a point of
+  the exact fractions.
+- The sampling error, the eye and the allowance add up to the miss too. They and the cost follow the rules above.
+- The estimate has no effect on the sampling error. With readings, it has none on the eye or the average slip.
+- Each reading is compared with its own face. What the readings come to, and the average slip, are weighed
+  by cells and rounded as the rules say. What they come to doesn't depend on how green the faces are.
+- The worst-read face has the largest slip, and is the earliest on a tie.
+- The verdict follows the rules above. It weighs the sampling error against the average slip, or against the
+  reading error if there are no readings. It blames neither at three points or less, and never only the
+  smaller. So the eye is never blamed if every slip is within three points.
+- The verdict is "Trust your readings" only if they were nearer the truth than the estimate.
+- Errors are only said to hide each other if the eye and the sampling error are opposite, are both over
+  three points, and would have done so with no allowance.
+- A chart has every parallel slice of 50 cells or more, in order, with its true count. The charts' top is the
+  lowest multiple of 10%, from 10% up, that holds those slices and the stone's share.
+- The seller's slice is a real face of at least 1,000 cells, with its true count. That there is one, and
+  that it's the greenest of those tried, is only tested.
+
+**The ledger** (attempt, ledger, tries)
+
+- Practice earns no entry. Any other finished try earns one, made from its own stone's truth.
 - The ledger takes an entry just when it has never had that stone, and clearing it forgets no stone.
-  The averages are those of the last ten entries, to the nearest tenth of a point (ledger.stet).
+  An unfinished try at a stone that it has had is practice.
+- Its averages are those of the last ten entries, to the nearest tenth of a point.
+
+**Resuming, tabs and the next stone** (attempt, tries)
+
+- A try that's resumed from its save has the same cuts, readings and estimate, and practice stays practice.
+- No edited save gives a try that breaks the rules for cuts and readings. But cuts do come back if their save
+  is edited, deleted or lost.
+- *Try this stone again* works only on a finished try, and gives an uncut, unread stone, as practice.
+- If two tabs have different copies of one try, joining them keeps an estimate if either has one, with the
+  readings that it was made with. It also keeps every cut of both, unless the joined try is practice.
+- Before an estimate, joining gives each face the reading that was changed more often. Finding a face's reading
+  in each copy is only tested.
+- A later try at a stone replaces an earlier one. But two tries that start at the same moment count as one.
+- The next stone is another unplayed one, or any other if all have been played. Finding which have been played
+  is only tested.
+
+**Links** (attempt, link, tries)
+
+- A link holds only its stone and three cuts, in order, so readings and the estimate make no difference to it.
+- A link's cuts read back as they were written. That they and the checksum match letter for letter is checked
+  each time that a link is opened.
+- A link that was copied from a report is refused only if it would give back a cut of an unfinished try, and
+  is always refused then.
+- Otherwise it starts a practice try with the sender's cells and faces, and no readings or estimate. That the
+  tab then shows this try is only tested, and fails if two links to one stone are opened at the same
+  moment (see REVIEWS.md).
 
 ## What's only tested
 
