@@ -1,5 +1,68 @@
 # Reviews
 
+## 2027-01-09, a second look, at f96e75f
+
+Two small bugs were found, and neither changes a figure. Everything here was seen in the released page, in
+Chromium. The code hasn't changed since the review below, so its bug and its questions are still open.
+
+### Bug 1: a player who cut only the ends is told to cut the ends
+
+- **Input.** Saw stone 2, unturned, at −28, 25 and 28, and estimate 2.
+- **The right answer.** A tip that doesn't send her further wrong. Her cuts missed the green heart, so she needs
+  one nearer the middle: −20, 0 and 20 give a sampling error of +1.4. The page is there to teach her sampling.
+  README.md calls the tips rules of thumb, but this one is the opposite of what its own report shows.
+- **What it did.** It said "Your sampling needs the work" and "Your faces were duller than the stone", by 7.2
+  points. Its only tip was "Cuts through the middle flatter a green heart. Give the ends their turn."
+  Going further out, to −30, 29 and 32, made the error −8.4 and got the same tip. Stone 15 gets it too.
+
+### Bug 2: if the browser's graphics restart, the faces go blank and stay so
+
+- **Input.** With Chromium drawing through its GPU process, saw stone 4 at −20, 3 and 25. Then restart that
+  process, as a driver's reset would. Here that was the debugging command `Browser.crashGpuProcess`, with
+  `--enable-gpu --use-angle=swiftshader --ignore-gpu-blocklist --enable-gpu-rasterization`.
+- **The right answer.** The stone and the faces are drawn again once the browser has restored their canvases,
+  which it did by itself. The player has to study the faces, and the page still asks her to read them.
+- **What it did.** The stage and all three cards were empty, with no message, in three runs of three. Turning the
+  stone brought back the stage. The cards stayed empty through *Look closer* and the report, until a reload.
+
+### For the owner to decide
+
+1. **On a touch screen, a scroll that starts on a slider moves it.** A plain slider does the same in Chromium, so
+   this isn't counted as a bug. The phone was an emulated one, 390 by 750.
+   - Type an estimate of 26, and swipe straight up from its slider to reach *Dissolve the rind*. The estimate
+     became 76. The box shows that, but once the button is pressed it can't be taken back.
+   - The saw moved from 3 to 21 in the same way.
+   - Each chart is a slider, and they're over a third of the cards' height. Scrolling down a report turned two
+     cards into "Beside cut 2" and "Beside cut 3", which hid her own faces and slips.
+2. **An estimate in a tab that's on an earlier version is lost from the ledger.** README.md says that such a tab
+   drops the ledger's readings, but it doesn't save the ledger at all. Leave stone 5 open in 8449b22, finish
+   stone 4 with readings in today's page, and then finish stone 5. The old tab says "Your changes couldn't be
+   saved on this device." Reloaded as today's page, it has the report, with no "Practice" and no entry. A tab on
+   f6a8496 does this even without readings, and one on 4158973 saves its entry. That line of README.md should change.
+3. **A plain address with a stray character opens a random stone, with no message.** `?stone=4.` and `?stone=4)`
+   do, as when the address ends a sentence. README.md allows it, but two friends then play different stones.
+4. **The seller's slice can be duller than the player's own.** Saw stone 3 at −26, 24 and 28. The last face is
+   53.3% green, in 1,477 cells, and the seller "would show you" one of 49.3%. It's only the best of those tried.
+5. **Two tabs that estimate different stones at the same instant enter only one.** It happened in three runs of
+   three with no gap, and in none with 20 ms or more, so a player is unlikely to meet it.
+6. **Two small things in the look.** At 320 pixels wide, *Try this stone again* runs out to the panel's border.
+   With forced colors, the report's bars vanish, though their figures stay.
+
+### What else was tried, and held
+
+- Saves and ledgers made by real builds of those three earlier versions, opened in today's page. An old tab on the
+  same stone didn't disturb today's readings or a link's try.
+- 1,170 random clicks, drags, slides, readings, Backs and Forwards, with the animations running. No cut or
+  estimate came back, nothing was thrown, and the page always had as many faces as its save.
+- Typing a reading while the third cut ends, *New stone* or a dialog during a cut, holding Enter on *Saw here*,
+  and pressing *Next stone* twice, by mouse and by touch, on a slowed processor too.
+- Estimating in a tab that had been frozen, or restored by Back, after the ledger had grown elsewhere.
+- 10,000 turned and read stones fit in storage, and the page and the ledger then opened in under half a second.
+  All 300 rows of a ledger could be scrolled to at four screen sizes. Memory didn't grow over 150 new stones.
+- Whole rounds with storage blocked, with the workers' script missing, and with the Wasm file missing.
+
+Other browsers, real phones and screen readers weren't tried.
+
 ## 2027-01-09, at 13daa08
 
 One bug was found, and it needs close timing. Everything here was seen in the built page, in Chromium.
