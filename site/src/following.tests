@@ -2,15 +2,23 @@
 import test_tabs { BrowserTab, css, wait }
 import ./link { Link }
 import ./playing {
-  boxed, estimate, green_places, ledger_cells, loaf_link, open_still, read_all, read_face, saw_at,
-  slice_like_a_loaf,
+  boxed, estimate, green_places, ledger_cells, loaf_link, open_still, other_link, read_all,
+  read_face, saw_at, slice_like_a_loaf,
 }
 import ./samples { at_x }
 
 with test_tabs
 
 const refusal = "This link's cuts couldn't be used."
+
+const under_way: List<Text> = [
+  "{refusal} A try at this stone is under way. Finish it, and then open the link again.",
+]
+
 const loaf_shares: List<Text> = ["18.3%", "32.1%", "40.8%"]
+const other_shares: List<Text> = ["21.0%", "24.5%", "40.8%"]
+
+fn notices(tab: BrowserTab) -> List<Text> { tab.texts(css(".unused-link")) }
 
 fn expect_just_linked(tab: BrowserTab) {
   expect tab.count(css(".face canvas")) == 3 and boxed(tab) == ["", "", ""]
@@ -109,11 +117,50 @@ test "a refusal is in sight on a phone, however far the stone has been played" {
   expect notice.y >= 0.0 and notice.y + notice.height <= 700.0
 }
 
-test "a link that's opened twice starts over, and no tab brings its readings back" {
+test "a link that's opened again finds its readings, and then its report" {
   set_time_limit(120s)
-  first = open_still(loaf_link)
-  read_face(first, 1, "22")
-  for shown in [open_still(loaf_link), first] { expect_just_linked(shown) }
+  tab = open_still(loaf_link)
+  read_all(tab, [22, 35])
+  tab.visit(loaf_link)
+  expect boxed(tab) == ["22", "35", ""] and tab.is_visible("Practice") and notices(tab).is_empty()
+  read_face(tab, 3, "45")
+  estimate(tab, "33")
+  tab.visit(loaf_link)
+  expect tab.texts(css(".panel .total .amount")) == ["+7.5"] and notices(tab).is_empty()
+  expect ledger_cells(tab).is_empty()
+
+  tab.visit(other_link)
+  expect_just_linked(tab)
+  tab.visit(loaf_link)
+  expect notices(tab) == under_way
+  estimate(tab, "30")
+  expect tab.texts(css(".count strong")) == other_shares
+}
+
+test "a link leaves a first try alone, though it has that try's cuts" {
+  set_time_limit(120s)
+  tab = open_still("/?stone=4")
+  saw_at(tab, 3)
+  read_face(tab, 1, "32")
+  tab.visit(loaf_link)
+  expect notices(tab) == under_way and tab.is_visible("Cut 2 of 3")
+  expect boxed(tab) == ["32"] and not tab.is_visible("Practice")
+
+  for position in [-20, 25] { saw_at(tab, position) }
+  read_all(tab, [32, 18, 41])
+  tab.visit(loaf_link)
+  expect notices(tab).is_empty() and not tab.is_visible("Practice")
+  expect boxed(tab) == ["32", "18", "41"]
+
+  estimate(tab, "26")
+  entry = ledger_cells(tab)
+  expect entry.size == 8
+  for shown in [open_still(loaf_link), tab] {
+    expect shown.texts(css(".panel .total .amount")) == ["+0.5"] and notices(shown).is_empty()
+    expect shown.is_visible("Your sampling needs the work") and not shown.is_visible("Practice")
+    expect shown.texts(css(".count strong")) == ["32.1%", "18.3%", "40.8%"]
+    expect ledger_cells(shown) == entry
+  }
 }
 
 test "a link opens in a browser that won't store it" {

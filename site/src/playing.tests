@@ -22,6 +22,9 @@ pub fn slice_like_a_loaf(tab: BrowserTab) {
 // The link to those cuts in stone 4.
 pub const loaf_link = "/?stone=4&cuts=961.0.280.-20_961.0.280.3_961.0.280.25_268117746"
 
+// A link to the cuts at -10, 12 and 25 in the same stone.
+pub const other_link = "/?stone=4&cuts=961.0.280.-10_961.0.280.12_961.0.280.25_3010697200"
+
 // `number` counts the cuts from 1.
 pub fn read_face(tab: BrowserTab, number: Int, text: Str) {
   tab.type("Your reading of cut {number}", text)
