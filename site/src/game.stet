@@ -135,7 +135,7 @@ task follow_the_address {
 fn follow_link(cuts: Str) {
   named = number_in_address() else fail LinkRefusal.bad_link
   sent = Link.read(named, cuts) else fail LinkRefusal.bad_link
-  saves.keep(Save { progress: tries.linked(latest(named), sent).progress() })
+  saves.keep(Save { progress: tries.linked(@current, sent).progress() })
   catch_up()
 }
 

@@ -48,8 +48,18 @@ pub fn again(progress: Progress) -> Progress? {
 pub type LinkRefusal = bad_link | unfinished_try
 
 // The try that a link starts, in place of the one that its stone has reached.
-pub fn linked(progress: Progress, link: Link) -> Attempt {
-  require link.number == progress.number
+pub fn linked(present: Attempt, link: Link) -> Attempt {
+  require link.number == present.number
+
+  // No link takes anything from a try that's under way, or from one on its own three faces.
+  spec is_under_way = present.round.estimate is none and not present.round.cuts.is_empty()
+  spec is_on_its_faces = present.round.cuts.size == 3 and every cut in present.round.cuts {
+    link.planes.has(cut.plane) or link.planes.has(cut.plane.flipped())
+  }
+
+  claim if succeeds and (is_under_way or is_on_its_faces) {
+    result.progress() == present.progress()
+  }
 
   // It has all three cuts, the rind on and no readings, and it's practice.
   claim if succeeds {
@@ -61,7 +71,7 @@ pub fn linked(progress: Progress, link: Link) -> Attempt {
   }
 
   // No cut of an unfinished try is given back.
-  spec would_give_back = progress.estimate is none and any plane in progress.planes {
+  spec would_give_back = present.round.estimate is none and any plane in present.round.planes() {
     not link.planes.has(plane) and not link.planes.has(plane.flipped())
   }
 
@@ -78,14 +88,14 @@ pub fn linked(progress: Progress, link: Link) -> Attempt {
   }
 
   // A tab that still holds the earlier try follows.
-  claim if succeeds { result.retries > progress.retries }
+  claim if succeeds { result.retries > present.retries }
 
-  attempt = Attempt.sawn(link.number, link.planes, progress.retries + 1) catch _ {
+  attempt = Attempt.sawn(link.number, link.planes, present.retries + 1) catch _ {
     fail LinkRefusal.bad_link
   }
 
-  has_other_cuts = joined(link.planes, progress.planes).size > cuts_allowed
-  if progress.estimate is none and has_other_cuts { fail LinkRefusal.unfinished_try }
+  has_other_cuts = joined(link.planes, present.round.planes()).size > cuts_allowed
+  if present.round.estimate is none and has_other_cuts { fail LinkRefusal.unfinished_try }
   attempt
 }
 

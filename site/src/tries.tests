@@ -68,14 +68,14 @@ test "a link starts a later try, as practice and unread, wherever that gives no 
     practice(read(moves([1, 2, 3]), [22])),
     read(moves([7, 8, 9], estimate: 28), [10, 20, 30]),
   )
-  after = linked(before, link_to([1, 2, 3])).progress()
+  after = linked(Attempt.resumed(before), link_to([1, 2, 3])).progress()
   expect after == Progress { ..practice(moves([1, 2, 3])), retries: 1 }
   expect merged(before, after) == after and merged(after, before) == after
 }
 
 test "a link doesn't replace an unfinished try that has another cut" {
   before = each(moves([7]), moves([1, 2, 7]), practice(moves([7, 8, 9])))
-  expect linked(before, link_to([1, 2, 3])) fails LinkRefusal.unfinished_try
+  expect linked(Attempt.resumed(before), link_to([1, 2, 3])) fails LinkRefusal.unfinished_try
 }
 
 test "a link isn't used if the saw would refuse any one of its cuts" {
@@ -84,7 +84,7 @@ test "a link isn't used if the saw would refuse any one of its cuts" {
   other = link.planes[(place + 1) % 3]
   no_plane = Plane { normal: Direction { x: 0, y: 0, z: 0 }, layer: 0 }
   link.planes[place] = each(at_x(40), other, other.flipped(), no_plane)
-  expect linked(moves([]), link) fails LinkRefusal.bad_link
+  expect linked(Attempt(4), link) fails LinkRefusal.bad_link
 }
 
 test "an old save is practice if another try made the ledger's entry" {

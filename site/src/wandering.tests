@@ -42,13 +42,13 @@ fn write(seat: Seat, edit played: Played, place: Int, take text: Text) {
   played.readings[place] = text
 }
 
-// The player never makes this link's cuts herself, so it would give back any that she has made.
+// The player never makes this link's cuts herself, so only a try that it started has them.
 fn open_link(seat: Seat, edit played: Played) {
   sent = Link { number: seat.stone, planes: [at_x(-15), at_x(0), at_x(15)] }
   seat.tab.visit("/{sent.query()}")
-  is_used = played.cuts == 0 or played.is_linked or played.estimate is not none
-  expect seat.tab.is_visible("This link's cuts couldn't be used.") == not is_used
-  if is_used {
+  is_refused = not played.is_linked and played.estimate is none and played.cuts > 0
+  expect seat.tab.is_visible("This link's cuts couldn't be used.") == is_refused
+  if not played.is_linked and not is_refused {
     played = Played { cuts: 3, is_practice: true, is_linked: true, readings: ["", "", ""] }
   }
 }
