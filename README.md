@@ -65,21 +65,24 @@ estimate. And before the estimate, nothing tells how good a reading is.
 
 ### Links
 
-Two rules always hold. The faces that a link opens are the sender's, cell for cell. And a link tells
-nothing of the sender's readings or estimate, or of how green the stone is.
+Three rules always hold. The faces that a link opens are the sender's, cell for cell. A link tells
+nothing of the sender's readings or estimate, or of how green the stone is. And no link erases a reading
+of an unfinished try, makes a begun first try practice, or takes back an estimate of the present try on
+its own three faces.
 
 - Every report has a link, which holds the stone's number and the three cuts that were sawn, in order.
   If the browser won't copy it, it's shown for copying by hand.
-- A link starts a new try, as practice, with its cuts made, the rind on and every box empty. It does so
-  each time it's opened, even at a stone that has been estimated. The address then becomes the plain one.
+- If the stone's present try has the link's three cuts, in any order and from either side, the link opens
+  that try as the plain address would, finished or not.
+- Otherwise, an unfinished try with any cut refuses the link, even if it's practice. The page says to finish
+  that try and open the link again.
+- Otherwise, the link starts a new try, as practice, with its cuts made, the rind on and every box empty.
+  In each case the address then becomes the plain one.
 - A link is used whole or not at all. One that's damaged, or has a cut that the saw would refuse, opens
   what its plain address would, and the page says so. A link ends in a checksum, so one that's cut
   short, or has a digit or its stone changed, counts as damaged.
-- **The ticket doesn't say what a link does to a stone that's half played.** No cut is ever given back, so
-  a link isn't used while its stone's try is unfinished and has a cut that the link lacks. The page then
-  says to finish that try and open the link again. A try whose cuts are all in the link gives way to it.
-- A link doesn't say how the stone lay, so the stone is given the shortest turn that puts the saw in its
-  last cut.
+- A link doesn't say how the stone lay, so in a try that it starts, the stone is given the shortest turn that
+  puts the saw in its last cut.
 
 ### What the browser keeps
 
@@ -179,8 +182,9 @@ uses them: what it draws or prints, and when it saves or loads a try, are only t
 - A link holds only its stone and three cuts, in order, so readings and the estimate make no difference to it.
 - A link's cuts read back as they were written. That they and the checksum match letter for letter is checked
   each time that a link is opened.
-- A link that was copied from a report is refused only if it would give back a cut of an unfinished try, and
-  is always refused then.
+- A link changes nothing in an unfinished try that has a cut, or in a try on its own three faces.
+- A link that was copied from a report opens the present try if that has its cuts. If not, it's refused just
+  when that try is unfinished and has a cut.
 - Otherwise it starts a practice try with the sender's cells and faces, and no readings or estimate. That the
   tab then shows this try is only tested, and fails if two links to one stone are opened at the same
   moment (see REVIEWS.md).

@@ -45,7 +45,7 @@ view Panel() {
     <p class="unused-link" role="alert">
       <span>"This link's cuts couldn't be used."</span>
       if refusal == :unfinished_try {
-        " You have other cuts in this stone. Finish this try, and then open the link again."
+        " A try at this stone is under way. Finish it, and then open the link again."
       }
     </p>
   }

@@ -3,7 +3,7 @@ import test_tabs { BrowserTab, css, wait }
 import ./link { Link }
 import ./playing {
   boxed, estimate, green_places, ledger_cells, loaf_link, open_still, other_link, read_all,
-  read_face, saw_at, slice_like_a_loaf,
+  read_face, saw_at, slice_like_a_loaf, stage_colors,
 }
 import ./samples { at_x }
 
@@ -94,7 +94,7 @@ test "a link gives back no cut of a half-played stone, and works once that's fin
   saw_at(tab, -10)
   read_face(tab, 1, "21")
   tab.visit(loaf_link)
-  expect tab.is_visible(refusal) and tab.has_text(css(".unused-link"), "Finish this try")
+  expect notices(tab) == under_way
   expect boxed(tab) == ["21"] and not tab.is_visible("Practice") and tab.address() == "/?stone=4"
   for position in [12, 25] { saw_at(tab, position) }
   read_all(tab, [21, 25, 40])
@@ -161,6 +161,21 @@ test "a link leaves a first try alone, though it has that try's cuts" {
     expect shown.texts(css(".count strong")) == ["32.1%", "18.3%", "40.8%"]
     expect ledger_cells(shown) == entry
   }
+}
+
+test "the player's own link opens her stone as the plain address would, lying as it did" {
+  set_time_limit(120s)
+  tab = open_still("/?stone=4")
+  tab.click("Tip it over")
+  slice_like_a_loaf(tab)
+  estimate(tab, "26")
+  tab.click("Copy a link to these cuts")
+  (_, query) = (tab.copied() else "").cut('?')
+  saved = tab.stored(:local, "stone/4")
+  tab.reload()
+  plain = (stage_colors(tab), tab.screen())
+  tab.visit("/?{query else ""}")
+  expect (stage_colors(tab), tab.screen()) == plain and tab.stored(:local, "stone/4") == saved
 }
 
 test "a link opens in a browser that won't store it" {

@@ -135,7 +135,10 @@ task follow_the_address {
 fn follow_link(cuts: Str) {
   named = number_in_address() else fail LinkRefusal.bad_link
   sent = Link.read(named, cuts) else fail LinkRefusal.bad_link
-  saves.keep(Save { progress: tries.linked(@current, sent).progress() })
+  progress = tries.linked(@current, sent).progress()
+
+  // The present try's save also says how the stone lay, so it's left as it is.
+  if progress != @current.progress() { saves.keep(Save { progress }) }
   catch_up()
 }
 

@@ -47,7 +47,21 @@ pub fn again(progress: Progress) -> Progress? {
 
 pub type LinkRefusal = bad_link | unfinished_try
 
-// The try that a link starts, in place of the one that its stone has reached.
+// Whether a try has made a link's three cuts, in any order and from either side.
+pub fn has_cuts_of(attempt: Attempt, link: Link) -> Bool {
+  claim if Link.of(attempt) == some(link) { result }
+
+  // A try's three cuts all differ, so if each is in the link, the link has no other.
+  claim if result {
+    every place in 0..3 { has_cut(attempt.progress(), link.planes[place]) }
+  }
+
+  made = attempt.round.planes()
+  made.size == cuts_allowed
+    and made.all(plane => link.planes.has(plane) or link.planes.has(plane.flipped()))
+}
+
+// The try that a link opens, given the one that its stone has reached.
 pub fn linked(present: Attempt, link: Link) -> Attempt {
   require link.number == present.number
 
@@ -61,41 +75,48 @@ pub fn linked(present: Attempt, link: Link) -> Attempt {
     result.progress() == present.progress()
   }
 
-  // It has all three cuts, the rind on and no readings, and it's practice.
+  // A try on its faces is always opened, and only one that's under way on others refuses it.
+  claim if is_on_its_faces { succeeds }
+  claim if fails LinkRefusal.unfinished_try { is_under_way }
+
+  // Whichever try it opens has every one of its cuts, in its own stone.
   claim if succeeds {
     result.number == link.number
-      and result.round.planes() == link.planes
+      and every plane in link.planes { has_cut(result.progress(), plane) }
+  }
+
+  // A new one has the rind on and no readings, and it's practice. A tab that still holds the
+  // earlier try follows.
+  claim if succeeds and not is_on_its_faces {
+    result.round.planes() == link.planes
       and result.round.estimate is none
       and result.round.readings.all(reading => reading.percent is none)
       and result.is_practice
+      and result.retries > present.retries
   }
 
-  // No cut of an unfinished try is given back.
-  spec would_give_back = present.round.estimate is none and any plane in present.round.planes() {
-    not link.planes.has(plane) and not link.planes.has(plane.flipped())
-  }
-
-  claim if succeeds { not would_give_back }
-  claim if fails LinkRefusal.unfinished_try { would_give_back }
-
-  // Otherwise a link that was made from any try is used, and its faces are that try's.
+  // A link that was made from any try is used if it can be, and its faces are that try's.
   claim every sender: Attempt {
-    if Link.of(sender) == some(link) and not would_give_back {
+    if Link.of(sender) == some(link) and (is_on_its_faces or not is_under_way) {
       succeeds
         and result.round.stone.cells == sender.round.stone.cells
-        and result.round.cuts == sender.round.cuts
+        and (is_on_its_faces or result.round.cuts == sender.round.cuts)
     }
   }
 
-  // A tab that still holds the earlier try follows.
-  claim if succeeds { result.retries > present.retries }
+  claim every sender: Attempt {
+    if Link.of(sender) == some(link) { never fails LinkRefusal.bad_link }
+  }
 
+  if has_cuts_of(present, link) { return present }
   attempt = Attempt.sawn(link.number, link.planes, present.retries + 1) catch _ {
     fail LinkRefusal.bad_link
   }
 
-  has_other_cuts = joined(link.planes, present.round.planes()).size > cuts_allowed
-  if present.round.estimate is none and has_other_cuts { fail LinkRefusal.unfinished_try }
+  if present.round.estimate is none and not present.round.cuts.is_empty() {
+    fail LinkRefusal.unfinished_try
+  }
+
   attempt
 }
 

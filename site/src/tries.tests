@@ -60,21 +60,35 @@ fn link_to(layers: [Layer; 3]) -> Link {
   Link { number: 4, planes: [at_x(layers[0]), at_x(layers[1]), at_x(layers[2])] }
 }
 
-test "a link starts a later try, as practice and unread, wherever that gives no cut back" {
+test "a link starts a later try, as practice and unread, at a stone that's uncut or finished" {
   before = each(
     moves([]),
-    read(moves([3, 1]), [30, 10]),
-    Progress { number: 4, planes: [at_x(2).flipped()] },
-    practice(read(moves([1, 2, 3]), [22])),
+    practice(moves([])),
     read(moves([7, 8, 9], estimate: 28), [10, 20, 30]),
+    practice(moves([1, 2, 9], estimate: 28)),
   )
   after = linked(Attempt.resumed(before), link_to([1, 2, 3])).progress()
   expect after == Progress { ..practice(moves([1, 2, 3])), retries: 1 }
   expect merged(before, after) == after and merged(after, before) == after
 }
 
-test "a link doesn't replace an unfinished try that has another cut" {
-  before = each(moves([7]), moves([1, 2, 7]), practice(moves([7, 8, 9])))
+test "a link opens a try that has its cuts, in any order and from either side" {
+  before = each(
+    practice(read(moves([1, 2, 3]), [22])),
+    read(moves([3, 1, 2], estimate: 28), [30, 10, 20]),
+    Progress { number: 4, planes: [at_x(2).flipped(), at_x(3), at_x(1)] },
+  )
+  expect linked(Attempt.resumed(before), link_to([1, 2, 3])).progress() == before
+}
+
+test "a link doesn't replace any other unfinished try that has a cut" {
+  before = each(
+    moves([7]),
+    moves([1, 2, 7]),
+    practice(moves([7, 8, 9])),
+    read(moves([3, 1]), [30, 10]),
+    Progress { number: 4, planes: [at_x(2).flipped()] },
+  )
   expect linked(Attempt.resumed(before), link_to([1, 2, 3])) fails LinkRefusal.unfinished_try
 }
 
@@ -84,7 +98,9 @@ test "a link isn't used if the saw would refuse any one of its cuts" {
   other = link.planes[(place + 1) % 3]
   no_plane = Plane { normal: Direction { x: 0, y: 0, z: 0 }, layer: 0 }
   link.planes[place] = each(at_x(40), other, other.flipped(), no_plane)
-  expect linked(Attempt(4), link) fails LinkRefusal.bad_link
+  for before in [moves([]), moves([1, 2, 3])] {
+    expect linked(Attempt.resumed(before), link) fails LinkRefusal.bad_link
+  }
 }
 
 test "an old save is practice if another try made the ledger's entry" {
