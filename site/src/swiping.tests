@@ -1,5 +1,6 @@
 // What a finger does to the sliders, on a phone whose page has to be scrolled.
-import test_tabs { BrowserTab, css, open_blank_tab }
+import random
+import test_tabs { BrowserTab, css, open_blank_tab, wait }
 import ./playing { estimate, saw_at }
 
 with test_tabs
@@ -54,4 +55,71 @@ test "a swipe up leaves the saw, the estimate and a card as they were, and other
   expect tab.texts(css(".cut-2 h3, .cut-2 .count")) == ["Cut 2", "32.1% 920 of 2,865 cells"]
   swipe(tab, second_chart, 0.5, -80.0, 0.0)
   expect tab.texts(css(".cut-2 h3")) == ["Beside cut 2"]
+}
+
+// Swipes up and down from anywhere on each slider, at any slant that scrolls. `sliders` has to name
+// all that the page has, so that a new one can't be left out.
+fn expect_swipes_change_nothing(tab: BrowserTab, sliders: [Str]) {
+  expect tab.count(css("input[type=range]")) == sliders.size
+  var rng = random.new(1)
+  wait(1s)
+  before = (tab.screen(), sliders.map(slider => tab.value(slider)))
+  for slider in sliders {
+    for down in [-150.0, 150.0, -30.0, 30.0] {
+      swipe(tab, slider, 0.1 + 0.8 * rng.float(), (rng.float() - 0.5) * down, down)
+      expect (tab.screen(), sliders.map(other => tab.value(other))) == before
+    }
+  }
+}
+
+test "no swipe up or down from any slider changes anything, at any stage of a stone" {
+  set_time_limit(180s)
+  tab = open_phone()
+  expect_swipes_change_nothing(tab, [saw_slider])
+
+  // Even a saw that was moved and put back would close the face, or take the refusal away.
+  saw_at(tab, 3)
+  expect tab.is_visible("Line up the next cut")
+  expect_swipes_change_nothing(tab, [saw_slider])
+  for label in ["Line up the next cut", "Saw here"] { tab.click(label) }
+  expect tab.has_text(css(".refusal"), "already")
+  expect_swipes_change_nothing(tab, [saw_slider])
+
+  for position in [-20, 25] { saw_at(tab, position) }
+  for text in ["", "lots", "26%"] {
+    tab.type("Percent green", text)
+    expect_swipes_change_nothing(tab, [estimate_slider])
+  }
+
+  tab.click("Dissolve the rind")
+  tab.type(second_chart, "10")
+  tab.click("Look closer at cut 1")
+  expect_swipes_change_nothing(tab, [
+    "Slices parallel to cut 1",
+    second_chart,
+    "Slices parallel to cut 3",
+  ])
+}
+
+test "after a swipe, the keys and the mouse still move a slider, and a drag shows as it goes" {
+  set_time_limit(120s)
+  tab = open_phone()
+  swipe_up(tab, saw_slider)
+  tab.press_in(saw_slider, "right")
+  expect tab.value(saw_slider) == "1"
+
+  for position in [-20, 3, 25] { saw_at(tab, position) }
+  swipe_up(tab, estimate_slider)
+  box = tab.bounding_box(estimate_slider)
+  tab.point_at(estimate_slider, box.width / 2.0, box.height / 2.0)
+  tab.pointer_down()
+  expect tab.value("Percent green") == "50"
+  tab.point_at(estimate_slider, box.width - 1.0, box.height / 2.0)
+  tab.pointer_up()
+  expect tab.value("Percent green") == "100"
+
+  tab.finger_down(estimate_slider, box.width / 2.0, box.height / 2.0)
+  tab.finger_move(estimate_slider, 1.0, box.height / 2.0)
+  expect tab.value("Percent green") == "0"
+  tab.finger_up()
 }
