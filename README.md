@@ -40,6 +40,8 @@ the owner's later rules, and the choices made here.
   one whose direction isn't a unit long, which only a save that was edited by hand can have.
   The charts show slices of 50 cells or more.
 - The three charts share one top: the lowest multiple of 10% that holds every bar and the dashed line.
+- Scrolling never changes the estimate, the saw or a card. A finger moves a slider or a chart only by a tap or a
+  sideways drag, and a touch that stops a coasting page isn't a tap. A drag on the stone turns it, and doesn't scroll.
 
 ### Readings
 
@@ -220,6 +222,8 @@ uses them: what it draws or prints, and when it saves or loads a try, are only t
 - Back and Forward, how a resumed stone lies, old saves and full storage. The test browser has no
   back/forward cache, so a page that's restored from one was checked by hand.
 - The ledger's verdict and plots, and a phone's screen.
+- That scrolling changes nothing. Every slider is swiped at every stage on an emulated phone, and a flick is
+  stopped on a chart (test/coasting.mjs).
 - That evenly spaced cuts beat three through the middle, on average. The report's other tips are
   rules of thumb.
 
@@ -231,10 +235,11 @@ uses them: what it draws or prints, and when it saves or loads a try, are only t
 | Growing a boulder | boulder, deposit, field, noise, vector |
 | Painting, by rays in Wasm, onto a 2D canvas | scene, sheet, piece, ray, saw, colors, ghost, render, polish, painter, canvas |
 | The state | game, bench, saves, records, motion |
-| The views | app, masthead, stage, captions, sawing, estimating, reporting, sending, faces, boxes, profile, reviewing |
+| The views | app, masthead, stage, captions, sawing, estimating, reporting, sending, faces, boxes, profile, slider, reviewing |
 
 The page uses Stet's look, icons, dialogs, toasts, data table and gestures. It leaves out extra/zoomable,
 since a drag here turns the stone and doesn't pan a picture, and widgets/shortcuts, since the only
-keys are the arrows on the focused stone. A refused cut is explained beside the saw's controls
+keys are the arrows on the focused stone. It leaves out widgets/range_slider, which has two thumbs, and
+doesn't use gestures on a slider, since that takes the finger from the browser's scrolling. A refused cut is explained beside the saw's controls
 and not in a toast, so that the reason stays until the saw is moved. A mistake in a box is explained beside
 it for the same reason, and a link that wasn't used is explained in the panel.

@@ -2,6 +2,7 @@
 import ./boxes
 import ./game
 import ./reading { is_all_or_none }
+import ./slider { Slider }
 import ./tally { percent_text }
 import ./typed { is_mistake, mistake_words, percent_in }
 
@@ -50,13 +51,12 @@ pub view EstimatePanel() {
     <p id="estimate-mistake" class="mistake" role="alert">
       if is_mistake(@text) { {mistake_words} }
     </p>
-    <input
-      type="range"
+    <Slider
       aria-label="Slide to your estimate"
       min="0"
       max="100"
       value={@estimate else 0}
-      on.input={@text = "{value}"}
+      on.slide={@text = "{value}"}
     />
     <small>"Slide, or type a whole number from 0 to 100."</small>
     <button class="primary" disabled={@estimate is none}>"Dissolve the rind"</button>

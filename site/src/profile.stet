@@ -1,6 +1,7 @@
 // A chart of every slice that's parallel to a cut, which the player can slide through.
 import ./grid { Layer }
 import ./round { Cut }
+import ./slider { Slider }
 import ./tally { Share, percent_text }
 
 // The chart has a unit of height for each tenth of a percent up to `top`, and one of width for each
@@ -38,14 +39,13 @@ pub view Profile(
       }
       <line class="truth" x1={@first} x2={@last + 1} y1={top - truth} y2={top - truth}/>
     </svg>
-    <input
-      type="range"
+    <Slider
       aria-label={label}
       aria-valuetext="{percent_text(@viewed_share)} green"
       min={@first}
       max={@last}
       value={viewed}
-      on.input={on.slide(value)}
+      on.slide={on.slide(value)}
     />
   </div>
 }

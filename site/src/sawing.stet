@@ -2,6 +2,7 @@
 import icons { Icon }
 import ./bench
 import ./round { Refusal, cuts_allowed }
+import ./slider { Slider }
 
 table explanation(refusal: Refusal) -> Str {
   :misses_stone => "The saw would barely touch the stone there. Slide it nearer to the middle."
@@ -40,13 +41,12 @@ pub view SawPanel() {
   </p>
   <label>
     "Slide the saw"
-    <input
-      type="range"
+    <Slider
       min="-32"
       max="32"
       disabled={bench.is_sawing}
       value={bench.saw_position}
-      on.input={bench.slide_saw(value)}
+      on.slide={bench.slide_saw(value)}
     />
   </label>
   <div class="row turns">

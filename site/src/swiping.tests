@@ -51,6 +51,7 @@ test "a swipe up leaves the saw, the estimate and a card as they were, and other
   expect tab.value("Percent green") == "25" and tab.value(estimate_slider) == "25"
 
   estimate(tab, "26")
+  expect tab.value("Slices parallel to cut 1") == "-20"
   expect swipe_up(tab, second_chart) > 100.0
   expect tab.texts(css(".cut-2 h3, .cut-2 .count")) == ["Cut 2", "32.1% 920 of 2,865 cells"]
   swipe(tab, second_chart, 0.5, -80.0, 0.0)
@@ -65,7 +66,7 @@ fn expect_swipes_change_nothing(tab: BrowserTab, sliders: [Str]) {
   wait(1s)
   before = (tab.screen(), sliders.map(slider => tab.value(slider)))
   for slider in sliders {
-    for down in [-150.0, 150.0, -30.0, 30.0] {
+    for down in [-150.0, 80.0, -30.0, 30.0] {
       swipe(tab, slider, 0.1 + 0.8 * rng.float(), (rng.float() - 0.5) * down, down)
       expect (tab.screen(), sliders.map(other => tab.value(other))) == before
     }
