@@ -127,3 +127,21 @@ test "an allowance that costs over three points is the lesson" {
     and tab.is_visible("Your average slip is 0.4.")
   expect tab.is_visible(verdict) and not tab.screen().contains("exactly")
 }
+
+const nearer_the_middle =
+  "These faces had too little of the green heart. Move a cut nearer the middle."
+
+const toward_the_ends = "Cuts through the middle flatter a green heart. Give the ends their turn."
+
+test "the tip for a green heart sends the saw toward what the faces lacked" {
+  set_time_limit(120s)
+  (positions, bid, error, verdict, tip) = each(
+    ([-28, 25, 28], 2, "−7.2", "Your sampling needs the work", nearer_the_middle),
+    ([-28, 25, 28], 12, "−7.2", "Eye and sampling both need work", nearer_the_middle),
+    ([-2, 0, 2], 22, "+13.1", "Your sampling needs the work", toward_the_ends),
+  )
+  tab = open_still("/?stone=2")
+  for position in positions { saw_at(tab, position) }
+  estimate(tab, "{bid}")
+  expect errors(tab)[0] == error and tab.texts(css(".panel h2, .coaching")) == [verdict, tip]
+}
