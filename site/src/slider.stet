@@ -1,8 +1,9 @@
-// A slider that a scrolling finger leaves alone. Chromium moves its own as soon as a finger lands, so
-// this one waits until the touch turns out to be a tap or a sideways drag.
+// A slider that a scrolling finger leaves alone. Chromium moves its own as soon as a finger lands,
+// so this one waits until the touch turns out to be a tap or a sideways drag.
 import browser
 
-// A finger has to go this many pixels to show which way it's going. A browser waits a little longer.
+// A finger has to go this many pixels to show which way it's going. A browser waits a little
+// longer.
 const slop = 6.0
 
 // `wanted` is where the browser would have put the thumb by now.
@@ -18,7 +19,8 @@ pub view Slider(value: Int, on.slide: Int, ...input) {
     finger = event.changed_touches[0]
 
     // A touch can't be canceled if it lands on a page that's still scrolling, and stops it.
-    @grip = :landed(Landing { x: finger.client_x, y: finger.client_y, can_be_tap: event.cancelable })
+    @grip =
+      :landed(Landing { x: finger.client_x, y: finger.client_y, can_be_tap: event.cancelable })
   }
 
   fn move(event: TouchEvent) {

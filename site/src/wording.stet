@@ -94,6 +94,16 @@ table sampling_advice(habit: Habit) -> Str {
   :skin_deep => "End cuts flatter a green skin, and middle cuts slight it. Take some of each."
 }
 
+// A green heart's jade is in the middle, so a tip that sends the saw one way has to suit the error.
+pub proof fn tips_point_the_right_way(report: Report, habit: Habit) {
+  spec said = tip(report, habit)
+  spec is_about_a_heart = habit == :hearted and report.lesson() is :sampling | :both
+  claim said.ends_with("Give the ends their turn.")
+    == (is_about_a_heart and report.faces > report.truth)
+  claim said.ends_with("Move a cut nearer the middle.")
+    == (is_about_a_heart and report.faces < report.truth)
+}
+
 expect lean_words(-25) == "leans 2.5 points low"
 expect coaching(Report { estimate: 30, faces: 200, truth: 200 }, :veined).contains("draws the eye")
 expect coaching(Report { estimate: 10, faces: 200, truth: 200 }, :veined).contains("adds up")
