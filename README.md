@@ -36,6 +36,8 @@ the owner's later rules, and the choices made here.
 - Shares are rounded to a tenth of a percent before they're subtracted, so the figures add up as shown.
 - An error of up to three points is good. If both are larger, both need work, unless one is at
   least twice the other.
+- The tip on sampling goes by how the stone's jade lies. For a green heart, it sends the saw toward the middle
+  if the faces were duller than the stone, and toward the ends if they were greener.
 - A cut is refused, at no cost, if it repeats a plane exactly or would bare fewer than 200 cells. So is
   one whose direction isn't a unit long, which only a save that was edited by hand can have.
   The charts show slices of 50 cells or more.
@@ -138,7 +140,7 @@ uses them: what it draws or prints, and when it saves or loads a try, are only t
 - Only a cut face has a reading. An estimate is taken only with three readings or none, and no move
   changes them afterward.
 
-**The report** (reading, report, round, survey)
+**The report** (reading, report, round, survey, wording)
 
 - The reading error and the sampling error add up to the miss. All three are within a tenth of a point of
   the exact fractions.
@@ -151,6 +153,8 @@ uses them: what it draws or prints, and when it saves or loads a try, are only t
   reading error if there are no readings. It blames neither at three points or less, and never only the
   smaller. So the eye is never blamed if every slip is within three points.
 - The verdict is "Trust your readings" only if they were nearer the truth than the estimate.
+- When a green-hearted stone's sampling is blamed, the tip says to cut nearer the middle just if the faces were
+  too dull, and to try the ends just if they were too green. No other report gets either tip.
 - Errors are only said to hide each other if the eye and the sampling error are opposite, are both over
   three points, and would have done so with no allowance.
 - A chart has every parallel slice of 50 cells or more, in order, with its true count. The charts' top is the
@@ -224,8 +228,8 @@ uses them: what it draws or prints, and when it saves or loads a try, are only t
 - The ledger's verdict and plots, and a phone's screen.
 - That scrolling changes nothing. Every slider is swiped at every stage on an emulated phone, and a flick is
   stopped on a chart (test/coasting.mjs).
-- That evenly spaced cuts beat three through the middle, on average. The report's other tips are
-  rules of thumb.
+- That evenly spaced cuts beat three through the middle, on average. That a tip will help is
+  otherwise a rule of thumb.
 
 ## The code
 

@@ -80,6 +80,8 @@ fn tip(report: Report, habit: Habit) -> Str {
     :eye if report.eye() > 0 =>
       "Green draws the eye. Try judging the gray and the rind, and take that from 100."
     :eye => "Scattered green adds up. Imagine sweeping it all into one corner of the face."
+    :sampling | :both if habit == :hearted and report.sampling_error() < 0 =>
+      "These faces had too little of the green heart. Move a cut nearer the middle."
     :sampling | :both => sampling_advice(habit)
     :allowance =>
       "Your readings beat your estimate. Leave them only if you can say how your faces mislead."
@@ -98,9 +100,9 @@ table sampling_advice(habit: Habit) -> Str {
 pub proof fn tips_point_the_right_way(report: Report, habit: Habit) {
   spec said = tip(report, habit)
   spec is_about_a_heart = habit == :hearted and report.lesson() is :sampling | :both
-  claim said.ends_with("Give the ends their turn.")
+  claim (said == "Cuts through the middle flatter a green heart. Give the ends their turn.")
     == (is_about_a_heart and report.faces > report.truth)
-  claim said.ends_with("Move a cut nearer the middle.")
+  claim (said == "These faces had too little of the green heart. Move a cut nearer the middle.")
     == (is_about_a_heart and report.faces < report.truth)
 }
 
