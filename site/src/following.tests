@@ -188,3 +188,30 @@ test "a link opens in a browser that won't store it" {
   estimate(tab, "33")
   expect tab.texts(css(".count strong")) == loaf_shares
 }
+
+fn verdict(tab: BrowserTab) -> Text { tab.texts(css(".panel h2"))[0] }
+
+test "cuts that a link chose are the sender's sampling, and the same cuts by hand are the player's" {
+  set_time_limit(120s)
+  tab = open_still(loaf_link)
+  read_all(tab, [18, 32, 41])
+  estimate(tab, "30")
+  expect tab.texts(css(".errors .sampling .amount")) == ["+4.6"]
+  expect verdict(tab) == "The sender's sampling needs the work"
+  tab.reload()
+  expect verdict(tab) == "The sender's sampling needs the work"
+  tab.click("Try this stone again")
+  slice_like_a_loaf(tab)
+  estimate(tab, "30")
+  expect verdict(tab) == "Your sampling needs the work"
+}
+
+test "the verdict on the player's eye and the sender's sampling fits a phone" {
+  set_time_limit(120s)
+  tab = open_still(loaf_link)
+  tab.resize(320, 640)
+  read_all(tab, [22, 35, 45])
+  estimate(tab, "33")
+  expect verdict(tab) == "Your eye and the sender's sampling need work"
+  expect not tab.overflows_horizontally(css("html, .panel, .panel h2"))
+}
