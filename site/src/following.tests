@@ -215,3 +215,42 @@ test "the verdict on the player's eye and the sender's sampling fits a phone" {
   expect verdict(tab) == "Your eye and the sender's sampling need work"
   expect not tab.overflows_horizontally(css("html, .panel, .panel h2"))
 }
+
+// Stone 4's faces are 18.3%, 32.1% and 40.8% green, which is 4.6 points more than the whole.
+test "whoever chose the cuts answers for the sampling, by whatever route the report is reached" {
+  set_time_limit(240s)
+  (is_sent, percents, expected) = each(
+    (true, [18, 32, 41], "The sender's sampling needs the work"),
+    (true, [22, 35, 45], "Your eye and the sender's sampling need work"),
+    (true, [48, 62, 71], "Your eye needs the work"),
+    (false, [18, 32, 41], "Your sampling needs the work"),
+    (false, [22, 35, 45], "Eye and sampling both need work"),
+  )
+
+  // This tab hears of the try from the other.
+  watcher = open_still("/?stone=4")
+  tab = open_still(if is_sent { loaf_link } else { "/?stone=4" })
+  if not is_sent { slice_like_a_loaf(tab) }
+  read_all(watcher, percents)
+  tab.visit(loaf_link)
+  estimate(tab, "30")
+  expect verdict(tab) == expected and verdict(watcher) == expected
+  tab.click("Next stone")
+  tab.back()
+  expect verdict(tab) == expected
+  for address in ["/?stone=4", loaf_link] {
+    watcher.visit(address)
+    expect verdict(watcher) == expected
+  }
+}
+
+test "a link's try that an earlier version saved keeps that version's verdict" {
+  set_time_limit(120s)
+  tab = open_still("/?stone=5")
+  cuts = [-20, 3, 25].map(layer => `{"normal":{"x":961,"y":0,"z":280},"layer":` + "{layer}}")
+  moves = `"planes":[` + cuts.join(",") + `],"retries":1,"is_practice":true`
+  tab.store(:local, "stone/4", `{"progress":{"number":4,` + moves + "}}")
+  tab.visit(loaf_link)
+  estimate(tab, "30")
+  expect verdict(tab) == "Your sampling needs the work" and tab.is_visible("Practice")
+}
