@@ -82,6 +82,8 @@ its own three faces.
   that try and open the link again.
 - Otherwise, the link starts a new try, as practice, with its cuts made, the rind on and every box empty.
   In each case the address then becomes the plain one.
+- In a try that a link started, a verdict on the sampling calls it the sender's. A try that an earlier version
+  saved doesn't say who chose its cuts, so its verdict is worded as for the player's own.
 - A link is used whole or not at all. One that's damaged, or has a cut that the saw would refuse, opens
   what its plain address would, and the page says so. A link ends in a checksum, so one that's cut
   short, or has a digit or its stone changed, counts as damaged.
@@ -194,6 +196,8 @@ uses them: what it draws or prints, and when it saves or loads a try, are only t
 - Otherwise it starts a practice try with the sender's cells and faces, and no readings or estimate. That the
   tab then shows this try is only tested, and fails if two links to one stone are opened at the same
   moment (see REVIEWS.md).
+- A try that a link starts is marked as the sender's choice of cuts. No move, resuming or joining loses the mark, and
+  *Try this stone again* doesn't keep it. The verdict's words for it are only tested.
 
 ## What's only tested
 

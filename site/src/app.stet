@@ -55,7 +55,12 @@ view Panel() {
   }
 
   if game.outcome is some(report) {
-    <ReportPanel report={report} whole={game.whole} habit={game.rough.habit}/>
+    <ReportPanel
+      report={report}
+      whole={game.whole}
+      habit={game.rough.habit}
+      is_linked={game.is_linked}
+    />
     <div class="onward">
       <button class="primary" on.click={bench.next_stone()}>"Next stone"</button>
       <button on.click={bench.try_again()}>"Try this stone again"</button>

@@ -14,6 +14,7 @@ pub type Attempt {
   pub readonly round: Round,
   pub readonly retries: Size = 0,
   pub readonly is_practice: Bool = false,
+  pub readonly is_linked: Bool = false,
 }
   // The stone that's named is the one that's drawn, and the one that's counted.
   claim @rough.value == boulder.quarry(@number)
@@ -28,7 +29,7 @@ pub type Attempt {
     }
   }
   claim every method {
-    @retries == old @retries and @is_practice == old @is_practice
+    @retries == old @retries and @is_practice == old @is_practice and @is_linked == old @is_linked
   }
 
 pub fn Attempt.new(number: StoneNumber) -> Attempt {
@@ -65,6 +66,7 @@ pub fn Attempt.sawn(number: StoneNumber, planes: [Plane; 3], retries: Size) -> A
     result.number == number
       and result.retries == retries
       and result.is_practice
+      and result.is_linked
       and result.round.planes() == planes
       and result.round.estimate is none
       and result.round.readings == unread
@@ -79,7 +81,7 @@ pub fn Attempt.sawn(number: StoneNumber, planes: [Plane; 3], retries: Size) -> A
 
   var attempt = Attempt(number)
   for plane in planes { attempt.saw(plane) }
-  Attempt { ..attempt, retries, is_practice: true }
+  Attempt { ..attempt, retries, is_practice: true, is_linked: true }
 }
 
 // Returns false if it's too early for an estimate, or too late, or only some faces are read.
@@ -110,7 +112,8 @@ pub fn Attempt.entry(self) -> Entry? {
   Entry { stone: @number, report: try @round.report() }
 }
 
-// What the player has done in a try. `retries` counts the times that its stone was started afresh.
+// What the player has done in a try. `retries` counts the times that its stone was started afresh,
+// and `is_linked` says that a link started this try, and so chose its cuts.
 pub data Progress {
   number: StoneNumber,
   planes: List<Plane> = [],
@@ -118,6 +121,7 @@ pub data Progress {
   retries: Size = 0,
   is_practice: Bool = false,
   readings: Readings = unread,
+  is_linked: Bool = false,
 }
 
 pub Progress is Json
@@ -130,6 +134,7 @@ pub fn Attempt.progress(self) -> Progress {
     retries: @retries,
     is_practice: @is_practice,
     readings: @round.readings,
+    is_linked: @is_linked,
   }
 }
 
@@ -172,6 +177,7 @@ pub fn Attempt.resumed(saved: Progress) -> Attempt {
   claim result.number == saved.number and result.retries == saved.retries
   claim saved.planes.starts_with(result.round.planes())
   claim if saved.is_practice { result.is_practice }
+  claim result.is_linked == saved.is_linked
 
   // Resuming any attempt from its progress loses no move, and gives none back.
   claim every before: Attempt {
@@ -180,6 +186,7 @@ pub fn Attempt.resumed(saved: Progress) -> Attempt {
         and result.round.estimate == before.round.estimate
         and result.round.readings == before.round.readings
         and result.is_practice == before.is_practice
+        and result.is_linked == before.is_linked
     }
   }
 
@@ -189,7 +196,12 @@ pub fn Attempt.resumed(saved: Progress) -> Attempt {
   // A refused cut is free, but the player has seen what any moves after it showed.
   has_seen_more =
     saved.planes.size > attempt.round.cuts.size + 1 or saved.estimate != attempt.round.estimate
-  Attempt { ..attempt, retries: saved.retries, is_practice: saved.is_practice or has_seen_more }
+  Attempt {
+    ..attempt,
+    retries: saved.retries,
+    is_practice: saved.is_practice or has_seen_more,
+    is_linked: saved.is_linked,
+  }
 }
 
 pub proof fn progress_reads_back(progress: Progress) {

@@ -21,6 +21,7 @@ var current = Attempt.resumed(latest(number_in_address() else random_number(none
 
 pub live number = @current.number
 pub live is_practice = @current.is_practice
+pub live is_linked = @current.is_linked
 pub live rough = @current.rough
 pub live planes = @current.round.planes()
 pub live readings = @current.round.readings

@@ -4,7 +4,7 @@ import ./report { Report }
 import ./tally { Share, Tally, percent_text, signed_text, size_text }
 import ./wording
 
-pub view ReportPanel(report: Report, whole: Tally, habit: Habit) {
+pub view ReportPanel(report: Report, whole: Tally, habit: Habit, is_linked: Bool) {
   live estimate = 10 * report.estimate
   live is_read = report.readings is not none
 
@@ -12,7 +12,7 @@ pub view ReportPanel(report: Report, whole: Tally, habit: Habit) {
   live scale = max(max(report.truth, report.faces), max(report.seen(), max(@estimate, 100)))
 
   <p class="step">"{whole.green.with_commas()} of {whole.cells.with_commas()} cells are green"</p>
-  <h2 tabindex="-1" autofocus>{wording.headline(report.lesson())}</h2>
+  <h2 tabindex="-1" autofocus>{wording.headline(report.lesson(), is_linked)}</h2>
   <dl class="bars">
     <Bar label="Whole stone" share={report.truth} from={report.truth} scale={@scale}/>
     <Bar

@@ -56,7 +56,7 @@ view Habits(summary: Summary, count: Int) {
     <p class="step">
       if count == 1 { "Your first stone" } else { "Your last {count} stones" }
     </p>
-    <h3>{wording.headline(summary.lesson())}</h3>
+    <h3>{wording.headline(summary.lesson(), false)}</h3>
     <dl class="errors">
       <AverageLine
         label="Average sampling error"

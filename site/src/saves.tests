@@ -1,7 +1,11 @@
 import test_tabs { BrowserTab, css, wait }
+import extra/space { Quat }
+import ./grid { Direction, Plane }
+import ./ledger { Entry }
 import ./playing {
   clear_ledger, estimate, green_places, ledger_cells, open_still, saw_at, slice_like_a_loaf,
 }
+import ./samples { readings_of, stone_4_read }
 
 with test_tabs
 
@@ -180,4 +184,20 @@ test "a stone whose save is damaged can still be played" {
   slice_like_a_loaf(tab)
   estimate(tab, "30")
   expect figures(tab) == first_figures
+}
+
+// Chromium keeps 5,242,880 characters for a site.
+test "there's room for 10,000 stones that were turned and read, and for their entries" {
+  tilted = Direction { x: -692, y: -187, z: -699 }
+  progress = Progress {
+    number: 12_345,
+    planes: [-20, -10, 15].map(layer => Plane { normal: tilted, layer }),
+    estimate: 26,
+    readings: readings_of([18, 32, 41]),
+  }
+
+  turn = scene.rolled(scene.rolled(Quat.identity(), -0.7, -1.1), 0.9, 0.2)
+  saved = json.encode(Save { progress, turn })
+  entry = json.encode(Entry { stone: 12_345, report: stone_4_read([18, 32, 41], estimate: 26) })
+  expect 10_000 * (key_of(12_345).size + saved.size + entry.size + 1) < 5_242_880
 }

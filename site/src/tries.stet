@@ -29,6 +29,7 @@ pub fn again(progress: Progress) -> Progress? {
       and next.estimate is none
       and next.readings.all(reading => reading.percent is none)
       and next.is_practice
+      and not next.is_linked
   }
 
   // A tab that still holds the finished try follows.
@@ -42,6 +43,7 @@ pub fn again(progress: Progress) -> Progress? {
     retries: progress.retries + 1,
     is_practice: true,
     readings: unread,
+    is_linked: false,
   }
 }
 
@@ -92,6 +94,7 @@ pub fn linked(present: Attempt, link: Link) -> Attempt {
       and result.round.estimate is none
       and result.round.readings.all(reading => reading.percent is none)
       and result.is_practice
+      and result.is_linked
       and result.retries > present.retries
   }
 
@@ -158,6 +161,7 @@ pub fn merged(stored: Progress, held: Progress) -> Progress {
   }
 
   claim if is_one_try and (stored.is_practice or held.is_practice) { result.is_practice }
+  claim if is_one_try { result.is_linked == (stored.is_linked or held.is_linked) }
 
   // A try that still counts has every face that was seen in either tab.
   claim if is_one_try and not result.is_practice {
@@ -200,6 +204,7 @@ pub fn merged(stored: Progress, held: Progress) -> Progress {
     readings: merged_readings(stored, held, kept),
     estimate: stored.estimate else held.estimate,
     is_practice: stored.is_practice or held.is_practice or planes.size > cuts_allowed,
+    is_linked: stored.is_linked or held.is_linked,
   }
 }
 

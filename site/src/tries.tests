@@ -68,7 +68,7 @@ test "a link starts a later try, as practice and unread, at a stone that's uncut
     practice(moves([1, 2, 9], estimate: 28)),
   )
   after = linked(Attempt.resumed(before), link_to([1, 2, 3])).progress()
-  expect after == Progress { ..practice(moves([1, 2, 3])), retries: 1 }
+  expect after == Progress { ..practice(moves([1, 2, 3])), retries: 1, is_linked: true }
   expect merged(before, after) == after and merged(after, before) == after
 }
 

@@ -4,12 +4,15 @@ import ./reading { worst_read }
 import ./report { Lesson, Report }
 import ./tally { size_text }
 
-pub table headline(lesson: Lesson) -> Str {
-  :nothing   => "A true eye, and fair cuts"
-  :eye       => "Your eye needs the work"
-  :sampling  => "Your sampling needs the work"
-  :both      => "Eye and sampling both need work"
-  :allowance => "Trust your readings"
+// In a try that a link started, the player chose no cut.
+pub table headline(lesson: Lesson, is_linked: Bool) -> Str {
+  :nothing   | _     => "A true eye, and fair cuts"
+  :eye       | _     => "Your eye needs the work"
+  :sampling  | false => "Your sampling needs the work"
+  :sampling  | true  => "The sender's sampling needs the work"
+  :both      | false => "Eye and sampling both need work"
+  :both      | true  => "Your eye and the sender's sampling need work"
+  :allowance | _     => "Trust your readings"
 }
 
 pub fn sampling_words(report: Report) -> Str {
