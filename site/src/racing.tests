@@ -1,12 +1,19 @@
 // Links to one stone that are opened together, so that each tab saves before it hears of the
 // others.
-import test_tabs { BrowserTab, css }
-import ./playing { estimate, loaf_link, open_still, other_link }
+import json
+import test_tabs { BrowserTab, css, open_blank_tab }
+import ./attempt { Progress }
+import ./grid { Layer, Plane }
+import ./playing { estimate, loaf_link, open_still, other_link, saw_at }
+import ./samples { loaf_cuts }
+import ./saves { Save }
 
 with test_tabs
 
+const refusal = "This link's cuts couldn't be used."
+
 const under_way: List<Text> = [
-  "This link's cuts couldn't be used. A try at this stone is under way. Finish it, and then open the link again.",
+  "{refusal} A try at this stone is under way. Finish it, and then open the link again.",
 ]
 
 fn notices(tab: BrowserTab) -> List<Text> { tab.texts(css(".unused-link")) }
@@ -24,4 +31,66 @@ test "of two links that are opened together, the one that loses says so" {
   expect notices(loser) == under_way and notices(winner).is_empty()
   estimate(loser, "26")
   expect loser.texts(css(".bars .sampling .amount")) == ["27.0%"] and notices(loser).is_empty()
+}
+
+fn sawn_at(layers: [Layer]) -> Progress {
+  Progress { number: 4, planes: layers.map(layer => Plane { ..loaf_cuts()[0], layer }) }
+}
+
+fn started_by_link(layers: [Layer]) -> Progress {
+  Progress { ..sawn_at(layers), retries: 1, is_practice: true, is_linked: true }
+}
+
+fn hear_of(tab: BrowserTab, progress: Progress) {
+  tab.store(:local, "stone/4", json.encode(Save { progress }))
+}
+
+// The cuts of other links. The third has those of `loaf_link`, in another order.
+const rivals: List<List<Layer>> = [[-10, 12, 25], [-5, 0, 5], [25, -20, 3], [-20, 3, 20]]
+
+test "whatever a tab finds and then hears, it has its link's faces or says that it couldn't" {
+  set_time_limit(240s)
+  found = each<Progress?>(
+    none,
+    Progress { ..sawn_at([1, 2, 4]), estimate: 30 },
+    Progress { ..sawn_at([3, 25, -20]), estimate: 30 },
+    started_by_link([-20, 3, 25]),
+    started_by_link([1, 2, 4]),
+  )
+  is_damaged = each(false, true)
+  tab = open_blank_tab()
+  tab.set_reduced_motion(true)
+  if found is some(progress) { hear_of(tab, progress) }
+  tab.visit(if is_damaged { "{loaf_link}0" } else { loaf_link })
+  for layers in rivals {
+    hear_of(tab, started_by_link(layers))
+    expect tab.value("Percent green") == ""
+    has_its_faces = not is_damaged and layers.sorted() == [-20, 3, 25]
+    expected: List<Text> = if is_damaged { [refusal] } else { under_way }
+    expect notices(tab) == if has_its_faces { [] } else { expected }
+  }
+}
+
+test "a tab that only hears of the winner once it's finished still says that its link lost" {
+  set_time_limit(120s)
+  tab = open_still(loaf_link)
+  hear_of(tab, Progress { ..started_by_link([-10, 12, 25]), estimate: 26 })
+  expect tab.texts(css(".bars .sampling .amount")) == ["27.0%"] and notices(tab) == [refusal]
+}
+
+test "a link that has served isn't called unused when its stone moves on" {
+  set_time_limit(120s)
+  (watcher, tab) = (open_still(loaf_link), open_still(loaf_link))
+  estimate(tab, "26")
+  if each(false, true) {
+    _ = open_still(other_link)
+  } else {
+    tab.visit(loaf_link)
+    watcher.click("Try this stone again")
+    saw_at(watcher, 0)
+  }
+
+  for shown in [watcher, tab] {
+    expect shown.count(css(".bars")) == 0 and notices(shown).is_empty()
+  }
 }
