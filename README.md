@@ -69,10 +69,10 @@ estimate. And before the estimate, nothing tells how good a reading is.
 
 ### Links
 
-Three rules always hold. The faces that a link opens are the sender's, cell for cell. A link tells
-nothing of the sender's readings or estimate, or of how green the stone is. And no link erases a reading
-of an unfinished try, makes a begun first try practice, or takes back an estimate of the present try on
-its own three faces.
+These rules always hold. A tab that opens a link shows the sender's faces, cell for cell, or says that it
+couldn't. A link tells nothing of the sender's readings or estimate, or of how green the stone is. And no
+link erases a reading of an unfinished try, makes a begun first try practice, or takes back an estimate of
+the present try on its own three faces.
 
 - Every report has a link, which holds the stone's number and the three cuts that were sawn, in order.
   If the browser won't copy it, it's shown for copying by hand.
@@ -82,6 +82,9 @@ its own three faces.
   that try and open the link again.
 - Otherwise, the link starts a new try, as practice, with its cuts made, the rind on and every box empty.
   In each case the address then becomes the plain one.
+- Of two links to one stone that are opened together, either may win, and the other's tab gives that refusal.
+  A tab says so whenever it lacks its link's faces, until it sees an estimate made, the stone is tried again,
+  or it's reloaded or goes to another stone.
 - In a try that a link started, a verdict on the sampling calls it the sender's. A try that an earlier version
   saved doesn't say who chose its cuts, so its verdict is worded as for the player's own.
 - A link is used whole or not at all. One that's damaged, or has a cut that the saw would refuse, opens
@@ -194,8 +197,7 @@ uses them: what it draws or prints, and when it saves or loads a try, are only t
 - A link that was copied from a report opens the present try if that has its cuts. If not, it's refused just
   when that try is unfinished and has a cut.
 - Otherwise it starts a practice try with the sender's cells and faces, and no readings or estimate. That the
-  tab then shows this try is only tested, and fails if two links to one stone are opened at the same
-  moment (see REVIEWS.md).
+  tab then shows this try, or says that it couldn't, is only tested.
 - A try that a link starts is marked as the sender's choice of cuts. No move, resuming or joining loses the mark, and
   *Try this stone again* doesn't keep it. The verdict's words for it are only tested.
 
@@ -219,6 +221,8 @@ uses them: what it draws or prints, and when it saves or loads a try, are only t
   the checksum catches damage, which it could miss about once in four billion times. Copying a link,
   finding it in the address, and saving its try. The test browser always copies, so a stand-in refuses
   for it, and a real refusal was checked by hand.
+- Links that are opened together, with the tabs hearing of each other in a chosen order, and in a real race
+  (test/links.mjs).
 - That the rind stays on, only real cuts are shown, and the address names the stone. `tested claim`s in
   bench.stet and game.stet check these after each event of a page test, but not in the released page.
 - That a card's picture is within a tenth of a point of its counted share, on generated stones and

@@ -44,7 +44,7 @@ view Panel() {
   if game.link_refusal is some(refusal) {
     <p class="unused-link" role="alert">
       <span>"This link's cuts couldn't be used."</span>
-      if refusal == :unfinished_try {
+      if refusal == :unfinished_try and game.outcome is none {
         " A try at this stone is under way. Finish it, and then open the link again."
       }
     </p>

@@ -82,7 +82,12 @@ test "a link opens a stone that has been estimated, in every tab, and leaves its
   expect first.is_visible(refusal) and first.is_visible("Try this stone again")
 
   tab = open_still(loaf_link)
-  for shown in [tab, first] { expect_just_linked(shown) }
+  expect_just_linked(tab)
+
+  // These still aren't the faces of the first tab's link.
+  expect notices(first) == [refusal] and first.is_visible("Practice")
+  first.reload()
+  expect_just_linked(first)
   estimate(tab, "26")
   expect tab.texts(css(".count strong")) == loaf_shares
   expect entry.size == 8 and ledger_cells(tab) == entry

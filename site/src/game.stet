@@ -30,8 +30,17 @@ pub live outcome = @current.round.report()
 pub live whole = @current.round.stone.whole
 pub live link_to_cuts = Link.of(@current)
 
-// Why the address's link wasn't used, until there's an estimate or another try is set out.
-pub var link_refusal: LinkRefusal? = none
+type OpenedLink = unusable | whole(Link)
+
+// The link that was in the address, until the tab is done with it.
+var opened_link: OpenedLink? = none
+
+// This goes by the try that's shown, since another tab's link may yet take the place of this one's.
+pub live link_refusal: LinkRefusal? = match @opened_link {
+  some(:unusable) => :bad_link
+  some(:whole(link)) if not tries.has_cuts_of(@current, link) => :unfinished_try
+  else => none
+}
 
 pub fn saved_turn() -> Turn? { saves.find(@number)?.turn }
 
@@ -68,7 +77,7 @@ pub fn commit(estimate: Percent) {
   // An estimate never fixes readings that this tab hasn't shown.
   shown = @readings
   if catch_up() or @readings != shown or not @current.commit(estimate) { return }
-  @link_refusal = none
+  @opened_link = none
   saves.keep(Save { progress: @current.progress(), turn: saved_turn() })
 
   // If the browser isn't keeping cuts, a reload may have given some back.
@@ -101,8 +110,8 @@ fn open(wanted: StoneNumber) -> ignorable Bool {
     return false
   }
 
+  if tries.ends_link(@current.progress(), progress) { @opened_link = none }
   @current = Attempt.resumed(progress)
-  @link_refusal = none
   bench.set_out()
   true
 }
@@ -126,21 +135,22 @@ task follow_the_address {
   restart on number_in_address()
 
   open(number_in_address() else @number)
-  if router.query("cuts") is some(cuts) {
-    follow_link(cuts) catch why { @link_refusal = why }
-  }
+  if router.query("cuts") is some(cuts) { @opened_link = follow_link(cuts) }
 
   router.replace("?stone={@number}")
 }
 
-fn follow_link(cuts: Str) {
-  named = number_in_address() else fail LinkRefusal.bad_link
-  sent = Link.read(named, cuts) else fail LinkRefusal.bad_link
-  progress = tries.linked(@current, sent).progress()
+fn follow_link(cuts: Str) -> OpenedLink {
+  named = number_in_address() else return :unusable
+  sent = Link.read(named, cuts) else return :unusable
+  progress = tries.linked(@current, sent).progress() catch why {
+    return if why == :bad_link { :unusable } else { :whole(sent) }
+  }
 
   // The present try's save also says how the stone lay, so it's left as it is.
   if progress != @current.progress() { saves.keep(Save { progress }) }
   catch_up()
+  :whole(sent)
 }
 
 fn number_in_address() -> StoneNumber? { StoneNumber.of(try (try router.query("stone")).to_int()) }

@@ -123,6 +123,14 @@ pub fn linked(present: Attempt, link: Link) -> Attempt {
   attempt
 }
 
+// Whether a tab is done with the link that it opened, once the try that it has `shown` gives way to
+// `next`. Another link may have been opened at the same moment, so its try never ends this one's.
+pub fn ends_link(shown: Progress, next: Progress) -> Bool {
+  if next.number != shown.number { return true }
+  if next.retries > shown.retries { return not next.is_linked }
+  next.estimate is not none and next.planes == shown.planes
+}
+
 // An old page's save doesn't say if it's practice. It is, unless it made the ledger's entry.
 pub fn taken_up(saved: Progress, ledger: Ledger) -> Progress {
   attempt = Attempt.resumed(saved)
