@@ -3,6 +3,7 @@
 // that, so this crashes Chromium's GPU process under the built page.
 import assert from "node:assert/strict";
 import { setTimeout as sleep } from "node:timers/promises";
+import { isDeepStrictEqual } from "node:util";
 import { withChromium } from "./support/chromium.mjs";
 
 const flags = ["--enable-gpu", "--use-angle=swiftshader", "--ignore-gpu-blocklist", "--enable-gpu-rasterization"];
@@ -26,9 +27,19 @@ function describePage() {
   };
 }
 
+// Describes the page once its stage is sharp and has stopped changing.
+async function settled(tab) {
+  for (let earlier; ; await sleep(1500)) {
+    await tab.waitForSharpStone();
+    const page = await tab.run(describePage);
+    if (isDeepStrictEqual(page, earlier)) return page;
+    earlier = page;
+  }
+}
+
+// This looks at every canvas that the page has, so a new one can't be left out.
 async function expectRestartChangesNothing(browser, tab, pictureCount) {
-  await tab.waitForSharpStone();
-  const before = await tab.run(describePage);
+  const before = await settled(tab);
   assert.equal(before.pictures.filter(picture => !picture.endsWith("is blank")).length, pictureCount);
   await tab.run(() => {
     window.restored = Promise.all([...document.querySelectorAll("canvas")].map(canvas =>
@@ -50,9 +61,17 @@ await withChromium(flags, async browser => {
     await tab.waitFor(`#reading-${place}`);
   }
 
-  await tab.visit("/?stone=4");
-  await tab.waitFor("#reading-0");
   await tab.type("#reading-0", 18);
   await tab.type(".figure input", 26);
   await expectRestartChangesNothing(browser, tab, 4);
+
+  // The report adds the seller's slice, and the stage and the cards meet their second restart. One card is
+  // slid to another slice, which is the one that has to come back.
+  await tab.type("#reading-1", 32);
+  await tab.type("#reading-2", 41);
+  await tab.click(".panel .primary");
+  await tab.waitFor(".sellers");
+  await tab.waitForSharpStone();
+  await tab.slide(".cut-2 .profile input", -10);
+  await expectRestartChangesNothing(browser, tab, 5);
 });

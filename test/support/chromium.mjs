@@ -106,12 +106,16 @@ class Tab {
     await this.run(wanted => document.querySelector(wanted).click(), selector);
   }
 
-  async sawAt(position) {
-    await this.run(value => {
-      const slider = document.querySelector(".panel input[type=range]");
-      slider.value = value;
+  async slide(selector, value) {
+    await this.run((wanted, to) => {
+      const slider = document.querySelector(wanted);
+      slider.value = to;
       slider.dispatchEvent(new Event("input", { bubbles: true }));
-    }, position);
+    }, selector, value);
+  }
+
+  async sawAt(position) {
+    await this.slide(".panel input[type=range]", position);
     await this.click(".panel .primary");
   }
 }
