@@ -42,6 +42,7 @@ the owner's later rules, and the choices made here.
   one whose direction isn't a unit long, which only a save that was edited by hand can have.
   The charts show slices of 50 cells or more.
 - The three charts share one top: the lowest multiple of 10% that holds every bar and the dashed line.
+- If the browser's graphics restart, every picture comes back by itself, and nothing else changes.
 - Scrolling never changes the estimate, the saw or a card. A finger moves a slider or a chart only by a tap or a
   sideways drag, and a touch that stops a coasting page isn't a tap. A drag on the stone turns it, and doesn't scroll.
 
@@ -234,6 +235,7 @@ uses them: what it draws or prints, and when it saves or loads a try, are only t
 - Back and Forward, how a resumed stone lies, old saves and full storage. The test browser has no
   back/forward cache, so a page that's restored from one was checked by hand.
 - The ledger's verdict and plots, and a phone's screen.
+- That every picture comes back after Chromium's GPU process is crashed (test/restart.mjs).
 - That scrolling changes nothing. Every slider is swiped at every stage on an emulated phone, and a flick is
   stopped on a chart (test/coasting.mjs).
 - That evenly spaced cuts beat three through the middle, on average. That a tip will help is

@@ -116,10 +116,17 @@ pub view FacePicture(plane: Plane, label: Str) {
     show_pixels(element, pixels, picture_width)
   }
 
+  fn keep_painted(element: HTMLCanvasElement) {
+    paint(element)
+
+    // When the browser's graphics restart, it hands the canvas back blank.
+    element.on_contextrestored(_ => paint(element))
+  }
+
   <canvas
     key={(game.number, plane)}
     role="img"
     aria-label={label}
-    on.mount={paint(element)}
+    on.mount={keep_painted(element)}
   ></canvas>
 }

@@ -16,9 +16,14 @@ const sharp_parts = 4
 
 const worker_count = 3
 
+// When the browser's graphics restart, it hands the canvas back blank.
+var is_wiped = false
+
 pub fn keep_painted(element: HTMLCanvasElement) {
+  element.on_contextrestored(_ => @is_wiped = true)
   var quality = 2
   loop {
+    @is_wiped = false
     (shown, width, started) = (bench.shown, draft_widths[quality], Clock.monotonic())
     show_pixels(element, woven(await paint_part(shown, width, 0, 1), width), width)
     spent = Clock.monotonic() - started
@@ -30,7 +35,7 @@ pub fn keep_painted(element: HTMLCanvasElement) {
       if bench.shown == shown { _ = await Window.next_frame() }
     }
 
-    if await paint_sharp(element, shown) { await until bench.shown != shown }
+    if await paint_sharp(element, shown) { await until bench.shown != shown or @is_wiped }
   }
 }
 
