@@ -114,16 +114,36 @@ back. And every new ledger entry is the first estimate of its stone, from the on
   neither cut nor estimated, while there is one. So does an address that names no stone.
 - If the browser won't store a stone, the page says so, and remembers it until a reload. The round can
   be finished, but an estimate that can't be stored isn't entered, since its cuts may have come back.
-  There's room for over 10,000 stones. A browser that crashes can lose its last minute of saves.
+  There's room for 10,000 stones.
 - An earlier version's ledger still opens, and its stones count as estimated. That version's save for a
   tab is taken up if nothing is kept for its stone. It doesn't say how the stone lay, so the stone is
   given the shortest turn that puts the saw in its last cut.
-- A tab that's still running an earlier version drops the ledger's readings if it saves the ledger.
-  Those entries then count as stones without readings.
 - An old or edited save is replayed up to the first move that's refused, such as a cut of under 200
   cells. That cut is free. If a cut or an estimate came after it, the try becomes practice, since
   the player has seen what that showed. An edited save with an estimate and only some readings opens
   without them.
+
+### Where a try or a ledger entry can be lost
+
+The owner has accepted these limits. REVIEWS.md has others, which lose neither.
+
+- **A link with other cuts replaces a finished try,** without asking, and Back doesn't return to it. A first
+  try's ledger entry stays, but nothing stays of a practice report.
+- **A refused link waits until the try under way is finished,** so its faces are then judged knowing the truth.
+- **A browser that crashes can lose its last minute of saves.** Cuts and an estimate then come back, and the entry goes.
+- **With storage full, a try is lost on a reload,** a link's try too. The stone opens as it was last saved, which
+  may be uncut and not practice, even if its truth has been seen. Other tabs don't know of the unsaved try, so a
+  link that's opened in one, once there's room, can replace it.
+- **With room for an estimate but not for its entry, the entry is lost for good.** The page says that it
+  couldn't be saved.
+- **Two tabs that estimate different stones at the same instant enter only one.**
+- **A tab that's still on an earlier version can't save a ledger that has anything it doesn't know,** such as
+  readings, if it's from before them. It says that its changes couldn't be saved, and leaves the ledger as it
+  was, so its own estimate never enters, even after a reload. A tab from before the sender's verdict does save
+  the ledger. If it alone moves in a link's try, that try's verdict may be worded as for the player's own cuts.
+
+One more follows from the rule that an entry comes from the only three cuts made. If a stone's first cut is made
+in one tab at the very moment that a link to it is opening in another, the link wins, and the try is practice.
 
 ## What's proved
 

@@ -1,5 +1,8 @@
 # Reviews
 
+The three bugs below have since been fixed. So have the scroll that moved a slider, a link's replacing a try that's
+under way or on its own faces, and README.md's line on earlier versions. The owner accepts the other points as limits.
+
 ## 2027-01-09, a second look, at f96e75f
 
 Two small bugs were found, and neither changes a figure. Everything here was seen in the released page, in
