@@ -137,10 +137,10 @@ The owner has accepted these limits. REVIEWS.md has others, which lose neither.
 - **With room for an estimate but not for its entry, the entry is lost for good.** The page says that it
   couldn't be saved.
 - **Two tabs that estimate different stones at the same instant enter only one.**
-- **A tab that's still on an earlier version can't save a ledger that has anything it doesn't know,** such as
-  readings, if it's from before them. It says that its changes couldn't be saved, and leaves the ledger as it
-  was, so its own estimate never enters, even after a reload. A tab from before the sender's verdict does save
-  the ledger. If it alone moves in a link's try, that try's verdict may be worded as for the player's own cuts.
+- **A tab that's still on an earlier version can't save a ledger that has something newer in it,** such as readings.
+  It says that its changes couldn't be saved, and leaves the ledger as it was. Its own estimate then never
+  enters, even after a reload. A tab from before the sender's verdict does save the ledger. But if it moves in a
+  link's try while no newer tab is open, that try's verdict is worded as for the player's own cuts.
 
 One more follows from the rule that an entry comes from the only three cuts made. If a stone's first cut is made
 in one tab at the very moment that a link to it is opening in another, the link wins, and the try is practice.
@@ -219,8 +219,8 @@ uses them: what it draws or prints, and when it saves or loads a try, are only t
   when that try is unfinished and has a cut.
 - Otherwise it starts a practice try with the sender's cells and faces, and no readings or estimate. That the
   tab then shows this try, or says that it couldn't, is only tested.
-- A try that a link starts is marked as the sender's choice of cuts. No move, resuming or joining loses the mark, and
-  *Try this stone again* doesn't keep it. The verdict's words for it are only tested.
+- A try that a link starts is marked as the sender's choice of cuts. No move, resuming or joining of its copies
+  loses the mark, and *Try this stone again* doesn't keep it. The verdict's words for it are only tested.
 
 ## What's only tested
 
