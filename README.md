@@ -125,7 +125,7 @@ back. And every new ledger entry is the first estimate of its stone, from the on
 
 ### Where a try or a ledger entry can be lost
 
-The owner has accepted these limits. REVIEWS.md has others, which lose neither.
+The owner has accepted these limits.
 
 - **A link with other cuts replaces a finished try,** without asking, and Back doesn't return to it. A first
   try's ledger entry stays, but nothing stays of a practice report.
@@ -144,6 +144,12 @@ The owner has accepted these limits. REVIEWS.md has others, which lose neither.
 
 One more follows from the rule that an entry comes from the only three cuts made. If a stone's first cut is made
 in one tab at the very moment that a link to it is opening in another, the link wins, and the try is practice.
+
+### Other limits
+
+- An address such as `?stone=4.` opens a random stone, and a link that's damaged before `cuts=` gets no message.
+- The seller's slice is the best of twelve directions, so a player's own face can beat it.
+- With forced colors, the report's bars vanish, though their figures stay.
 
 ## What's proved
 
