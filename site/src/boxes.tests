@@ -1,5 +1,7 @@
 import test_tabs { BrowserTab, css, wait }
-import ./playing { boxed, estimate, open_still, read_all, read_face, saw_at, slice_like_a_loaf }
+import ./playing {
+  boxed, estimate, open_still, other_link, read_all, read_face, saw_at, slice_like_a_loaf,
+}
 
 with test_tabs
 
@@ -135,4 +137,19 @@ test "on a phone, each face is beside its box, and a chart stays put as it's dra
   card = tab.bounding_box(css(".cut-1"))
   tab.type("Slices parallel to cut 1", "-10")
   expect tab.bounding_box(css(".cut-1")).height == card.height
+}
+
+test "a reading in wide digits counts, and stays as it was typed until a reload" {
+  set_time_limit(120s)
+  tab = open_still(other_link)
+  for place, text in ["２１％", "25", "40"] { read_face(tab, place + 1, text) }
+  expect tab.texts(css(".combined")) == ["Your readings come to 27.0%."]
+  expect boxed(tab) == ["２１％", "25", "40"]
+  tab.reload()
+  expect boxed(tab) == ["21", "25", "40"]
+  estimate(tab, "26")
+  expect tab.texts(css(".panel h2, .coaching")) == [
+    "A true eye, and fair cuts",
+    "Try the same cuts on a few more stones, to see if they stay this fair.",
+  ]
 }

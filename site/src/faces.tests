@@ -2,7 +2,7 @@ import json
 import test_tabs { BrowserTab, css }
 import ./attempt { Progress }
 import ./grid { Direction }
-import ./playing { estimate, open_still, saw_at, slice_like_a_loaf }
+import ./playing { estimate, open_still, read_all, saw_at, slice_like_a_loaf }
 import ./tally { Tally }
 
 with test_tabs
@@ -114,4 +114,19 @@ test "charts in different directions have the same top" {
   estimate(tab, "28")
   expect tab.texts(css(".profile .top")) == ["50%", "50%", "50%"]
   expect tab.bounding_boxes(css(".profile")).all(chart => chart.height >= 120.0)
+}
+
+test "a chart slides out to the stone's very ends, where a card has no slip" {
+  set_time_limit(120s)
+  tab = open_still("/?stone=4")
+  slice_like_a_loaf(tab)
+  read_all(tab, [18, 32, 41])
+  estimate(tab, "26")
+  expect tab.texts(css(".cut-1 .slip strong")) == ["−0.3"]
+  for (key, count) in [("home", "0.0% 0 of 164 cells"), ("end", "0.0% 0 of 129 cells")] {
+    tab.press_in("Slices parallel to cut 1", key)
+    expect tab.texts(css(".cut-1 h3, .cut-1 .count")) == ["Beside cut 1", count]
+    expect tab.count(css(".cut-1 .slip strong")) == 0
+    expect tab.texts(css(".panel .total .amount")) == ["+0.5"]
+  }
 }

@@ -1,4 +1,5 @@
 // What a link does in the browser that opens it.
+import sim { always }
 import test_tabs { BrowserTab, css, wait }
 import ./link { Link }
 import ./playing {
@@ -181,6 +182,44 @@ test "the player's own link opens her stone as the plain address would, lying as
   plain = (stage_colors(tab), tab.screen())
   tab.visit("/?{query else ""}")
   expect (stage_colors(tab), tab.screen()) == plain and tab.stored(:local, "stone/4") == saved
+}
+
+test "a link opens a report on its cuts from the other side, which keeps its own link" {
+  set_time_limit(120s)
+  tab = open_still("/?stone=4")
+  for _ in 0..2 { tab.click("Quarter turn") }
+  for position in [20, -3, -25] { saw_at(tab, position) }
+  estimate(tab, "26")
+  tab.visit(loaf_link)
+  expect tab.texts(css(".panel .total .amount")) == ["+0.5"]
+  expect verdict(tab) == "Eye and sampling both need work"
+  expect not tab.is_visible("Practice") and notices(tab).is_empty()
+  tab.click("Copy a link to these cuts")
+  expect (tab.copied() else "").ends_with(
+    "/?stone=4&cuts=-961.0.-280.20_-961.0.-280.-3_-961.0.-280.-25_2816195788"
+  )
+}
+
+test "a refusal lasts until a reload, or until the player has made the link's cuts herself" {
+  set_time_limit(120s)
+  tab = open_still("/?stone=4")
+  always(
+    () => not tab.is_visible("Practice"),
+    () => {
+      saw_at(tab, 3)
+      tab.visit(loaf_link[..loaf_link.size - 1])
+      expect notices(tab) == [refusal]
+      tab.visit(loaf_link)
+      expect notices(tab) == under_way
+      tab.reload()
+      expect notices(tab).is_empty()
+      tab.visit(loaf_link)
+      saw_at(tab, -20)
+      expect notices(tab) == under_way
+      saw_at(tab, 25)
+      expect notices(tab).is_empty()
+    },
+  )
 }
 
 test "a link opens in a browser that won't store it" {

@@ -145,3 +145,57 @@ test "the tip for a green heart sends the saw toward what the faces lacked" {
   estimate(tab, "{bid}")
   expect errors(tab)[0] == error and tab.texts(css(".panel h2, .coaching")) == [verdict, tip]
 }
+
+test "the tip on sampling goes by how the stone's jade lies" {
+  set_time_limit(120s)
+  (stone, bid, caption, error, tip) = each(
+    (
+      1,
+      15,
+      "A clouded stone",
+      "−15.5",
+      "Clouds thicken toward one side. Spread your cuts from one end to the other.",
+    ),
+    (
+      8,
+      20,
+      "A skin-deep stone",
+      "+5.1",
+      "End cuts flatter a green skin, and middle cuts slight it. Take some of each.",
+    ),
+    (
+      99_999,
+      31,
+      "A pocketed stone",
+      "+14.2",
+      "A pocket is easy to hit twice, or to miss. Space your cuts evenly, as in a loaf.",
+    ),
+  )
+  tab = open_still("/?stone={stone}")
+  for position in [-28, -26, -24] { saw_at(tab, position) }
+  estimate(tab, "{bid}")
+  expect tab.texts(css(".caption strong")) == [caption] and errors(tab)[0] == error
+  expect tab.texts(css(".panel h2, .coaching")) == ["Your sampling needs the work", tip]
+}
+
+test "faces that are just like the stone are called so, and may still be luck" {
+  set_time_limit(120s)
+  tab = open_still("/?stone=8")
+  for position in [-2, 0, 2] { saw_at(tab, position) }
+  estimate(tab, "14")
+  expect errors(tab)[0] == "0.0" and tab.is_visible("Your faces were just like the stone.")
+  expect tab.texts(css(".panel h2, .coaching")) == [
+    "A true eye, and fair cuts",
+    "Try the same cuts on a few more stones, to tell method from luck.",
+  ]
+}
+
+test "an allowance that makes up for the faces can leave no miss at all" {
+  set_time_limit(120s)
+  tab = open_still("/?stone=18")
+  for position in [-20, 0, 20] { saw_at(tab, position) }
+  read_all(tab, [13, 45, 4])
+  estimate(tab, "27")
+  expect errors(tab) == ["−4.0", "+4.0", "+0.1", "+3.9", "0.0"]
+  expect tab.is_visible("You'd have paid just what it's worth.")
+}

@@ -116,3 +116,21 @@ test "stones with readings join an old ledger, whose figures are unchanged" {
     expect up.is_near(percent / 70.0 * 200.0, 0.01) and across < up
   }
 }
+
+test "a first stone is headed cut by cut, and its costly allowance is the ledger's lesson too" {
+  set_time_limit(120s)
+  tab = open_still("/?stone=4")
+  headings = ["How much of this stone is jade?", "Is that face typical?", "One cut left"]
+  for place, position in [-10, 12, 25] {
+    expect tab.texts(css(".panel h2")) == [headings[place]]
+    saw_at(tab, position)
+  }
+
+  read_all(tab, [21, 25, 40])
+  estimate(tab, "31")
+  expect tab.texts(css(".coaching"))
+    == ["Your readings beat your estimate. Leave them only if you can say how your faces mislead."]
+  tab.click("Ledger")
+  expect tab.texts(css(".habits .step, .habits h3")) == ["Your first stone", "Trust your readings"]
+  expect tab.texts(css(".habits .amount")) == ["1.5", "0.4", "+4.0"]
+}
