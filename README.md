@@ -194,14 +194,14 @@ uses them: what it draws or prints, and when it saves or loads a try, are only t
 - The seller's slice is a real face of at least 1,000 cells, with its true count. That there is one, and
   that it's the greenest of those tried, is only tested.
 
-**The ledger** (attempt, ledger, tries)
+**The ledger** (attempt, ledger, practice)
 
 - Practice earns no entry. Any other finished try earns one, made from its own stone's truth.
 - The ledger takes an entry just when it has never had that stone, and clearing it forgets no stone.
   An unfinished try at a stone that it has had is practice.
 - Its averages are those of the last ten entries, to the nearest tenth of a point.
 
-**Resuming, tabs and the next stone** (attempt, tries)
+**Resuming, tabs and the next stone** (attempt, joining, next_stone, practice)
 
 - A try that's resumed from its save has the same cuts, readings and estimate, and practice stays practice.
 - No edited save gives a try that breaks the rules for cuts and readings. But cuts do come back if their save
@@ -215,7 +215,7 @@ uses them: what it draws or prints, and when it saves or loads a try, are only t
 - The next stone is another unplayed one, or any other if all have been played. Finding which have been played
   is only tested.
 
-**Links** (attempt, link, tries)
+**Links** (attempt, link, opened_link)
 
 - A link holds only its stone and three cuts, in order, so readings and the estimate make no difference to it.
 - A link's cuts read back as they were written. That they and the checksum match letter for letter is checked
@@ -271,7 +271,7 @@ uses them: what it draws or prints, and when it saves or loads a try, are only t
 
 | In site/src | |
 |-|-|
-| The rules | grid, grain, tally, stone, reading, typed, round, attempt, link, tries, report, survey, ledger, wording |
+| The rules | grid, grain, tally, stone, reading, typed, round, attempt, practice, joining, link, opened_link, old_save, next_stone, report, survey, ledger, wording |
 | Growing a boulder | boulder, deposit, field, noise, vector |
 | Painting, by rays in Wasm, onto a 2D canvas | scene, sheet, piece, ray, saw, colors, ghost, render, polish, painter, canvas |
 | The state | game, bench, saves, records, motion |

@@ -126,6 +126,10 @@ pub data Progress {
 
 pub Progress is Json
 
+pub spec fn has_cut(progress: Progress, plane: Plane) -> Bool {
+  any cut in progress.planes { cut == plane or cut == plane.flipped() }
+}
+
 pub fn Attempt.progress(self) -> Progress {
   Progress {
     number: @number,

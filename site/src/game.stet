@@ -6,7 +6,10 @@ import ./bench
 import ./boulder { StoneNumber }
 import ./grid { Direction, Plane }
 import ./link { Link }
+import ./next_stone { next_stones }
+import ./opened_link { LinkRefusal, ends_link, has_cuts_of, linked }
 import ./polish
+import ./practice
 import ./records
 import ./report { Percent }
 import ./round { Cut }
@@ -15,7 +18,6 @@ import ./scene { Turn }
 import ./sheet { Face, Sheet }
 import ./survey
 import ./tally { Tally }
-import ./tries { LinkRefusal }
 
 var current = Attempt.resumed(latest(number_in_address() else random_number(none)))
 
@@ -38,7 +40,7 @@ var opened_link: OpenedLink? = none
 // This goes by the try that's shown, since another tab's link may yet take the place of this one's.
 pub live link_refusal: LinkRefusal? = match @opened_link {
   some(:unusable) => :bad_link
-  some(:whole(link)) if not tries.has_cuts_of(@current, link) => :unfinished_try
+  some(:whole(link)) if not has_cuts_of(@current, link) => :unfinished_try
   else => none
 }
 
@@ -85,14 +87,14 @@ pub fn commit(estimate: Percent) {
 }
 
 pub fn try_again() {
-  if tries.again(latest(@number)) is some(uncut) { saves.keep(Save { progress: uncut }) }
+  if practice.again(latest(@number)) is some(uncut) { saves.keep(Save { progress: uncut }) }
   catch_up()
 }
 
 pub fn take_another() { router.push("?stone={random_number(@number)}") }
 
 fn latest(wanted: StoneNumber) -> Progress {
-  tries.judged(saves.find(wanted)?.progress else Progress { number: wanted }, records.kept)
+  practice.judged(saves.find(wanted)?.progress else Progress { number: wanted }, records.kept)
 }
 
 // Puts a stone on the bench as it was left, in whichever tab. Returns false if it's there already.
@@ -110,7 +112,7 @@ fn open(wanted: StoneNumber) -> ignorable Bool {
     return false
   }
 
-  if tries.ends_link(@current.progress(), progress) { @opened_link = none }
+  if ends_link(@current.progress(), progress) { @opened_link = none }
   @current = Attempt.resumed(progress)
   bench.set_out()
   true
@@ -143,7 +145,7 @@ task follow_the_address {
 fn follow_link(cuts: Str) -> OpenedLink {
   named = number_in_address() else return :unusable
   sent = Link.read(named, cuts) else return :unusable
-  progress = tries.linked(@current, sent).progress() catch why {
+  progress = linked(@current, sent).progress() catch why {
     return if why == :bad_link { :unusable } else { :whole(sent) }
   }
 
@@ -156,6 +158,6 @@ fn follow_link(cuts: Str) -> OpenedLink {
 fn number_in_address() -> StoneNumber? { StoneNumber.of(try (try router.query("stone")).to_int()) }
 
 fn random_number(shown: StoneNumber?) -> StoneNumber {
-  choices = tries.next_stones(saves.played(), shown)
+  choices = next_stones(saves.played(), shown)
   choices[Random.below(choices.size)]
 }

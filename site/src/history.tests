@@ -2,8 +2,8 @@ import json
 import sim { always }
 import test_tabs { BrowserTab, css, wait }
 import ./ledger { Ledger }
+import ./next_stone { next_stones }
 import ./playing { estimate, green_places, open_still, saw_at, slice_like_a_loaf }
-import ./tries
 
 with test_tabs
 
@@ -86,7 +86,7 @@ test "each press is one step, and Back finds the cuts that the browser wouldn't 
 test "a new stone is one that has been neither cut nor estimated" {
   set_time_limit(120s)
   tab = open_still("/?stone=4")
-  estimated = tries.next_stones(Set(), none).filter(number => number > 100)
+  estimated = next_stones(Set(), none).filter(number => number > 100)
   tab.store(:local, "ledger", json.encode(Ledger { cleared: estimated }))
   saw_at(tab, 0)
   cut = tab.stored(:local, "stone/4") else ""

@@ -1,4 +1,5 @@
 // Stones and cuts that are simple enough to count by hand.
+import ./attempt { Progress }
 import ./grid { Direction, Layer, Plane }
 import ./reading { FaceSize, ReadFace, ReadFaces, Readings }
 import ./report { Percent, Report }
@@ -51,4 +52,15 @@ pub fn readings_of(percents: [Percent?]) -> Readings {
   var readings = reading.unread
   for place, percent in percents { readings[place] = readings[place].changed_to(percent) }
   readings
+}
+
+// A try at stone 4, which has no cells at 40.
+pub fn moves(layers: [Layer], estimate: Percent? = none) -> Progress {
+  Progress { number: 4, planes: layers.map(at_x), estimate }
+}
+
+pub fn as_practice(progress: Progress) -> Progress { Progress { ..progress, is_practice: true } }
+
+pub fn with_readings(progress: Progress, percents: [Percent?]) -> Progress {
+  Progress { ..progress, readings: readings_of(percents) }
 }

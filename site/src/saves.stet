@@ -3,9 +3,10 @@ import json { Json }
 import storage
 import ./attempt { Progress }
 import ./boulder { StoneNumber }
+import ./joining { merged }
+import ./old_save { taken_up }
 import ./records
 import ./scene { Turn }
-import ./tries
 
 // `turn` is how the stone lay for its last cut, if that's known.
 pub data Save { progress: Progress, turn: Turn? = none }
@@ -26,7 +27,7 @@ pub var unsaved: StoneNumber? = none
 pub fn find(number: StoneNumber) -> Save? {
   known = @held.get(number) else return stored(number)
   kept = stored(number) else return known
-  progress = tries.merged(kept.progress, known.progress)
+  progress = merged(kept.progress, known.progress)
   Save {
     progress,
     turn: if progress.planes == kept.progress.planes { kept.turn } else { known.turn },
@@ -57,7 +58,7 @@ fn stored(number: StoneNumber) -> Save? {
 fn old_save_taken_up() -> Map<StoneNumber, Save> {
   var found = Map<StoneNumber, Save>()
   if @old_save.value is some(saved) and stored(saved.number) is none {
-    found[saved.number] = Save { progress: tries.taken_up(saved, records.kept) }
+    found[saved.number] = Save { progress: taken_up(saved, records.kept) }
   }
 
   found
