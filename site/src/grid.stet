@@ -56,6 +56,9 @@ pub fn Plane.flipped(self) -> Plane {
   Plane { normal: Direction { x: -@normal.x, y: -@normal.y, z: -@normal.z }, layer: -@layer }
 }
 
+// A cut is the same cut from either side.
+pub fn Plane.is_same_cut(self, other: Plane) -> Bool { self == other or self == other.flipped() }
+
 // A plane holds just the cells whose centers are within half a cell of it, from either side.
 pub proof fn planes_hold_the_nearest_cells(plane: Plane, index: Size) {
   spec place = position(index)

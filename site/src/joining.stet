@@ -78,7 +78,7 @@ pub fn merged(stored: Progress, held: Progress) -> Progress {
 }
 
 fn joined(first: [Plane], second: [Plane]) -> List<Plane> {
-  first + second.filter(plane => not first.has(plane) and not first.has(plane.flipped()))
+  first + second.filter(plane => not first.any(cut => cut.is_same_cut(plane)))
 }
 
 // Two tabs may have their cuts in different orders, so a reading is found by its plane.
@@ -95,6 +95,6 @@ fn merged_readings(stored: Progress, held: Progress, planes: [Plane]) -> Reading
 }
 
 fn reading_of(progress: Progress, plane: Plane) -> Reading {
-  place = progress.planes.find_where(cut => cut == plane or cut == plane.flipped())
+  place = progress.planes.find_where(cut => cut.is_same_cut(plane))
   progress.readings.get(place else return Reading {}) else Reading {}
 }

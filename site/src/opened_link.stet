@@ -15,8 +15,7 @@ pub fn has_cuts_of(attempt: Attempt, link: Link) -> Bool {
   }
 
   made = attempt.round.planes()
-  made.size == cuts_allowed
-    and made.all(plane => link.planes.has(plane) or link.planes.has(plane.flipped()))
+  made.size == cuts_allowed and made.all(plane => link.planes.any(sent => sent.is_same_cut(plane)))
 }
 
 // The try that a link opens, given the one that its stone has reached.

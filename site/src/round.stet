@@ -55,9 +55,7 @@ pub fn Round.new(take stone: Stone) -> Round {
 
 pub fn Round.planes(self) -> List<Plane> { @cuts.map(cut => cut.plane) }
 
-fn Round.is_cut_at(self, plane: Plane) -> Bool {
-  @cuts.any(cut => cut.plane == plane or cut.plane == plane.flipped())
-}
+fn Round.is_cut_at(self, plane: Plane) -> Bool { @cuts.any(cut => cut.plane.is_same_cut(plane)) }
 
 // The claims state the rules with numbers and tests of their own, so that a slip in one of the
 // code's isn't repeated in them.
