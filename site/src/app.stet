@@ -41,10 +41,10 @@ view Page() {
 }
 
 view Panel() {
-  if game.link_refusal is some(refusal) {
+  if game.link_notice is some(notice) {
     <p class="unused-link" role="alert">
       <span>"This link's cuts couldn't be used."</span>
-      if refusal == :unfinished_try and game.outcome is none {
+      if notice == :try_under_way {
         " A try at this stone is under way. Finish it, and then open the link again."
       }
     </p>

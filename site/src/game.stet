@@ -7,7 +7,7 @@ import ./boulder { StoneNumber }
 import ./grid { Direction, Plane }
 import ./link { Link }
 import ./next_stone { next_stones }
-import ./opened_link { LinkRefusal, ends_link, has_cuts_of, linked }
+import ./opened_link { OpenedLink, linked }
 import ./polish
 import ./practice
 import ./records
@@ -32,17 +32,9 @@ pub live outcome = @current.round.report()
 pub live whole = @current.round.stone.whole
 pub live link_to_cuts = Link.of(@current)
 
-type OpenedLink = unusable | whole(Link)
-
 // The link that was in the address, until the tab is done with it.
 var opened_link: OpenedLink? = none
-
-// This goes by the try that's shown, since another tab's link may yet take the place of this one's.
-pub live link_refusal: LinkRefusal? = match @opened_link {
-  some(:unusable) => :bad_link
-  some(:whole(link)) if not has_cuts_of(@current, link) => :unfinished_try
-  else => none
-}
+pub live link_notice = @opened_link?.notice(@current)
 
 pub fn saved_turn() -> Turn? { saves.find(@number)?.turn }
 
@@ -77,9 +69,9 @@ pub fn read(plane: Plane, percent: Percent?) {
 
 pub fn commit(estimate: Percent) {
   // An estimate never fixes readings that this tab hasn't shown.
-  shown = @readings
-  if catch_up() or @readings != shown or not @current.commit(estimate) { return }
-  @opened_link = none
+  shown = @current.progress()
+  if catch_up() or @readings != shown.readings or not @current.commit(estimate) { return }
+  @opened_link = @opened_link?.after(shown, @current.progress())
   saves.keep(Save { progress: @current.progress(), turn: saved_turn() })
 
   // If the browser isn't keeping cuts, a reload may have given some back.
@@ -112,7 +104,7 @@ fn open(wanted: StoneNumber) -> ignorable Bool {
     return false
   }
 
-  if ends_link(@current.progress(), progress) { @opened_link = none }
+  @opened_link = @opened_link?.after(@current.progress(), progress)
   @current = Attempt.resumed(progress)
   bench.set_out()
   true
@@ -145,13 +137,14 @@ task follow_the_address {
 fn follow_link(cuts: Str) -> OpenedLink {
   named = number_in_address() else return :unusable
   sent = Link.read(named, cuts) else return :unusable
-  progress = linked(@current, sent).progress() catch why {
-    return if why == :bad_link { :unusable } else { :whole(sent) }
-  }
+  progress = linked(@current, sent)?.progress() else return :unusable
 
   // The present try's save also says how the stone lay, so it's left as it is.
-  if progress != @current.progress() { saves.keep(Save { progress }) }
-  catch_up()
+  if progress != @current.progress() {
+    saves.keep(Save { progress })
+    catch_up()
+  }
+
   :whole(sent)
 }
 

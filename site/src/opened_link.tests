@@ -6,6 +6,13 @@ fn link_to(layers: [Layer; 3]) -> Link {
   Link { number: 4, planes: [at_x(layers[0]), at_x(layers[1]), at_x(layers[2])] }
 }
 
+// The try that a tab shows once it has opened the link to the cuts at 1, 2 and 3, and what it says.
+fn opened_at(before: Progress) -> (Progress, Notice?) {
+  link = link_to([1, 2, 3])
+  shown = linked(Attempt.resumed(before), link) else panic("the saw takes these cuts")
+  (shown.progress(), OpenedLink.whole(link).notice(shown))
+}
+
 test "a link starts a later try, as practice and unread, at a stone that's uncut or finished" {
   before = each(
     moves([]),
@@ -13,9 +20,9 @@ test "a link starts a later try, as practice and unread, at a stone that's uncut
     with_readings(moves([7, 8, 9], estimate: 28), [10, 20, 30]),
     as_practice(moves([1, 2, 9], estimate: 28)),
   )
-  after = linked(Attempt.resumed(before), link_to([1, 2, 3])).progress()
+  (after, notice) = opened_at(before)
   expect after == Progress { ..as_practice(moves([1, 2, 3])), retries: 1, is_linked: true }
-  expect merged(before, after) == after and merged(after, before) == after
+  expect merged(before, after) == after and merged(after, before) == after and notice is none
 }
 
 test "a link opens a try that has its cuts, in any order and from either side" {
@@ -24,7 +31,7 @@ test "a link opens a try that has its cuts, in any order and from either side" {
     with_readings(moves([3, 1, 2], estimate: 28), [30, 10, 20]),
     Progress { number: 4, planes: [at_x(2).flipped(), at_x(3), at_x(1)] },
   )
-  expect linked(Attempt.resumed(before), link_to([1, 2, 3])).progress() == before
+  expect opened_at(before) == (before, none)
 }
 
 test "a link doesn't replace any other unfinished try that has a cut" {
@@ -35,7 +42,7 @@ test "a link doesn't replace any other unfinished try that has a cut" {
     with_readings(moves([3, 1]), [30, 10]),
     Progress { number: 4, planes: [at_x(2).flipped()] },
   )
-  expect linked(Attempt.resumed(before), link_to([1, 2, 3])) fails LinkRefusal.unfinished_try
+  expect opened_at(before) == (before, some(Notice.try_under_way))
 }
 
 test "a link isn't used if the saw would refuse any one of its cuts" {
@@ -45,6 +52,21 @@ test "a link isn't used if the saw would refuse any one of its cuts" {
   no_plane = Plane { normal: Direction { x: 0, y: 0, z: 0 }, layer: 0 }
   link.planes[place] = each(at_x(40), other, other.flipped(), no_plane)
   for before in [moves([]), moves([1, 2, 3])] {
-    expect linked(Attempt.resumed(before), link) fails LinkRefusal.bad_link
+    expect linked(Attempt.resumed(before), link) is none
+  }
+}
+
+test "a tab is done with its link at another stone, a new try of its own, or an estimate it sees" {
+  (opened, shown) = (OpenedLink.whole(link_to([1, 2, 3])), moves([7, 8, 9]))
+  tried_again = Progress { ..as_practice(moves([])), retries: 1 }
+  for next in [Progress { ..shown, number: 5 }, tried_again, moves([7, 8, 9], estimate: 28)] {
+    expect opened.after(shown, next) is none
+  }
+
+  // Here the tab has only cut on, or has heard of a try that it never showed.
+  expect opened.after(moves([7]), shown) == opened
+  rival = moves([4, 5, 6], estimate: 28)
+  for next in [rival, Progress { ..rival, retries: 1, is_linked: true }] {
+    expect opened.after(shown, next) == opened
   }
 }
