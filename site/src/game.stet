@@ -68,9 +68,11 @@ pub fn read(plane: Plane, percent: Percent?) {
 }
 
 pub fn commit(estimate: Percent) {
-  // An estimate never fixes readings that this tab hasn't shown.
   shown = @current.progress()
-  if catch_up() or @readings != shown.readings or not @current.commit(estimate) { return }
+  catch_up()
+
+  // An estimate is never made on cuts or readings that this tab hasn't shown.
+  if @current.progress() != shown or not @current.commit(estimate) { return }
   @opened_link = @opened_link?.after(shown, @current.progress())
   saves.keep(Save { progress: @current.progress(), turn: saved_turn() })
 
@@ -89,29 +91,28 @@ fn latest(wanted: StoneNumber) -> Progress {
   practice.judged(saves.find(wanted)?.progress else Progress { number: wanted }, records.kept)
 }
 
-// Puts a stone on the bench as it was left, in whichever tab. Returns false if it's there already.
-// Nothing else replaces the try, so the bench never shows one try with another's rind or cuts.
-fn open(wanted: StoneNumber) -> ignorable Bool {
-  // This stores any move that only this tab has.
-  if saves.find(wanted) is some(found) { saves.keep(found) }
-  progress = latest(wanted)
-  if progress == @current.progress() { return false }
+// Puts a stone on the bench as it was left, in whichever tab.
+fn open(wanted: StoneNumber) {
+  saves.store_missed_moves(wanted)
+  (shown, progress) = (@current.progress(), latest(wanted))
+  if progress == shown { return }
 
   // Another tab's reading doesn't disturb the bench, or an estimate that's half typed.
-  if progress.estimate is none
-      and Progress { ..progress, readings: @readings } == @current.progress() {
+  if progress.estimate is none and Progress { ..progress, readings: shown.readings } == shown {
     @current.read(progress.readings)
-    return false
+  } else {
+    replace_try(progress)
   }
+}
 
+// Nothing else replaces the try, so the bench never shows one try with another's rind or cuts.
+fn replace_try(progress: Progress) {
   @opened_link = @opened_link?.after(@current.progress(), progress)
   @current = Attempt.resumed(progress)
   bench.set_out()
-  true
 }
 
-// Returns true if the stone had moved on.
-fn catch_up() -> ignorable Bool { open(@number) }
+fn catch_up() { open(@number) }
 
 live other_tabs = storage.watch(saves.key_prefix, on.outside_change: catch_up())
 

@@ -41,6 +41,11 @@ pub fn keep(save: Save) {
   @unsaved = if is_stored { none } else { number }
 }
 
+// Stores any move that only this tab has, since its save failed or another tab saved over it.
+pub fn store_missed_moves(number: StoneNumber) {
+  if find(number) is some(found) { keep(found) }
+}
+
 // Every stone that this browser has cut or estimated.
 pub fn played() -> Set<StoneNumber> {
   cut = Storage.keys(:local)
