@@ -60,8 +60,8 @@ pub fn Attempt.read(edit self, readings: Readings) {
   @round.read(readings)
 }
 
-// A practice try at cuts that someone else chose. It fails if the saw refuses any of them.
-pub fn Attempt.sawn(number: StoneNumber, planes: [Plane; 3], retries: Size) -> Attempt {
+// A practice try at the cuts that a link's sender chose. It fails if the saw refuses any of them.
+pub fn Attempt.started_by_link(number: StoneNumber, planes: [Plane; 3], retries: Size) -> Attempt {
   claim if succeeds {
     result.number == number
       and result.retries == retries
@@ -142,38 +142,32 @@ pub fn Attempt.progress(self) -> Progress {
   }
 }
 
-// Makes the saved moves that this try lacks, if the save goes on from where it stands. They go
-// through the rules again, so those that were edited by hand can't break them. It stops at the
-// first that's refused.
-fn Attempt.catch_up(edit self, saved: Progress) {
-  claim if saved.number != @number { identical(self, old self) }
-  claim if saved.planes.starts_with(old @round.planes()) {
-    saved.planes.starts_with(@round.planes())
-  }
+// Makes a save's moves in its uncut stone. They go through the rules again, so those that were
+// edited by hand can't break them. It stops at the first that's refused.
+fn Attempt.replayed(saved: Progress) -> Attempt {
+  claim result.number == saved.number and saved.planes.starts_with(result.round.planes())
 
-  // Catching up with a later stage of this try misses none of its moves.
-  claim every later: Attempt {
-    if later.number == @number
-        and saved == later.progress()
-        and later.round.planes().starts_with(old @round.planes())
-        and old @round.estimate is none {
-      @round.cuts == later.round.cuts
-        and @round.estimate == later.round.estimate
-        and @round.readings == later.round.readings
+  // It misses no move of a try that was really played.
+  claim every played: Attempt {
+    if saved == played.progress() {
+      result.round.cuts == played.round.cuts
+        and result.round.estimate == played.round.estimate
+        and result.round.readings == played.round.readings
     }
   }
 
-  if saved.number != @number or not saved.planes.starts_with(@round.planes()) { return }
-  for made in @round.cuts.size..saved.planes.size {
-    invariant @round.estimate == old @round.estimate
-    invariant @round.planes() == saved.planes[..made]
+  var attempt = Attempt(saved.number)
+  for made, plane in saved.planes {
+    invariant attempt.number == saved.number and attempt.round.estimate is none
+    invariant attempt.round.planes() == saved.planes[..made]
 
-    @saw(saved.planes[made]) catch _ { return }
+    attempt.saw(plane) catch _ { return attempt }
   }
 
   // An edited save may have an estimate with only some readings. It's the estimate that's kept.
-  if saved.estimate is none or is_all_or_none(saved.readings) { @read(saved.readings) }
-  if saved.estimate is some(estimate) { _ = @commit(estimate) }
+  if saved.estimate is none or is_all_or_none(saved.readings) { attempt.read(saved.readings) }
+  if saved.estimate is some(estimate) { _ = attempt.commit(estimate) }
+  attempt
 }
 
 pub fn Attempt.resumed(saved: Progress) -> Attempt {
@@ -194,8 +188,7 @@ pub fn Attempt.resumed(saved: Progress) -> Attempt {
     }
   }
 
-  var attempt = Attempt(saved.number)
-  attempt.catch_up(saved)
+  attempt = Attempt.replayed(saved)
 
   // A refused cut is free, but the player has seen what any moves after it showed.
   has_seen_more =

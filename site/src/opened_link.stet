@@ -84,7 +84,10 @@ pub fn linked(present: Attempt, link: Link) -> Attempt? {
   if has_cuts_of(present, link) { return present }
 
   // A link with a refused cut will never work, so nobody is told to finish a try for its sake.
-  started = Attempt.sawn(link.number, link.planes, present.retries + 1) catch _ { return none }
+  started = Attempt.started_by_link(link.number, link.planes, present.retries + 1) catch _ {
+    return none
+  }
+
   if present.round.estimate is none and not present.round.cuts.is_empty() { return present }
   started
 }
