@@ -59,7 +59,7 @@ view Panel() {
       report={report}
       whole={game.whole}
       habit={game.rough.habit}
-      is_linked={game.is_linked}
+      chooser={if game.is_linked { :sender } else { :player }}
     />
     <div class="onward">
       <button class="primary" on.click={bench.next_stone()}>"Next stone"</button>

@@ -1,10 +1,11 @@
 // The report, which steps from the truth to the faces, to any readings, to the estimate.
 import ./deposit { Habit }
+import ./error_line { ErrorLine }
 import ./report { Report }
 import ./tally { Share, Tally, percent_text, signed_text, size_text }
-import ./wording
+import ./wording { Chooser }
 
-pub view ReportPanel(report: Report, whole: Tally, habit: Habit, is_linked: Bool) {
+pub view ReportPanel(report: Report, whole: Tally, habit: Habit, chooser: Chooser) {
   live estimate = 10 * report.estimate
   live is_read = report.readings is not none
 
@@ -12,7 +13,7 @@ pub view ReportPanel(report: Report, whole: Tally, habit: Habit, is_linked: Bool
   live scale = max(max(report.truth, report.faces), max(report.seen(), max(@estimate, 100)))
 
   <p class="step">"{whole.green.with_commas()} of {whole.cells.with_commas()} cells are green"</p>
-  <h2 tabindex="-1" autofocus>{wording.headline(report.lesson(), is_linked)}</h2>
+  <h2 tabindex="-1" autofocus>{wording.headline(report.lesson(), chooser)}</h2>
   <dl class="bars">
     <Bar label="Whole stone" share={report.truth} from={report.truth} scale={@scale}/>
     <Bar
@@ -40,27 +41,31 @@ pub view ReportPanel(report: Report, whole: Tally, habit: Habit, is_linked: Bool
     />
   </dl>
   <dl class="errors">
-    <ErrorLine label="Sampling error" error={report.sampling_error()} class="sampling">
+    <ErrorLine
+      label="Sampling error"
+      amount={signed_text(report.sampling_error())}
+      class="sampling"
+    >
       {wording.sampling_words(report)}
     </ErrorLine>
     <ErrorLine
       label="Reading error"
-      error={report.reading_error()}
+      amount={signed_text(report.reading_error())}
       class="reading"
       class.divided={@is_read}
     >
       if not @is_read { {wording.eye_words(report)} }
     </ErrorLine>
     if @is_read {
-      <ErrorLine label="Eye" error={report.eye()} class="part eye">
+      <ErrorLine label="Eye" amount={signed_text(report.eye())} class="part eye">
         "{wording.eye_words(report)} "
         <span>"Your average slip is {size_text(report.average_slip())}."</span>
       </ErrorLine>
-      <ErrorLine label="Allowance" error={report.allowance()} class="part allowance">
+      <ErrorLine label="Allowance" amount={signed_text(report.allowance())} class="part allowance">
         "It {wording.cost_words(report.cost())}."
       </ErrorLine>
     }
-    <ErrorLine label="Total miss, in points" error={report.miss()} class="total">
+    <ErrorLine label="Total miss, in points" amount={signed_text(report.miss())} class="total">
       {wording.miss_words(report)}
     </ErrorLine>
   </dl>
@@ -80,12 +85,5 @@ view Bar(label: Str, share: Share, from: Share, scale: Int, ...div) {
       ></span>
     </dd>
     <dd class="amount">{percent_text(share)}</dd>
-  </div>
-}
-
-view ErrorLine(label: Str, error: Int, children: view(), ...div) {
-  <div ...>
-    <dt>{label}<small>children()</small></dt>
-    <dd class="amount">{signed_text(error)}</dd>
   </div>
 }

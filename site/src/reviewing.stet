@@ -2,6 +2,7 @@
 import fields
 import extra/data_table
 import widgets/dialog
+import ./error_line { ErrorLine }
 import ./ledger { Entry, Summary }
 import ./reading { ReadFace }
 import ./records
@@ -56,29 +57,23 @@ view Habits(summary: Summary, count: Int) {
     <p class="step">
       if count == 1 { "Your first stone" } else { "Your last {count} stones" }
     </p>
-    <h3>{wording.headline(summary.lesson(), false)}</h3>
+    // A link's try is practice, so the player chose every cut in the ledger.
+    <h3>{wording.headline(summary.lesson(), :player)}</h3>
     <dl class="errors">
-      <AverageLine
+      <ErrorLine
         label="Average sampling error"
         amount={size_text(summary.sampling.size)}
         class="sampling"
       >
         "It {wording.lean_words(summary.sampling.lean)}."
-      </AverageLine>
-      <AverageLine label="Average slip" amount={size_text(summary.eye.size)} class="eye">
+      </ErrorLine>
+      <ErrorLine label="Average slip" amount={size_text(summary.eye.size)} class="eye">
         "Your eye {wording.lean_words(summary.eye.lean)}."
-      </AverageLine>
-      <AverageLine label="Average cost" amount={signed_text(summary.cost)} class="allowance">
+      </ErrorLine>
+      <ErrorLine label="Average cost" amount={signed_text(summary.cost)} class="allowance">
         "Your allowance {wording.cost_words(summary.cost)} on average."
-      </AverageLine>
+      </ErrorLine>
     </dl>
-  </div>
-}
-
-view AverageLine(label: Str, amount: Str, children: view(), ...div) {
-  <div ...>
-    <dt>{label}<small>children()</small></dt>
-    <dd class="amount">{amount}</dd>
   </div>
 }
 
@@ -133,9 +128,10 @@ view ReadingsPlot(faces: List<ReadFace>) {
   </svg>
 }
 
-// The figures are in tenths, so that the table sorts them as numbers.
+// `row` counts the entries from the first. The figures are in tenths, so that the table sorts them
+// as numbers.
 data Line {
-  turn: Int,
+  row: Int,
   stone: Int,
   truth: Int,
   estimate: Int,
@@ -148,11 +144,11 @@ data Line {
 
 Line is fields.Fields
 
-fn line_of(turn: Int, entry: Entry) -> Line {
+fn line_of(row: Int, entry: Entry) -> Line {
   report = entry.report
   (sampling, reading) = (report.sampling_error(), report.reading_error())
   Line {
-    turn,
+    row,
     stone: entry.stone,
     truth: report.truth,
     estimate: report.estimate,
@@ -178,7 +174,7 @@ view Entries(entries: List<Entry>) {
     data_table.column("allowance", "Allowance", numeric: true),
     data_table.column("miss", "Miss", numeric: true),
   ]
-  live table = data_table.table(@lines, line => "{line.turn}", @columns, is_paged: false)
+  live table = data_table.table(@lines, line => "{line.row}", @columns, is_paged: false)
 
   <data_table.Table table={@table} label="Every stone" style.max-height="16rem">
     view cell(line, field) {

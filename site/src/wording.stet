@@ -4,15 +4,17 @@ import ./reading { worst_read }
 import ./report { Lesson, Report }
 import ./tally { size_text }
 
-// In a try that a link started, the player chose no cut.
-pub table headline(lesson: Lesson, is_linked: Bool) -> Str {
-  :nothing   | _     => "A true eye, and fair cuts"
-  :eye       | _     => "Your eye needs the work"
-  :sampling  | false => "Your sampling needs the work"
-  :sampling  | true  => "The sender's sampling needs the work"
-  :both      | false => "Eye and sampling both need work"
-  :both      | true  => "Your eye and the sender's sampling need work"
-  :allowance | _     => "Trust your readings"
+// Who chose the cuts. In a try that a link started, the player chose none.
+pub type Chooser = player | sender
+
+pub table headline(lesson: Lesson, chooser: Chooser) -> Str {
+  :nothing   | _       => "A true eye, and fair cuts"
+  :eye       | _       => "Your eye needs the work"
+  :sampling  | :player => "Your sampling needs the work"
+  :sampling  | :sender => "The sender's sampling needs the work"
+  :both      | :player => "Eye and sampling both need work"
+  :both      | :sender => "Your eye and the sender's sampling need work"
+  :allowance | _       => "Trust your readings"
 }
 
 pub fn sampling_words(report: Report) -> Str {
@@ -83,20 +85,19 @@ fn tip(report: Report, habit: Habit) -> Str {
     :eye if report.eye() > 0 =>
       "Green draws the eye. Try judging the gray and the rind, and take that from 100."
     :eye => "Scattered green adds up. Imagine sweeping it all into one corner of the face."
-    :sampling | :both if habit == :hearted and report.sampling_error() < 0 =>
-      "These faces had too little of the green heart. Move a cut nearer the middle."
-    :sampling | :both => sampling_advice(habit)
+    :sampling | :both => sampling_advice(habit, report.sampling_error() < 0)
     :allowance =>
       "Your readings beat your estimate. Leave them only if you can say how your faces mislead."
   }
 }
 
-table sampling_advice(habit: Habit) -> Str {
-  :veined    => "A cut along a vein finds all or nothing. Cut across the green bands on the rind."
-  :clouded   => "Clouds thicken toward one side. Spread your cuts from one end to the other."
-  :pocketed  => "A pocket is easy to hit twice, or to miss. Space your cuts evenly, as in a loaf."
-  :hearted   => "Cuts through the middle flatter a green heart. Give the ends their turn."
-  :skin_deep => "End cuts flatter a green skin, and middle cuts slight it. Take some of each."
+table sampling_advice(habit: Habit, were_faces_dull: Bool) -> Str {
+  :veined    | _     => "A cut along a vein finds all or nothing. Cut across the green bands on the rind."
+  :clouded   | _     => "Clouds thicken toward one side. Spread your cuts from one end to the other."
+  :pocketed  | _     => "A pocket is easy to hit twice, or to miss. Space your cuts evenly, as in a loaf."
+  :hearted   | true  => "These faces had too little of the green heart. Move a cut nearer the middle."
+  :hearted   | false => "Cuts through the middle flatter a green heart. Give the ends their turn."
+  :skin_deep | _     => "End cuts flatter a green skin, and middle cuts slight it. Take some of each."
 }
 
 // A green heart's jade is in the middle, so a tip that sends the saw one way has to suit the error.
