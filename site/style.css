@@ -10,6 +10,7 @@
   --sampling: #f5a65b;
   --reading: #b9a3f5;
   --allowance: #6fd3dc;
+  --caution: #f5b08a; /* Stet's look has its own --warning. */
   --ink: #f1ebdf;
   --faint: #aaa597;
   --panel: #171c1a;
@@ -24,7 +25,7 @@ html, body, .workshop { background: #0e1211 }
 .masthead h1 { margin: 0; font-size: 1.6rem; font-weight: 500; letter-spacing: 0 }
 .masthead em { color: var(--jade) }
 .stone-number { margin: 0 auto 0 0.75rem; color: var(--faint) }
-.unsaved { margin: 0 0 0.7rem; color: #f5b08a }
+.unsaved { margin: 0 0 0.7rem; color: var(--caution) }
 
 main { display: grid; grid-template-columns: minmax(0, 1fr) 26rem; gap: 0.9rem }
 
@@ -84,13 +85,13 @@ main { display: grid; grid-template-columns: minmax(0, 1fr) 26rem; gap: 0.9rem }
 .panel h2 { font-size: 1.65rem; font-weight: 500; line-height: 1.15; letter-spacing: 0 }
 .panel > p { color: #cfcabd }
 .panel .step, .habits .step { color: var(--jade); font-size: 0.75rem; letter-spacing: 0.12em; text-transform: uppercase }
-.panel .unused-link { color: #f5b08a }
+.panel .unused-link { color: var(--caution) }
 .panel .practice { color: var(--faint); font-size: 0.85rem }
 .practice strong { margin-right: 0.3rem; padding: 0.1rem 0.55rem; border: 1px solid; border-radius: 1rem; color: var(--ink) }
 .panel:focus, .panel h2:focus { outline: none }
 .panel .primary { width: 100%; min-height: 2.9rem; margin-top: auto; font-size: 1.05rem }
 .panel input[type="range"] { width: 100% }
-.panel .refusal { margin-top: auto; color: #f5b08a }
+.panel .refusal { margin-top: auto; color: var(--caution) }
 .panel .refusal:empty { margin-bottom: -0.75rem }
 .panel .refusal ~ .primary { margin-top: 0 }
 .turns button { flex: 1 }
@@ -102,7 +103,7 @@ main { display: grid; grid-template-columns: minmax(0, 1fr) 26rem; gap: 0.9rem }
 .combined strong { color: var(--reading); font-size: 1.15rem }
 .estimate { flex: 1; display: flex; flex-direction: column; gap: 0.5rem; max-width: none }
 .estimate small { color: var(--faint); text-align: center }
-.panel .mistake, .face .mistake { color: #f5b08a }
+.panel .mistake, .face .mistake { color: var(--caution) }
 .estimate .mistake { font-size: 0.87rem; text-align: center }
 .figure { display: flex; align-items: baseline; justify-content: center; gap: 0.6rem; margin-top: auto }
 .figure, .figure input { font-family: var(--font-heading); font-size: 1.5rem; font-weight: 400 }

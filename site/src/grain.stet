@@ -4,6 +4,7 @@
 import math { pi }
 import ./grid { Direction, Plane, last_layer, side }
 import ./sheet { Sheet }
+import ./vector { golden_angle }
 
 // The direction itself if its layers are even, and otherwise one close by whose layers are.
 pub fn steer_clear(aimed: Direction) -> Direction {
@@ -18,7 +19,7 @@ pub fn steer_clear(aimed: Direction) -> Direction {
   while not has_even_layers(tried) {
     // Steps of the golden angle spiral outward, and leave no gaps.
     step += 1.0
-    (away, angle) = (0.005 * step.sqrt(), 2.39996 * step)
+    (away, angle) = (0.005 * step.sqrt(), golden_angle * step)
     nudged = center.normal + (right * angle.cos() + up * angle.sin()) * away
     tried = sheet.nearest_plane(nudged.normalize_or_zero(), 0).normal
   }

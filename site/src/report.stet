@@ -3,7 +3,7 @@ import json { Json }
 import ./reading { ReadFaces }
 import ./tally { Share }
 
-pub type Percent = Int where 0 <= it <= 100, "Give a whole number from 0 to 100."
+pub type Percent = Int where 0 <= it <= 100
 
 // `faces` is the green share of the three faces together, and `truth` is that of the whole stone.
 pub data Report { estimate: Percent, faces: Share, truth: Share, readings: ReadFaces? = none }

@@ -12,7 +12,7 @@ const smallest_face = 200
 
 pub data Cut { plane: Plane, face: Tally }
 
-pub type Refusal = no_cuts_left | not_a_plane | already_cut | misses_stone
+pub type Refusal = no_cuts_left | not_a_plane | already_cut | face_too_small
 
 pub type Round {
   pub readonly stone: Frozen<Stone>,
@@ -84,13 +84,13 @@ pub fn Round.saw(edit self, plane: Plane) {
   claim if fails Refusal.no_cuts_left { @cuts.size == 3 }
   claim if fails Refusal.not_a_plane { not plane.normal.is_unit() }
   claim if fails Refusal.already_cut { @repeats(plane) }
-  claim if fails Refusal.misses_stone { @stone.face(plane).cells < 200 }
+  claim if fails Refusal.face_too_small { @stone.face(plane).cells < 200 }
 
   if @cuts.size == cuts_allowed { fail Refusal.no_cuts_left }
   if not plane.normal.is_unit() { fail Refusal.not_a_plane }
   if @is_cut_at(plane) { fail Refusal.already_cut }
   face = @stone.face(plane)
-  if face.cells < smallest_face { fail Refusal.misses_stone }
+  if face.cells < smallest_face { fail Refusal.face_too_small }
   @cuts.push(Cut { plane, face })
 }
 

@@ -18,7 +18,7 @@ test "a cut that would be wasted is refused, and costs nothing" {
   round.saw(at_x(3))
   expect round.saw(at_x(3)) fails Refusal.already_cut
   expect round.saw(at_x(3).flipped()) fails Refusal.already_cut
-  expect round.saw(at_x(11)) fails Refusal.misses_stone
+  expect round.saw(at_x(11)) fails Refusal.face_too_small
   expect round.cuts.size == 1
 }
 
@@ -28,7 +28,7 @@ test "a face of 199 cells is refused, and one of 200 is cut" {
   cells = List.filled(size, Cell.rock) + List.filled(grid.cell_count - size, Cell.air)
   var round = Round(Stone(cells))
   if size == 199 {
-    expect round.saw(at_z(-40)) fails Refusal.misses_stone
+    expect round.saw(at_z(-40)) fails Refusal.face_too_small
   } else {
     round.saw(at_z(-40))
     expect round.exposed().cells == 200

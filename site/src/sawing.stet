@@ -5,10 +5,10 @@ import ./round { Refusal, cuts_allowed }
 import ./slider { Slider }
 
 table explanation(refusal: Refusal) -> Str {
-  :misses_stone => "The saw would barely touch the stone there. Slide it nearer to the middle."
-  :already_cut  => "You've already cut there. Turn the stone, or slide the saw."
-  :not_a_plane  => "The saw can't be set that way. Turn the stone, and try again."
-  :no_cuts_left => "All three cuts have been made."
+  :face_too_small => "The saw would barely touch the stone there. Slide it nearer to the middle."
+  :already_cut    => "You've already cut there. Turn the stone, or slide the saw."
+  :not_a_plane    => "The saw can't be set that way. Turn the stone, and try again."
+  :no_cuts_left   => "All three cuts have been made."
 }
 
 table heading(cuts_made: Int) -> Str {

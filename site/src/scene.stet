@@ -6,7 +6,6 @@ import ./vector { Vector, vector }
 
 // The stage is measured in cells, and the middle of the stone is this far below its top.
 pub const stage_width = 138.0
-pub const stage_height = 92.0
 pub const center_drop = 47.0
 
 pub type Turn = Quat<F64>

@@ -50,6 +50,9 @@ pub view Slider(value: Int, on.slide: Int, ...input) {
       wanted = element.value.to_int() else panic("a slider has a whole number")
       if @grip == :free { return on.slide(wanted) }
       if edit @grip is :landed(landing) { landing.wanted = wanted }
+
+      // The browser has moved the thumb already. `value` hasn't changed, so no redraw would put it
+      // back.
       element.value = "{value}"
     })
   }

@@ -4,7 +4,7 @@ import ./round { Cut }
 import ./sheet
 import ./stone { Stone }
 import ./tally { Share, Tally, chart_top }
-import ./vector { vector }
+import ./vector { golden_angle, vector }
 
 // A chart goes further toward the stone's ends than the saw may.
 const smallest_slice = 50
@@ -73,6 +73,6 @@ pub fn sellers_cut(stone: Stone) -> Cut? {
 // Steps of the golden angle spread directions evenly over half a sphere.
 fn spread_direction(place: Int) -> Direction {
   height = (F64(place) + 0.5) / F64(directions_tried)
-  (width, angle) = ((1.0 - height * height).sqrt(), 2.39996 * F64(place))
+  (width, angle) = ((1.0 - height * height).sqrt(), golden_angle * F64(place))
   sheet.nearest_plane(vector(width * angle.cos(), height, width * angle.sin()), 0).normal
 }

@@ -6,6 +6,9 @@ pub type Vector = Vec3<F64>
 
 pub fn vector(x: F64, y: F64, z: F64) -> Vector { Vec3 { x, y, z } }
 
+// In radians. Steps of this size round a circle never line up, so they spread evenly.
+pub const golden_angle = 2.39996
+
 pub fn random_direction(edit rng: Rng) -> Vector {
   vector(rng.normal(), rng.normal(), rng.normal()).normalize() else vector(1.0, 0.0, 0.0)
 }
