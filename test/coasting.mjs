@@ -4,6 +4,7 @@
 import assert from "node:assert/strict";
 import { setTimeout as sleep } from "node:timers/promises";
 import { withChromium } from "./support/chromium.mjs";
+import { loafLink } from "./support/samples.mjs";
 
 // Each touch carries its own time, so that a busy machine doesn't slow the flick.
 async function touch(tab, heights) {
@@ -18,7 +19,7 @@ await withChromium([], async browser => {
   const tab = await browser.newTab();
   await tab.send("Emulation.setDeviceMetricsOverride", { width: 390, height: 750, deviceScaleFactor: 1, mobile: true });
   await tab.send("Emulation.setTouchEmulationEnabled", { enabled: true });
-  await tab.visit("/?stone=4&cuts=961.0.280.-20_961.0.280.3_961.0.280.25_268117746");
+  await tab.visit(loafLink);
   await tab.waitFor(".figure input");
   await tab.type(".figure input", 26);
   await tab.click(".panel .primary");

@@ -4,9 +4,10 @@
 import assert from "node:assert/strict";
 import { setTimeout as sleep } from "node:timers/promises";
 import { withChromium } from "./support/chromium.mjs";
+import { loafLink, otherLink } from "./support/samples.mjs";
 
-const a = { address: "/?stone=4&cuts=961.0.280.-20_961.0.280.3_961.0.280.25_268117746", cells: "1,958 2,865 1,626" };
-const b = { address: "/?stone=4&cuts=961.0.280.-10_961.0.280.12_961.0.280.25_3010697200", cells: "2,711 2,541 1,626" };
+const a = { address: loafLink, cells: "1,958 2,865 1,626" };
+const b = { address: otherLink, cells: "2,711 2,541 1,626" };
 const refusal = "This link's cuts couldn't be used. A try at this stone is under way. Finish it, and then open the link again.";
 
 const pictures = () => [...document.querySelectorAll(".face canvas")].map(canvas => canvas.toDataURL()).join();

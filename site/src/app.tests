@@ -1,6 +1,7 @@
 import test_tabs { BrowserTab, css, open_tab, wait }
 import ./playing {
-  estimate, green_places, open_still, read_face, saw_at, slice_like_a_loaf, stage_color,
+  drag_stone, estimate, green_places, looks_like_rind, open_still, read_face, saw_at,
+  slice_like_a_loaf, stage_color,
 }
 
 with test_tabs
@@ -11,13 +12,10 @@ test "a dull stone is drawn, which a drag turns" {
   wait(1s)
   expect tab.is_visible("Stone no. 4")
   before = stage_color(tab, 0.4, 0.5)
-  expect before.a == 255 and before.g < before.r + 30
+  expect looks_like_rind(before)
   expect stage_color(tab, 0.05, 0.5).a == 0
 
-  tab.point_at(css("#stage"), 200.0, 200.0)
-  tab.pointer_down()
-  tab.point_at(css("#stage"), 300.0, 240.0)
-  tab.pointer_up()
+  drag_stone(tab, 100.0, 40.0)
   wait(1s)
   after = stage_color(tab, 0.4, 0.5)
   expect after != before

@@ -2,7 +2,8 @@ import json
 import test_tabs { BrowserTab, css }
 import ./attempt { Progress }
 import ./grid { Direction }
-import ./playing { estimate, open_still, read_all, saw_at, slice_like_a_loaf }
+import ./pixels { is_green }
+import ./playing { drag_stone, estimate, open_still, read_all, saw_at, slice_like_a_loaf }
 import ./tally { Tally }
 
 with test_tabs
@@ -15,7 +16,7 @@ fn pictured(tab: BrowserTab, target: Str) -> Tally {
     (across, down) = ((F64(place) + 0.5) / 233.0, (F64(place * 144 % 233) + 0.5) / 233.0)
     color = tab.color_at(target, 2.0 + across * size, 2.0 + down * size)
     solid += Int(color.a > 127)
-    green += Int(color.a > 127 and color.g > color.r + 48)
+    green += Int(color.a > 127 and is_green(color.r, color.g))
   }
 
   Tally { green, cells: solid }
@@ -60,10 +61,7 @@ test "a card is as green as its count, even where the cells and the plane differ
 test "a player who reads the three cards rightly isn't told that her eye needs work" {
   set_time_limit(120s)
   tab = open_still("/?stone=58")
-  tab.point_at(css("#stage"), 200.0, 200.0)
-  tab.pointer_down()
-  tab.point_at(css("#stage"), 200.0 + 0.1003 * tab.bounding_box(css("#stage")).width, 200.0)
-  tab.pointer_up()
+  drag_stone(tab, 0.1003 * tab.bounding_box(css("#stage")).width, 0.0)
   var seen = Tally {}
   for place, position in ["-29", "-24", "16"] {
     tab.type("Slide the saw", position)

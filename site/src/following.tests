@@ -3,23 +3,15 @@ import sim { always }
 import test_tabs { BrowserTab, css, wait }
 import ./link { Link }
 import ./playing {
-  boxed, estimate, green_places, ledger_cells, loaf_link, open_still, other_link, read_all,
-  read_face, saw_at, slice_like_a_loaf, stage_colors,
+  boxed, estimate, green_places, ledger_cells, loaf_link, notices, open_still, other_link, read_all,
+  read_face, refusal, saw_at, slice_like_a_loaf, stage_colors, under_way,
 }
 import ./samples { at_x }
 
 with test_tabs
 
-const refusal = "This link's cuts couldn't be used."
-
-const under_way: List<Text> = [
-  "{refusal} A try at this stone is under way. Finish it, and then open the link again.",
-]
-
 const loaf_shares: List<Text> = ["18.3%", "32.1%", "40.8%"]
 const other_shares: List<Text> = ["21.0%", "24.5%", "40.8%"]
-
-fn notices(tab: BrowserTab) -> List<Text> { tab.texts(css(".unused-link")) }
 
 fn expect_just_linked(tab: BrowserTab) {
   expect tab.count(css(".face canvas")) == 3 and boxed(tab) == ["", "", ""]
@@ -55,7 +47,7 @@ test "a damaged link, or one with a cut that's refused, leaves a stone that stil
   set_time_limit(120s)
   too_small = Link { number: 4, planes: [at_x(1), at_x(2), at_x(40)] }
   tab = open_still(each("/?stone=4&cuts=junk", "/?stone=4&cuts=", "/{too_small.query()}"))
-  expect tab.texts(css(".unused-link")) == [refusal] and tab.address() == "/?stone=4"
+  expect notices(tab) == [refusal] and tab.address() == "/?stone=4"
   expect tab.is_visible("Cut 1 of 3") and not tab.is_visible("Practice")
   expect tab.stored(:local, "stone/4") is none
   slice_like_a_loaf(tab)

@@ -1,6 +1,9 @@
 import json
 import test_tabs { BrowserTab, css, wait }
-import ./playing { estimate, open_still, saw_at, slice_like_a_loaf, stage_color, stage_colors }
+import ./playing {
+  drag_stone, estimate, grab_stone, ledger_cells, let_go, looks_like_rind, open_still, saw_at,
+  slice_like_a_loaf, stage_color, stage_colors,
+}
 import ./samples { at_x }
 import ./tally { percent_text }
 
@@ -149,8 +152,7 @@ test "the next stone starts afresh, with its rind on" {
   wait(1s)
   expect tab.address() != "/?stone=4" and tab.is_visible("Cut 1 of 3")
   expect tab.value("Slide the saw") == "0" and tab.count(css(".face canvas")) == 0
-  rind = stage_color(tab, 0.4, 0.5)
-  expect rind.a == 255 and rind.g < rind.r + 30
+  expect looks_like_rind(stage_color(tab, 0.4, 0.5))
   slice_like_a_loaf(tab)
   expect tab.value("Percent green") == ""
 }
@@ -184,8 +186,7 @@ test "a later stone is drawn, counted and entered as the one that its number nam
   expect tab.texts(css(".count")) == friend.texts(css(".count"))
   expect tab.texts(css(".sellers strong")) == friend.texts(css(".sellers strong"))
   expect stage_colors(tab) == stage_colors(friend)
-  tab.click("Ledger")
-  expect tab.texts(css(".ledger tbody td"))[..2] == ["No. {named}", percent_text(counted.share())]
+  expect ledger_cells(tab)[..2] == ["No. {named}", percent_text(counted.share())]
 }
 
 test "a stone that's put aside in the middle of a cut leaves nothing on the next" {
@@ -269,10 +270,7 @@ test "the two buttons set the cuts square to each other" {
 test "a drag or an arrow key brings the front of the stone round to that side" {
   set_time_limit(120s)
   tab = open_still("/?stone=4")
-  tab.point_at(css("#stage"), 200.0, 200.0)
-  tab.pointer_down()
-  tab.point_at(css("#stage"), 300.0, 200.0)
-  tab.pointer_up()
+  drag_stone(tab, 100.0, 0.0)
   tab.click("Saw here")
   expect normals(tab)[0].2 > 600
   tab.click("New stone")
@@ -287,11 +285,9 @@ test "a drag or an arrow key brings the front of the stone round to that side" {
 test "the stone doesn't follow the mouse after the browser's menu has opened over it" {
   set_time_limit(120s)
   tab = open_still("/?stone=4")
-  tab.point_at(css("#stage"), 200.0, 200.0)
-  tab.pointer_down()
+  grab_stone(tab)
   tab.fire_event(css("#stage"), "contextmenu")
-  tab.point_at(css("#stage"), 300.0, 240.0)
-  tab.pointer_up()
+  let_go(tab, 100.0, 40.0)
   tab.click("Saw here")
   expect normals(tab) == [(961, 0, 280)]
 }

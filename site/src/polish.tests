@@ -1,22 +1,11 @@
 import random
 import ./boulder { StoneNumber }
 import ./grid { Direction, Plane }
+import ./pixels { count_pixels }
 import ./saw
 import ./sheet
 import ./survey
 import ./vector { random_direction, vector }
-
-// Counts the pixels that anyone would call green, and those that are stone.
-fn count_pixels(pixels: [u8]) -> (Int, Int) {
-  var green = 0, solid = 0
-  for pixel in pixels.chunks(4) {
-    if pixel[3] < 128 { continue }
-    solid += 1
-    if Int(pixel[1]) > Int(pixel[0]) + 48 { green += 1 }
-  }
-
-  (green, solid)
-}
 
 test "a face's picture is as large and as green as its cells, so that a misreading is the player's" {
   rough = boulder.quarry(each(1, 2, 4, 6, 8))

@@ -4,19 +4,13 @@ import json
 import test_tabs { BrowserTab, css, open_blank_tab }
 import ./attempt { Progress }
 import ./grid { Layer, Plane }
-import ./playing { estimate, loaf_link, open_still, other_link, saw_at }
+import ./playing {
+  estimate, loaf_link, notices, open_still, other_link, refusal, saw_at, under_way,
+}
 import ./samples { loaf_cuts }
 import ./saves { Save }
 
 with test_tabs
-
-const refusal = "This link's cuts couldn't be used."
-
-const under_way: List<Text> = [
-  "{refusal} A try at this stone is under way. Finish it, and then open the link again.",
-]
-
-fn notices(tab: BrowserTab) -> List<Text> { tab.texts(css(".unused-link")) }
 
 // The tabs are in different browsers, so that the test chooses when each hears of another's save.
 fn hear(tab: BrowserTab, of: BrowserTab) {

@@ -1,6 +1,7 @@
 import extra/space { Quat }
 import ./boulder { StoneNumber }
 import ./grid { Direction, Plane }
+import ./pixels { count_pixels, is_green }
 import ./polish
 import ./saw { Saw }
 import ./scene { Opening, Turn, rolled }
@@ -41,7 +42,7 @@ test "an opened stone shows the cut's green on both of its halves" {
   opening = Opening { face: polish.face_of(rough, Sheet.of(plane), counted.share()), amount: 1.0 }
   var green = [0, 0]
   for place, pixel in picture(rough, Scene { turn: opening.turn_from(turn), opening }).chunks(4) {
-    if Int(pixel[1]) > Int(pixel[0]) + 48 { green[2 * (place % width) / width] += 1 }
+    if is_green(pixel[0], pixel[1]) { green[2 * (place % width) / width] += 1 }
   }
 
   // A cell covers (3 / 1.1)² pixels, less 5% because each half stops short of facing the viewer.
@@ -50,11 +51,7 @@ test "an opened stone shows the cut's green on both of its halves" {
   }
 }
 
-fn green_pixels(pixels: [u8]) -> F64 {
-  F64(
-    pixels.chunks(4).list().count(pixel => pixel[3] >= 128 and Int(pixel[1]) > Int(pixel[0]) + 48)
-  )
-}
+fn green_pixels(pixels: [u8]) -> F64 { F64(count_pixels(pixels).0) }
 
 // Near a diagonal of the grid, matching the count moves the edge of the green a long way.
 test "an opened stone is as green as its card, even where the edge has been moved" {
@@ -76,7 +73,7 @@ test "no green shows through the rind of an unopened stone, from any side" {
     var solid = 0
     for pixel in picture(rough, Scene { turn }).chunks(4) {
       solid += Int(pixel[3] == 255)
-      expect Int(pixel[1]) <= Int(pixel[0]) + 48
+      expect not is_green(pixel[0], pixel[1])
     }
 
     expect solid > 15_000

@@ -1,11 +1,9 @@
 import json
 import test_tabs { BrowserTab, css }
 import ./ledger { Ledger }
-import ./playing { estimate, open_still, read_all, saw_at, slice_like_a_loaf }
+import ./playing { estimate, open_still, read_all, saw_at, shown_cells, slice_like_a_loaf }
 
 with test_tabs
-
-fn cells(tab: BrowserTab) -> List<Text> { tab.texts(css(".ledger tbody td")) }
 
 test "a stone goes in the ledger once, even if two tabs play it at the same time" {
   set_time_limit(120s)
@@ -15,7 +13,7 @@ test "a stone goes in the ledger once, even if two tabs play it at the same time
   estimate(first, "28")
   expect not second.is_visible("Dissolve the rind")
   second.click("Ledger")
-  expect cells(second) == ["No. 4", "25.5%", "28%", "+4.6", "−2.1", "—", "—", "+2.5"]
+  expect shown_cells(second) == ["No. 4", "25.5%", "28%", "+4.6", "−2.1", "—", "—", "+2.5"]
 }
 
 test "the ledger averages and plots the errors, and is only cleared on purpose" {
@@ -27,8 +25,8 @@ test "the ledger averages and plots the errors, and is only cleared on purpose" 
   ]
   tab.store(:local, "ledger", json.encode(Ledger { entries }))
   tab.click("Ledger")
-  expect cells(tab)[..8] == ["No. 12", "19.0%", "10%", "−3.0", "−6.0", "—", "—", "−9.0"]
-  expect cells(tab)[8..] == ["No. 11", "18.0%", "40%", "+17.0", "+5.0", "—", "—", "+22.0"]
+  expect shown_cells(tab)[..8] == ["No. 12", "19.0%", "10%", "−3.0", "−6.0", "—", "—", "−9.0"]
+  expect shown_cells(tab)[8..] == ["No. 11", "18.0%", "40%", "+17.0", "+5.0", "—", "—", "+22.0"]
   expect tab.texts(css(".habits .amount")) == ["10.0", "5.5", "0.0"]
   expect tab.texts(css(".habits small")) == [
     "It leans 7.0 points high.",
@@ -53,7 +51,7 @@ test "the ledger averages and plots the errors, and is only cleared on purpose" 
 
   tab.click("Clear the ledger")
   tab.click("Cancel")
-  expect cells(tab).size == 16
+  expect shown_cells(tab).size == 16
   tab.click("Clear the ledger")
   tab.click("Clear it")
   expect tab.has_text(css(".ledger"), "There's nothing here yet.")
@@ -96,8 +94,8 @@ test "stones with readings join an old ledger, whose figures are unchanged" {
   tab.reload()
   tab.click("Ledger")
   expect tab.texts(css(".ledger th"))[4..] == ["Reading", "Eye", "Allowance", "Miss"]
-  expect cells(tab)[..8] == ["No. 7", "29.3%", "34%", "−2.2", "+6.9", "+4.8", "+2.1", "+4.7"]
-  expect cells(tab)[16..] == ["No. 4", "25.5%", "30%", "+4.6", "−0.1", "—", "—", "+4.5"]
+  expect shown_cells(tab)[..8] == ["No. 7", "29.3%", "34%", "−2.2", "+6.9", "+4.8", "+2.1", "+4.7"]
+  expect shown_cells(tab)[16..] == ["No. 4", "25.5%", "30%", "+4.6", "−0.1", "—", "—", "+4.5"]
   expect tab.texts(css(".habits .amount")) == ["3.9", "3.7", "−1.2"]
   expect tab.texts(css(".habits small")) == [
     "It leans 2.5 points high.",

@@ -1,7 +1,8 @@
 // Links that are copied from one browser's report and opened in another.
 import test_tabs { BrowserTab, css }
 import ./playing {
-  boxed, estimate, ledger_cells, loaf_link, open_still, read_all, saw_at, slice_like_a_loaf,
+  boxed, drag_stone, estimate, ledger_cells, loaf_link, open_still, read_all, refusal, saw_at,
+  slice_like_a_loaf,
 }
 
 with test_tabs
@@ -75,10 +76,7 @@ test "so do cuts in a stone that was dragged, or turned right round" {
   is_dragged = each(true, false)
   for position in [-12, 4, 9] {
     if is_dragged {
-      tab.point_at(css("#stage"), 200.0, 200.0)
-      tab.pointer_down()
-      tab.point_at(css("#stage"), 283.0, 230.0 + 5.0 * F64(position))
-      tab.pointer_up()
+      drag_stone(tab, 83.0, 30.0 + 5.0 * F64(position))
     } else {
       for _ in 0..2 { tab.click("Quarter turn") }
     }
@@ -109,7 +107,7 @@ test "a link that's moved to another stone isn't used, and that stone still coun
   for position in [0, 15, -30] { saw_at(tab, position) }
   estimate(tab, "30")
   friend = open_still(copied_link(tab).replace("stone=5", "stone=4"), browser: "friend")
-  expect friend.is_visible("This link's cuts couldn't be used.")
+  expect friend.is_visible(refusal)
   expect friend.is_visible("Cut 1 of 3") and not friend.is_visible("Practice")
   slice_like_a_loaf(friend)
   estimate(friend, "30")

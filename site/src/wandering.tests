@@ -2,7 +2,7 @@
 import random
 import test_tabs { BrowserTab, css }
 import ./link { Link }
-import ./playing { boxed, estimate, ledger_cells, open_still, read_face, saw_at }
+import ./playing { boxed, estimate, ledger_cells, open_still, read_face, refusal, saw_at }
 import ./samples { at_x }
 
 with test_tabs
@@ -47,7 +47,7 @@ fn open_link(seat: Seat, edit played: Played) {
   sent = Link { number: seat.stone, planes: [at_x(-15), at_x(0), at_x(15)] }
   seat.tab.visit("/{sent.query()}")
   is_refused = not played.is_linked and played.estimate is none and played.cuts > 0
-  expect seat.tab.is_visible("This link's cuts couldn't be used.") == is_refused
+  expect seat.tab.is_visible(refusal) == is_refused
   if not played.is_linked and not is_refused {
     played = Played { cuts: 3, is_practice: true, is_linked: true, readings: ["", "", ""] }
   }
