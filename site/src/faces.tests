@@ -1,8 +1,8 @@
-import json
 import test_tabs { BrowserTab, css }
 import ./attempt { Progress }
 import ./grid { Direction }
 import ./pixels { is_green }
+import ./planting { open_saved }
 import ./playing { drag_stone, estimate, open_still, read_all, saw_at, slice_like_a_loaf }
 import ./tally { Tally }
 
@@ -49,10 +49,8 @@ test "each card has the picture of its own cut" {
 // This cut is almost a diagonal of the grid. It counts 32.7%, though the plane itself is 40% green.
 test "a card is as green as its count, even where the cells and the plane differ most" {
   set_time_limit(120s)
-  tab = open_still("/?stone=74")
   slanting = Plane { normal: Direction { x: 709, y: 707, z: -15 }, layer: -7 }
-  tab.store(:session, "progress", json.encode(Progress { number: 74, planes: [slanting] }))
-  tab.reload()
+  tab = open_saved(Progress { number: 74, planes: [slanting] })
   expect (pictured_share(tab, css(".cut-1 canvas")) - 33).abs() <= 3
 }
 

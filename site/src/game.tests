@@ -1,5 +1,6 @@
 import json
 import test_tabs { BrowserTab, css, wait }
+import ./planting { open_saved, plant_save }
 import ./playing {
   drag_stone, estimate, grab_stone, ledger_cells, let_go, looks_like_rind, open_still, saw_at,
   slice_like_a_loaf, stage_color, stage_colors,
@@ -62,17 +63,28 @@ test "an old save resumes just before a cut that's now too small" {
   expect tab.is_visible("Cut 2 of 3") and tab.count(css(".face canvas")) == 1
 }
 
-// Writes a stone's save, as another tab would.
-fn save_elsewhere(tab: BrowserTab, progress: Progress, is_heard: Bool = true) {
-  tab.store(:local, "stone/{progress.number}", json.encode(Save { progress }), is_heard: is_heard)
+// An old save is taken up by other code than today's, so it's forged in the same two ways.
+test "an old save that was edited by hand can't break the rules either" {
+  set_time_limit(120s)
+  tab = open_still("/?stone=4")
+  repeated = [0, 0, 5, 9].map(layer => `{"normal":{"x":1001,"y":0,"z":0},"layer":` + "{layer}}")
+  no_plane = `{"normal":{"x":0,"y":0,"z":0},"layer":0}`
+  forged = each(
+    `{"number":4,"estimate":25,"planes":[` + repeated.join(",") + "]}",
+    `{"number":4,"planes":[{"normal":{"x":1001,"y":0,"z":0},"layer":7},` + no_plane + "]}",
+  )
+  tab.store(:session, "progress", forged)
+  tab.reload()
+  expect tab.is_visible("Cut 2 of 3")
+  expect tab.count(css(".face canvas")) == 1 and tab.count(css(".bars")) == 0
 }
 
 test "a page that missed the end of its round gives no move back" {
   set_time_limit(120s)
   tab = open_still("/?stone=4")
   made = each(1, 3)
-  save_elsewhere(tab, first_moves(made))
-  save_elsewhere(tab, first_moves(4), is_heard: false)
+  plant_save(tab, first_moves(made))
+  plant_save(tab, first_moves(4), is_heard: false)
   if made == 1 { saw_at(tab, 5) } else { estimate(tab, "60") }
   expect tab.texts(css(".bars .reading .amount")) == ["28.0%"]
   tab.reload()
@@ -92,10 +104,8 @@ fn first_moves(count: Int) -> Progress {
 test "a page whose save has moved on shows what a reload would, whatever it had reached" {
   set_time_limit(300s)
   made = each(0..4)
-  tab = open_still("/?stone=4")
-  tab.store(:session, "progress", json.encode(first_moves(made)))
-  tab.reload()
-  save_elsewhere(tab, first_moves(each(made + 1..5)))
+  tab = open_saved(first_moves(made))
+  plant_save(tab, first_moves(each(made + 1..5)))
   wait(1s)
   shown = tab.screen()
   tab.reload()
@@ -105,12 +115,10 @@ test "a page whose save has moved on shows what a reload would, whatever it had 
 
 test "neither an earlier save nor another stone's changes an open page" {
   set_time_limit(120s)
-  tab = open_still("/?stone=4")
-  tab.store(:session, "progress", json.encode(first_moves(2)))
-  tab.reload()
+  tab = open_saved(first_moves(2))
   shown = tab.screen()
   for other in [first_moves(1), Progress { ..first_moves(4), number: 5 }] {
-    save_elsewhere(tab, other)
+    plant_save(tab, other)
     expect tab.screen() == shown and tab.is_visible("Cut 3 of 3")
   }
 }
@@ -119,7 +127,7 @@ test "if two tabs cut at the same moment, both cuts are spent" {
   set_time_limit(120s)
   tab = open_still("/?stone=4")
   saw_at(tab, 5)
-  save_elsewhere(tab, first_moves(1))
+  plant_save(tab, first_moves(1))
   expect tab.is_visible("Cut 3 of 3") and not tab.is_visible("Practice")
   expect open_still("/?stone=4").is_visible("Cut 3 of 3")
 }
@@ -204,19 +212,15 @@ test "a stone that's put aside in the middle of a cut leaves nothing on the next
 
 test "saved moves that were edited by hand can't break the rules" {
   set_time_limit(120s)
-  tab = open_still("/?stone=4")
   forged = [at_x(0), at_x(0), at_x(5), at_x(9)]
-  tab.store(:session, "progress", json.encode(Progress { number: 4, planes: forged, estimate: 25 }))
-  tab.reload()
+  tab = open_saved(Progress { number: 4, planes: forged, estimate: 25 })
   expect tab.is_visible("Cut 2 of 3") and tab.count(css(".bars")) == 0
 }
 
 test "a saved cut with no direction, which would bare the whole stone, isn't made" {
   set_time_limit(120s)
-  tab = open_still("/?stone=4")
   forged = [at_x(7), Plane { normal: Direction { x: 0, y: 0, z: 0 }, layer: 0 }]
-  tab.store(:session, "progress", json.encode(Progress { number: 4, planes: forged }))
-  tab.reload()
+  tab = open_saved(Progress { number: 4, planes: forged })
   expect tab.is_visible("Cut 2 of 3") and tab.count(css(".face canvas")) == 1
 }
 

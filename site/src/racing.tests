@@ -1,27 +1,21 @@
 // Links to one stone that are opened together, so that each tab saves before it hears of the
 // others.
-import json
-import test_tabs { BrowserTab, css, open_blank_tab }
+import test_tabs { css, open_blank_tab }
 import ./attempt { Progress }
 import ./grid { Layer, Plane }
+import ./planting { copy_save, plant_save }
 import ./playing {
   estimate, loaf_link, notices, open_still, other_link, refusal, saw_at, under_way,
 }
 import ./samples { loaf_cuts }
-import ./saves { Save }
 
 with test_tabs
-
-// The tabs are in different browsers, so that the test chooses when each hears of another's save.
-fn hear(tab: BrowserTab, of: BrowserTab) {
-  tab.store(:local, "stone/4", of.stored(:local, "stone/4"))
-}
 
 test "of two links that are opened together, the one that loses says so" {
   set_time_limit(120s)
   (loser, winner) = (open_still(loaf_link), open_still(other_link, browser: "other"))
-  hear(loser, winner)
-  hear(winner, loser)
+  copy_save(winner, loser)
+  copy_save(loser, winner)
   expect notices(loser) == under_way and notices(winner).is_empty()
   estimate(loser, "26")
   expect loser.texts(css(".bars .sampling .amount")) == ["27.0%"] and notices(loser).is_empty()
@@ -33,10 +27,6 @@ fn sawn_at(layers: [Layer]) -> Progress {
 
 fn started_by_link(layers: [Layer]) -> Progress {
   Progress { ..sawn_at(layers), retries: 1, is_practice: true, is_linked: true }
-}
-
-fn hear_of(tab: BrowserTab, progress: Progress) {
-  tab.store(:local, "stone/4", json.encode(Save { progress }))
 }
 
 // The cuts of other links. The third has those of `loaf_link`, in another order.
@@ -54,10 +44,10 @@ test "whatever a tab finds and then hears, it has its link's faces or says that 
   is_damaged = each(false, true)
   tab = open_blank_tab()
   tab.set_reduced_motion(true)
-  if found is some(progress) { hear_of(tab, progress) }
+  if found is some(progress) { plant_save(tab, progress) }
   tab.visit(if is_damaged { "{loaf_link}0" } else { loaf_link })
   for layers in rivals {
-    hear_of(tab, started_by_link(layers))
+    plant_save(tab, started_by_link(layers))
     expect tab.value("Percent green") == ""
     has_its_faces = not is_damaged and layers.sorted() == [-20, 3, 25]
     expected: List<Text> = if is_damaged { [refusal] } else { under_way }
@@ -68,7 +58,7 @@ test "whatever a tab finds and then hears, it has its link's faces or says that 
 test "a tab that only hears of the winner once it's finished still says that its link lost" {
   set_time_limit(120s)
   tab = open_still(loaf_link)
-  hear_of(tab, Progress { ..started_by_link([-10, 12, 25]), estimate: 26 })
+  plant_save(tab, Progress { ..started_by_link([-10, 12, 25]), estimate: 26 })
   expect tab.texts(css(".bars .sampling .amount")) == ["27.0%"] and notices(tab) == [refusal]
 }
 

@@ -2,6 +2,7 @@ import test_tabs { BrowserTab, css, wait }
 import extra/space { Quat }
 import ./grid { Direction, Plane }
 import ./ledger { Entry }
+import ./planting { copy_save }
 import ./playing {
   clear_ledger, estimate, green_places, ledger_cells, open_still, saw_at, slice_like_a_loaf,
 }
@@ -73,10 +74,10 @@ test "a report that's out of date can't restart a try that another tab has begun
   set_time_limit(120s)
   tab = play_two_stones()
   elsewhere = open_still("/?stone=4", browser: "other")
-  elsewhere.store(:local, "stone/4", tab.stored(:local, "stone/4"))
+  copy_save(tab, elsewhere)
   elsewhere.click("Try this stone again")
   saw_at(elsewhere, 7)
-  tab.store(:local, "stone/4", elsewhere.stored(:local, "stone/4"), is_heard: false)
+  copy_save(elsewhere, tab, is_heard: false)
   tab.click("Try this stone again")
   expect tab.is_visible("Cut 2 of 3")
 }

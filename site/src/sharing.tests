@@ -1,5 +1,6 @@
 // Readings across reloads, tabs and tries.
 import test_tabs { BrowserTab, css }
+import ./planting { copy_save }
 import ./playing {
   boxed, estimate, ledger_cells, open_still, read_all, read_face, saw_at, slice_like_a_loaf,
 }
@@ -52,10 +53,6 @@ fn tabs_apart() -> (BrowserTab, BrowserTab) {
   read_all(tab, [18, 32, 41])
   copy_save(tab, elsewhere)
   (tab, elsewhere)
-}
-
-fn copy_save(from: BrowserTab, to: BrowserTab, is_heard: Bool = true) {
-  to.store(:local, "stone/4", from.stored(:local, "stone/4"), is_heard: is_heard)
 }
 
 test "a tab that missed the estimate can't change a reading" {
