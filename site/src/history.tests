@@ -30,7 +30,7 @@ test "Back returns to a half-cut stone, and Forward to the one after it" {
 }
 
 // Makes the first few of a round's four moves.
-fn play(tab: BrowserTab, moves: Int) {
+fn make_moves(tab: BrowserTab, moves: Int) {
   for position in [-20, 3, 25][..min(moves, 3)] { saw_at(tab, position) }
   if moves == 4 { estimate(tab, "28") }
 }
@@ -44,11 +44,11 @@ test "Back and Forward show what a reload would, whatever stage each stone had r
   set_time_limit(300s)
   (earlier, later) = each((0, 4), (2, 1), (3, 3), (4, 0), (4, 4))
   tab = open_still("/?stone=4")
-  play(tab, earlier)
+  make_moves(tab, earlier)
   tab.reload()
   first = settled_screen(tab)
   tab.click(if earlier == 4 { "Next stone" } else { "New stone" })
-  play(tab, later)
+  make_moves(tab, later)
   if later == 3 { tab.type("Percent green", "60") }
   tab.back()
   expect settled_screen(tab) == first
@@ -63,7 +63,7 @@ test "a bare stone's jade isn't shown for a moment on an unfinished one" {
   tab = open_still("/?stone=5")
   tab.click("New stone")
   tab.back()
-  play(tab, 4)
+  make_moves(tab, 4)
   wait(1s)
   expect green_places(tab) >= 5
   if each(false, true) { tab.forward() } else { tab.click("Try this stone again") }

@@ -58,7 +58,7 @@ test "the ledger averages and plots the errors, and is only cleared on purpose" 
 }
 
 // Saws a stone at -20, 0 and 20, reads its faces and estimates it.
-fn play(tab: BrowserTab, stone: Int, readings: [Int], percent: Str) {
+fn finish_stone(tab: BrowserTab, stone: Int, readings: [Int], percent: Str) {
   tab.visit("/?stone={stone}")
   for position in [-20, 0, 20] { saw_at(tab, position) }
   read_all(tab, readings)
@@ -82,12 +82,12 @@ test "stones with readings join an old ledger, whose figures are unchanged" {
     "ledger",
     `{"entries":[{"stone":4,"report":{"estimate":30,"faces":301,"truth":255}}],"cleared":[]}`,
   )
-  play(tab, 5, [62, 63, 55], "55")
+  finish_stone(tab, 5, [62, 63, 55], "55")
   expect tab.texts(css(".errors .amount")) == ["+5.0", "+0.6", "+6.2", "−5.6", "+5.6"]
   expect tab.is_visible("Your average slip is 6.2.") and tab.is_visible("It saved 5.6 points.")
   expect tab.is_visible("Eye and sampling both need work")
   expect tab.texts(css(".profile .top")) == ["70%", "70%", "70%"]
-  play(tab, 7, [22, 45, 20], "34")
+  finish_stone(tab, 7, [22, 45, 20], "34")
   expect tab.texts(css(".errors .amount")) == ["−2.2", "+6.9", "+4.8", "+2.1", "+4.7"]
   expect tab.is_visible("Your average slip is 4.7.") and tab.is_visible("It cost 2.1 points.")
 

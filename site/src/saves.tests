@@ -1,5 +1,6 @@
 import test_tabs { BrowserTab, css, wait }
 import extra/space { Quat }
+import ./figures { shares_and_errors, unread_entry, unread_figures }
 import ./grid { Direction, Plane }
 import ./ledger { Entry }
 import ./planting { copy_save }
@@ -9,12 +10,6 @@ import ./playing {
 import ./samples { readings_of, stone_4_read }
 
 with test_tabs
-
-// The stone's share, the faces' and the estimate, and then the sampling error, reading and miss.
-fn figures(tab: BrowserTab) -> List<Text> { tab.texts(css(".panel .amount")) }
-
-const first_figures: List<Text> = ["25.5%", "30.1%", "30.0%", "+4.6", "−0.1", "+4.5"]
-const first_entry: List<Text> = ["No. 4", "25.5%", "30%", "+4.6", "−0.1", "—", "—", "+4.5"]
 
 // Cuts stone 4 twice and stone 5 once, and then finishes stone 4 in a new tab.
 fn play_two_stones() -> BrowserTab {
@@ -34,7 +29,7 @@ fn play_two_stones() -> BrowserTab {
 test "a stone keeps its cuts while another is cut, and in a new tab" {
   set_time_limit(120s)
   tab = play_two_stones()
-  expect figures(tab) == first_figures and ledger_cells(tab) == first_entry
+  expect shares_and_errors(tab) == unread_figures and ledger_cells(tab) == unread_entry
   tab.visit("/?stone=5")
   expect tab.is_visible("Cut 2 of 3")
 }
@@ -44,7 +39,9 @@ test "a finished stone is tried again as practice, even after the ledger is clea
   first = play_two_stones()
   tab = open_still("/?stone=4")
   wait(1s)
-  expect figures(tab) == first_figures and not tab.is_visible("Practice") and green_places(tab) > 0
+  expect shares_and_errors(tab) == unread_figures
+    and not tab.is_visible("Practice")
+    and green_places(tab) > 0
   tab.click("Try this stone again")
   wait(1s)
   for shown in [tab, first] {
@@ -58,8 +55,8 @@ test "a finished stone is tried again as practice, even after the ledger is clea
   expect tab.is_visible("Cut 2 of 3") and tab.is_visible("Practice")
   for position in [12, 25] { saw_at(tab, position) }
   estimate(tab, "26")
-  expect figures(tab) == ["25.5%", "27.0%", "26.0%", "+1.5", "−1.0", "+0.5"]
-  expect tab.is_visible("Practice") and ledger_cells(tab) == first_entry
+  expect shares_and_errors(tab) == ["25.5%", "27.0%", "26.0%", "+1.5", "−1.0", "+0.5"]
+  expect tab.is_visible("Practice") and ledger_cells(tab) == unread_entry
 
   clear_ledger(tab)
   tab.click("Try this stone again")
@@ -94,7 +91,7 @@ test "two tabs share a stone's three cuts and its estimate" {
 
   estimate(second, "30")
   for tab in [first, second] {
-    expect figures(tab) == first_figures and ledger_cells(tab) == first_entry
+    expect shares_and_errors(tab) == unread_figures and ledger_cells(tab) == unread_entry
     expect tab.texts(css(".count strong")) == ["18.3%", "32.1%", "40.8%"]
   }
 }
@@ -120,7 +117,7 @@ test "a stone in an old ledger is practice, even once that's cleared" {
   expect tab.is_visible("Practice")
   tab.reload()
   expect tab.is_visible("Cut 1 of 3") and tab.is_visible("Practice")
-  expect ledger_cells(tab) == first_entry
+  expect ledger_cells(tab) == unread_entry
   tab.visit("/?stone=5")
   clear_ledger(tab)
   tab.visit("/?stone=4")
@@ -154,7 +151,7 @@ test "a browser that won't store anything plays to the report, and says why it i
   slice_like_a_loaf(tab)
   expect tab.has_text(css(".unsaved"), "couldn't be saved")
   estimate(tab, "30")
-  expect figures(tab) == first_figures and ledger_cells(tab).is_empty()
+  expect shares_and_errors(tab) == unread_figures and ledger_cells(tab).is_empty()
 }
 
 test "a save that failed is made good by the next" {
@@ -167,7 +164,7 @@ test "a save that failed is made good by the next" {
   estimate(tab, "30")
   expect tab.count(css(".unsaved")) == 0
   tab.reload()
-  expect figures(tab) == first_figures and ledger_cells(tab) == first_entry
+  expect shares_and_errors(tab) == unread_figures and ledger_cells(tab) == unread_entry
 }
 
 test "a stone whose save is damaged can still be played" {
@@ -184,7 +181,7 @@ test "a stone whose save is damaged can still be played" {
   tab.reload()
   slice_like_a_loaf(tab)
   estimate(tab, "30")
-  expect figures(tab) == first_figures
+  expect shares_and_errors(tab) == unread_figures
 }
 
 // Chromium keeps 5,242,880 characters for a site.

@@ -1,17 +1,12 @@
 // Readings across reloads, tabs and tries.
 import test_tabs { BrowserTab, css }
+import ./figures { errors_and_slips, read_entry, read_figures }
 import ./planting { copy_save }
 import ./playing {
   boxed, estimate, ledger_cells, open_still, read_all, read_face, saw_at, slice_like_a_loaf,
 }
 
 with test_tabs
-
-// The sampling error, the reading error, its eye and allowance, the miss, and the three slips.
-fn figures(tab: BrowserTab) -> List<Text> { tab.texts(css(".panel .errors .amount, .slip strong")) }
-
-const first_figures: List<Text> = ["+4.6", "−4.1", "−0.1", "−4.0", "+0.5", "−0.3", "−0.1", "+0.2"]
-const first_entry: List<Text> = ["No. 4", "25.5%", "26%", "+4.6", "−4.1", "−0.1", "−4.0", "+0.5"]
 
 test "readings are kept and shared until the estimate, and trying again empties them" {
   set_time_limit(240s)
@@ -33,7 +28,7 @@ test "readings are kept and shared until the estimate, and trying again empties 
   read_face(first, 2, "32")
   estimate(first, "26")
   for tab in [first, second] {
-    expect figures(tab) == first_figures and boxed(tab).is_empty()
+    expect errors_and_slips(tab) == read_figures and boxed(tab).is_empty()
   }
 
   second.click("Try this stone again")
@@ -43,7 +38,7 @@ test "readings are kept and shared until the estimate, and trying again empties 
   read_all(second, [21, 25, 40])
   estimate(second, "31")
   expect second.is_visible("Practice") and second.is_visible("Trust your readings")
-  expect ledger_cells(second) == first_entry
+  expect ledger_cells(second) == read_entry
 }
 
 // A tab that has read stone 4, and one in another browser that starts from the same save.
@@ -61,9 +56,9 @@ test "a tab that missed the estimate can't change a reading" {
   estimate(elsewhere, "26")
   copy_save(elsewhere, tab, is_heard: false)
   read_face(tab, 1, "90")
-  expect figures(tab) == first_figures
+  expect errors_and_slips(tab) == read_figures
   tab.reload()
-  expect figures(tab) == first_figures
+  expect errors_and_slips(tab) == read_figures
 }
 
 test "a reading that's saved at the same moment as the estimate doesn't replace it" {
@@ -72,8 +67,9 @@ test "a reading that's saved at the same moment as the estimate doesn't replace 
   estimate(tab, "26")
   read_face(elsewhere, 1, "90")
   copy_save(elsewhere, tab)
-  expect figures(tab) == first_figures and figures(open_still("/?stone=4")) == first_figures
-  expect ledger_cells(tab) == first_entry
+  expect errors_and_slips(tab) == read_figures
+    and errors_and_slips(open_still("/?stone=4")) == read_figures
+  expect ledger_cells(tab) == read_entry
 }
 
 test "an estimate waits until its tab has shown another's reading" {
@@ -105,7 +101,7 @@ test "readings that the browser wouldn't store are kept, and saved with the next
   tab.set_storage_full(false)
   estimate(tab, "26")
   tab.reload()
-  expect figures(tab) == first_figures and ledger_cells(tab) == first_entry
+  expect errors_and_slips(tab) == read_figures and ledger_cells(tab) == read_entry
 }
 
 test "a save from before there were readings opens as it was, and takes them if it's unfinished" {
@@ -121,10 +117,10 @@ test "a save from before there were readings opens as it was, and takes them if 
   )
   tab.reload()
   if is_finished {
-    expect figures(tab) == ["+4.6", "−4.1", "+0.5"]
+    expect errors_and_slips(tab) == ["+4.6", "−4.1", "+0.5"]
   } else {
     read_all(tab, [18, 32, 41])
     estimate(tab, "26")
-    expect figures(tab) == first_figures and ledger_cells(tab) == first_entry
+    expect errors_and_slips(tab) == read_figures and ledger_cells(tab) == read_entry
   }
 }
