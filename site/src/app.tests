@@ -185,3 +185,31 @@ test "a cut leaves a line of its own color round the stone" {
   row = List.filled_by(40, step => stage_color(tab, 0.41 + 0.0015 * F64(step), 0.5))
   expect row.any(color => color.b > color.r + 50)
 }
+
+test "random clicking never breaks the page, at any stage of a stone" {
+  set_time_limit(180s)
+  tab = open_still("/?stone=4")
+  if each(false, true) {
+    slice_like_a_loaf(tab)
+    estimate(tab, "28")
+  }
+
+  tab.run_random_steps(30)
+}
+
+test "a double click doesn't also press the button that appears under it" {
+  set_time_limit(120s)
+  tab = open_still("/?stone=4")
+  slice_like_a_loaf(tab)
+  tab.type("Percent green", "28")
+  tab.double_click("Dissolve the rind")
+  expect tab.count(css(".bars")) == 1
+  tab.double_click("Next stone")
+  expect tab.is_visible("Cut 1 of 3")
+
+  tab.click("Saw here")
+  tab.type("Slide the saw", "12")
+  tab.click("Look closer at cut 1")
+  tab.double_click("Line up the next cut")
+  expect tab.is_visible("Cut 2 of 3")
+}

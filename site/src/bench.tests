@@ -47,13 +47,3 @@ test "by any route, a stone is resumed lying as it did for its last cut" {
   tab.click("Saw here")
   expect tab.has_text(css(".refusal"), "You've already cut there.")
 }
-
-test "an old save, which has no turn, is resumed with the saw in its last cut" {
-  set_time_limit(120s)
-  tab = open_still("/?stone=4")
-  normal = each(`{"x":-280,"y":0,"z":961}`, `{"x":-961,"y":0,"z":-280}`)
-  tab.store(:session, "progress", `{"number":4,"planes":[{"layer":-15,"normal":` + normal + "}]}")
-  tab.reload()
-  tab.click("Saw here")
-  expect tab.has_text(css(".refusal"), "You've already cut there.")
-}

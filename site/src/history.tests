@@ -1,3 +1,4 @@
+// Back and Forward, and the steps that a new stone adds to them.
 import json
 import sim { always }
 import test_tabs { BrowserTab, css, wait }

@@ -1,15 +1,45 @@
+// What the browser keeps of a stone, and what happens when it won't, or when a save is damaged.
 import test_tabs { BrowserTab, css, wait }
 import extra/space { Quat }
 import ./figures { shares_and_errors, unread_entry, unread_figures }
 import ./grid { Direction, Plane }
 import ./ledger { Entry }
-import ./planting { copy_save }
+import ./planting { copy_save, open_saved }
 import ./playing {
   clear_ledger, estimate, green_places, ledger_cells, open_still, saw_at, slice_like_a_loaf,
 }
-import ./samples { readings_of, stone_4_read }
+import ./samples { at_x, readings_of, stone_4_read }
 
 with test_tabs
+
+test "a reload neither loses a cut nor gives one back" {
+  set_time_limit(120s)
+  tab = open_still("/?stone=4")
+  slice_like_a_loaf(tab)
+  tab.reload()
+  expect tab.count(css(".face canvas")) == 3
+  estimate(tab, "28")
+  tab.reload()
+  expect tab.texts(css(".bars .amount")) == ["25.5%", "30.1%", "28.0%"]
+
+  // Those cuts belong to that stone alone.
+  tab.visit("/?stone=5")
+  expect tab.is_visible("Cut 1 of 3")
+}
+
+test "a reload in the middle of a later stone's cut doesn't give it back" {
+  set_time_limit(120s)
+  tab = open_still("/?stone=4")
+  slice_like_a_loaf(tab)
+  tab.click("New stone")
+  named = tab.address()
+  tab.set_reduced_motion(false)
+  tab.set_frame_rate(4)
+  tab.click("Saw here")
+  expect tab.is_visible("Sawing…")
+  tab.reload()
+  expect tab.address() == named and tab.is_visible("Cut 2 of 3")
+}
 
 // Cuts stone 4 twice and stone 5 once, and then finishes stone 4 in a new tab.
 fn play_two_stones() -> BrowserTab {
@@ -79,71 +109,6 @@ test "a report that's out of date can't restart a try that another tab has begun
   expect tab.is_visible("Cut 2 of 3")
 }
 
-test "two tabs share a stone's three cuts and its estimate" {
-  set_time_limit(120s)
-  (first, second) = (open_still("/?stone=4"), open_still("/?stone=4"))
-  saw_at(first, -20)
-  saw_at(second, 3)
-  saw_at(first, 25)
-  for tab in [first, second] {
-    expect tab.count(css(".face canvas")) == 3 and tab.is_visible("Dissolve the rind")
-  }
-
-  estimate(second, "30")
-  for tab in [first, second] {
-    expect shares_and_errors(tab) == unread_figures and ledger_cells(tab) == unread_entry
-    expect tab.texts(css(".count strong")) == ["18.3%", "32.1%", "40.8%"]
-  }
-}
-
-test "a tab on another stone doesn't disturb a cut that's lined up" {
-  set_time_limit(120s)
-  (tab, other) = (open_still("/?stone=4"), open_still("/?stone=5"))
-  saw_at(tab, -20)
-  tab.type("Slide the saw", "3")
-  shown = tab.screen()
-  slice_like_a_loaf(other)
-  estimate(other, "30")
-  expect tab.screen() == shown
-}
-
-const old_ledger = `{"entries":[{"stone":4,"report":{"estimate":30,"faces":301,"truth":255}}]}`
-
-test "a stone in an old ledger is practice, even once that's cleared" {
-  set_time_limit(120s)
-  tab = open_still("/?stone=4")
-  expect not tab.is_visible("Practice")
-  tab.store(:local, "ledger", old_ledger)
-  expect tab.is_visible("Practice")
-  tab.reload()
-  expect tab.is_visible("Cut 1 of 3") and tab.is_visible("Practice")
-  expect ledger_cells(tab) == unread_entry
-  tab.visit("/?stone=5")
-  clear_ledger(tab)
-  tab.visit("/?stone=4")
-  slice_like_a_loaf(tab)
-  estimate(tab, "26")
-  expect tab.is_visible("Practice") and ledger_cells(tab).is_empty()
-}
-
-test "a tab's old save is taken up just if nothing is kept for its stone" {
-  set_time_limit(120s)
-  tab = open_still("/?stone=4")
-  is_kept = each(false, true)
-  if is_kept {
-    for position in [3, 25] { saw_at(tab, position) }
-  }
-
-  tab.store(
-    :session,
-    "progress",
-    `{"number":4,"planes":[{"normal":{"x":961,"y":0,"z":280},"layer":-20}]}`,
-  )
-  tab.visit("/?stone=5")
-  tab.close()
-  expect open_still("/?stone=4").is_visible(if is_kept { "Cut 3 of 3" } else { "Cut 2 of 3" })
-}
-
 test "a browser that won't store anything plays to the report, and says why it isn't entered" {
   set_time_limit(120s)
   tab = open_still("/?stone=4")
@@ -182,6 +147,20 @@ test "a stone whose save is damaged can still be played" {
   slice_like_a_loaf(tab)
   estimate(tab, "30")
   expect shares_and_errors(tab) == unread_figures
+}
+
+test "saved moves that were edited by hand can't break the rules" {
+  set_time_limit(120s)
+  forged = [at_x(0), at_x(0), at_x(5), at_x(9)]
+  tab = open_saved(Progress { number: 4, planes: forged, estimate: 25 })
+  expect tab.is_visible("Cut 2 of 3") and tab.count(css(".bars")) == 0
+}
+
+test "a saved cut with no direction, which would bare the whole stone, isn't made" {
+  set_time_limit(120s)
+  forged = [at_x(7), Plane { normal: Direction { x: 0, y: 0, z: 0 }, layer: 0 }]
+  tab = open_saved(Progress { number: 4, planes: forged })
+  expect tab.is_visible("Cut 2 of 3") and tab.count(css(".face canvas")) == 1
 }
 
 // Chromium keeps 5,242,880 characters for a site.

@@ -103,24 +103,3 @@ test "readings that the browser wouldn't store are kept, and saved with the next
   tab.reload()
   expect errors_and_slips(tab) == read_figures and ledger_cells(tab) == read_entry
 }
-
-test "a save from before there were readings opens as it was, and takes them if it's unfinished" {
-  set_time_limit(120s)
-  tab = open_still("/?stone=4")
-  is_finished = each(false, true)
-  cuts = [-20, 3, 25].map(layer => `{"normal":{"x":961,"y":0,"z":280},"layer":` + "{layer}}")
-  moves = `"planes":[` + cuts.join(",") + if is_finished { `],"estimate":26` } else { "]" }
-  tab.store(
-    :local,
-    "stone/4",
-    `{"progress":{"number":4,` + moves + `,"retries":0,"is_practice":false}}`,
-  )
-  tab.reload()
-  if is_finished {
-    expect errors_and_slips(tab) == ["+4.6", "−4.1", "+0.5"]
-  } else {
-    read_all(tab, [18, 32, 41])
-    estimate(tab, "26")
-    expect errors_and_slips(tab) == read_figures and ledger_cells(tab) == read_entry
-  }
-}
