@@ -1,131 +1,161 @@
 # Three Cuts in Jade
 
-A dull boulder hides veins, clouds and pockets of jade. Saw it three times, study the faces, and
-estimate how much of the whole is green. The rind then dissolves, and a report splits your miss in
-two, so that you learn whether your eye or your sampling needs work. If you also give your reading of
-each face, it tells what you saw from the allowance that you made for unrepresentative faces.
+This is a web page that teaches you to judge a whole from a few samples. A dull boulder hides veins, clouds
+and pockets of jade. You saw it three times, study the faces, and estimate how much of the whole is green.
+The rind then dissolves, and a report tells you whether you misread the faces or chose misleading cuts.
 
-1. **Cut.** Drag the stone or use the arrow keys to turn it, slide the saw, and press *Saw here*.
-2. **Read** each face, if you like, by typing on its card how green it looks.
-3. **Estimate** the whole stone's green share, as a whole percentage.
-4. **Look back.** Turn the bare jade, slide through the slices that you didn't cut, and see the one
-   that a seller would have shown you. The *Ledger* shows which way you err over your last ten stones.
+## Playing a round
 
-The address names the stone, as in `?stone=4`, so a friend can try the same one. To have her judge
-your very faces, press *Copy a link to these cuts* on the report.
+The page is written in Stet, and needs Node 22.15 or later. Start it from this folder:
 
-    stet run --watch    # serves it at http://127.0.0.1:8080
-    stet test --scripts # needs Node 22.15 or later, and Chromium
+    stet run --watch
+
+Then open http://127.0.0.1:8080/?stone=4, which always gives the same stone, and play this round.
+
+1. **Saw the stone at −20, 3 and 25.** The slider shows no numbers, but it starts at 0, and an arrow key moves
+   it by one. So tab to *Slide the saw*, press ← 20 times, and press *Saw here*. Go 23 to the right for the
+   second cut, and 22 more for the third. You could drag the stone to turn it, but leave it as it lies for now.
+2. **Read the faces as 18, 32 and 41,** by typing on each card how green it looks. Readings are optional.
+3. **Estimate the whole stone at 26,** since these faces look too good, and press *Dissolve the rind*.
+
+The stone is 25.5% green, so you missed by +0.5 points. The report splits that miss in three:
+
+| Part | Points | What it means |
+|-|-|-|
+| Sampling error | +4.6 | Your faces were 30.1% green, which flatters the stone. |
+| Eye | −0.1 | Your readings came to 30.0%, so you saw the faces well. |
+| Allowance | −4.0 | You bid four points below your readings. |
+
+The eye and the allowance together are the reading error, of −4.1. The verdict is "Your sampling needs the work".
+
+Now you can turn the bare jade, slide through the slices that you didn't cut, and see the one that a seller
+would have shown you. The *Ledger* shows which way you err over your last ten stones. To set a friend the same
+stone, send her its address. To have her judge your very faces, press *Copy a link to these cuts*.
+
+## How far it can be trusted
+
+Stet proves, for every stone and every order of moves, that the stone never changes during a try, that its
+share and its faces are counted exactly, and that the errors add up to the miss. It also proves the rules for
+the verdict, for the ledger's entries, for resuming a try and for what a link does to one.
+
+Growing a boulder is only tested. So is all that the page draws or prints, and when it saves or loads a try.
+Stet's pages are experimental, and this one has only been tried in Chromium. There's a
+[fuller account](#whats-proved) after the rules.
+
     stet prove
+    stet test --scripts # also needs Chromium
     stet release        # writes the site to site/dist
-
-It's written in Stet, whose pages are experimental. This one has only been tried in Chromium.
 
 ## The rules
 
-The brief doesn't say how faces are combined, or what a deliberate adjustment counts as. These are
-the owner's later rules, and the choices made here.
+A *try* is one round at a stone, from its first cut to its estimate.
+
+### Rules that must always hold
+
+The few exceptions are under [Limits](#limits).
+
+1. The stone is fixed before the first cut, and its true share is an exact count of its green cells.
+2. The sampling error and the reading error add up to the miss, exactly as shown. So do the sampling error, the
+   eye and the allowance.
+3. With readings, the estimate never changes the eye or the slips, and nothing changes a reading after the estimate.
+4. Before the estimate, nothing tells how good a reading is.
+5. No reload, tab, Back or visit to another stone gives a cut or an estimate back.
+6. Every new ledger entry is the first estimate of its stone, from the only three cuts made in it.
+7. A tab that opens a link shows the sender's faces, cell for cell, or says that it couldn't.
+8. A link tells nothing of the sender's readings or estimate, or of how green the stone is.
+9. No link erases a reading of an unfinished try, makes a begun first try practice, or takes back an estimate of
+   the present try on its own three faces.
+
+### Cuts and readings
 
 - A stone is about 140,000 cells, each green or not. The rind counts as stone.
-- A face is the cells whose centers are within half a cell of the cut. The three faces' cells are
-  counted together, so a large face weighs more, and a cell where two cuts cross counts on both.
+- A face is the cells whose centers are within half a cell of the cut. It's the same cut from either side.
 - Along a diagonal of the cells' grid, a face would count for much more or less than its size. So for
   about one aim in thirty, the saw strays from its line, by less than three degrees.
-- **Sampling error** is the faces' share less the stone's. **Reading error** is the estimate less
-  the faces' share. Without readings, shading an estimate on purpose can't be told from misreading.
-- Shares are rounded to a tenth of a percent before they're subtracted, so the figures add up as shown.
-- An error of up to three points is good. If both are larger, both need work, unless one is at
-  least twice the other.
-- The tip on sampling goes by how the stone's jade lies. For a green heart, it sends the saw toward the middle
-  if the faces were duller than the stone, and toward the ends if they were greener.
 - A cut is refused, at no cost, if it repeats a plane exactly or would bare fewer than 200 cells. So is
-  one whose direction isn't a unit long, which only a save that was edited by hand can have.
-  The charts show slices of 50 cells or more.
-- The three charts share one top: the lowest multiple of 10% that holds every bar and the dashed line.
-- If the browser's graphics restart, every picture comes back by itself, and nothing else changes.
-- Scrolling never changes the estimate, the saw or a card. A finger moves a slider or a chart only by a tap or a
-  sideways drag, and a touch that stops a coasting page isn't a tap. A drag on the stone turns it, and doesn't scroll.
-
-### Readings
-
-Three rules always hold. Sampling error, eye and allowance add up to the miss, exactly as shown. With
-readings, the estimate never changes the eye or the slips, and nothing changes a reading after the
-estimate. And before the estimate, nothing tells how good a reading is.
-
+  one whose direction isn't a unit long, which only an edited save or link can have.
 - A cut face takes a reading, which can be changed or erased until the estimate. The rind stays on
-  unless all three faces are read, or none. Three *come to* their mean, weighed by their faces' cells.
+  unless all three faces are read, or none.
 - Every box takes a whole number from 0 to 100, with or without "%". Any other text keeps the rind on
   in its tab. It isn't saved, so after a reload, or in another tab, that face is unread.
+- Scrolling never changes the estimate, the saw or a card. A finger moves a slider or a chart only by a tap or a
+  sideways drag, and a touch that stops a coasting page isn't a tap. A drag on the stone turns it, and doesn't scroll.
+- If the browser's graphics restart, every picture comes back by itself, and nothing else changes.
+
+### The report
+
+- Three readings *come to* their mean. In that, in the faces' share and in the average slip, each face is weighed
+  by its cells, and a cell where two cuts cross counts on both. Every share and average is rounded to a tenth of a
+  percent, with halves away from zero, before it's used.
+- **Sampling error** is the faces' share less the stone's. **Reading error** is the estimate less the faces'
+  share. Without readings, shading an estimate on purpose can't be told from misreading.
 - **Eye** is what the readings come to, less the faces' share. **Allowance** is the estimate, less what
   they come to. Its **cost** is the size of the miss, less the size that it would have with no allowance.
-- A face's **slip** is its reading less its share. The **average slip** has no signs, and is weighed by
-  cells. Every average is rounded to a tenth, with halves away from zero, before it's used.
-- The verdict takes the average slip in place of the reading error. But a cost that's over three points,
-  and larger than both the average slip and the sampling error's size, gets "Trust your readings".
+- A face's **slip** is its reading less its share. The **average slip** has no signs.
+- Without readings, the reading error stands for the eye, its size stands for the average slip, and there's no cost.
+  That goes for the ledger's averages and its plot of errors too, where each of the last ten stones counts equally.
+- The verdict weighs the average slip against the sampling error's size. Up to three points is good. If both are
+  larger, both need work, unless one is at least twice the other. But a cost that's over three points, and larger
+  than both, gets "Trust your readings". In a try that a link started, the sampling is called the sender's.
 - When the eye is blamed, alone or with the sampling, the face with the largest slip is named, whatever
   its size, and the earliest on a tie.
 - Errors are only said to hide each other if the eye and the sampling did so, without the allowance's help.
-- In the ledger's averages and its plot of errors, a stone without readings has its reading error as its
-  eye, that error's size as its slip, and no cost. Each of the last ten stones counts equally.
+- The tip on sampling goes by how the stone's jade lies. For a green heart, it sends the saw toward the middle
+  if the faces were duller than the stone, and toward the ends if they were greener.
+- The three charts show slices of 50 cells or more. They share one top: the lowest multiple of 10% that holds
+  every bar and the dashed line.
 
-### Links
+### Tries, tabs and what the browser keeps
 
-These rules always hold. A tab that opens a link shows the sender's faces, cell for cell, or says that it
-couldn't. A link tells nothing of the sender's readings or estimate, or of how green the stone is. And no
-link erases a reading of an unfinished try, makes a begun first try practice, or takes back an estimate of
-the present try on its own three faces.
-
-- Every report has a link, which holds the stone's number and the three cuts that were sawn, in order.
-  If the browser won't copy it, it's shown for copying by hand.
-- If the stone's present try has the link's three cuts, in any order and from either side, the link opens
-  that try as the plain address would, finished or not.
-- Otherwise, an unfinished try with any cut refuses the link, even if it's practice. The page says to finish
-  that try and open the link again.
-- Otherwise, the link starts a new try, as practice, with its cuts made, the rind on and every box empty.
-  In each case the address then becomes the plain one.
-- Of two links to one stone that are opened together, either may win, and the other's tab gives that refusal.
-  A tab says so whenever it lacks its link's faces, until it sees an estimate made, the stone is tried again,
-  or it's reloaded or goes to another stone.
-- In a try that a link started, a verdict on the sampling calls it the sender's. A try that an earlier version
-  saved doesn't say who chose its cuts, so its verdict is worded as for the player's own.
-- A link is used whole or not at all. One that's damaged, or has a cut that the saw would refuse, opens
-  what its plain address would, and the page says so. A link ends in a checksum, so one that's cut
-  short, or has a digit or its stone changed, counts as damaged.
-- A link doesn't say how the stone lay, so in a try that it starts, the stone is given the shortest turn that
-  puts the saw in its last cut.
-
-### What the browser keeps
-
-Two rules always hold. No reload, tab, Back or visit to another stone gives a cut or an estimate
-back. And every new ledger entry is the first estimate of its stone, from the only three cuts made in it.
-
-- The browser keeps every stone's cuts and estimate. A stone opens where it was left, lying as it did
-  for its last cut, with the saw where it was.
-- Tabs on one stone share its cuts and follow each other, and that includes how it lies. If two cut
-  at the same moment, both cuts are spent. If that makes more than three, the try becomes practice.
-- Readings are kept and shared too, as they're typed. One from another tab doesn't move the stone or
-  the saw. If two tabs differ over a face, as after a failed save, the one that has changed its reading
-  more often wins. An estimate keeps the readings that it was made with. If two tabs estimate at the
-  same moment, the one that's stored stands, with its own readings.
+- The browser keeps every stone's cuts, readings and estimate as they're made, and a stone opens where it was
+  left, lying as it did for its last cut, with the saw where it was. Tabs on one stone share all this and follow
+  each other, but another tab's reading moves neither the stone nor the saw.
+- A link or an old save doesn't say how the stone lay, so the stone is given the shortest turn that puts the saw
+  in its last cut.
+- If two tabs cut at the same moment, both cuts are spent. If that makes more than three, the try becomes practice.
+  If they differ over a face, as after a failed save, the one that has changed its reading more often wins. If
+  they estimate at the same moment, the estimate that's stored stands, with its own readings.
 - Only *Try this stone again*, on the report, or a link starts a new try, with no readings. Any try at a
   stone that has been estimated says "Practice", and leaves the ledger alone.
 - *Clear the ledger* empties only the ledger. Cuts stay, and its stones still count as estimated.
-- *New stone* and *Next stone* each add a step to the history. They choose another stone that has been
-  neither cut nor estimated, while there is one. So does an address that names no stone.
+- The address names the stone. *New stone* and *Next stone* each add a step to the history. They choose another
+  stone that has been neither cut nor estimated, while there is one. So does an address that names no stone.
 - If the browser won't store a stone, the page says so, and remembers it until a reload. The round can
   be finished, but an estimate that can't be stored isn't entered, since its cuts may have come back.
   There's room for 10,000 stones.
-- An earlier version's ledger still opens, and its stones count as estimated. That version's save for a
-  tab is taken up if nothing is kept for its stone. It doesn't say how the stone lay, so the stone is
-  given the shortest turn that puts the saw in its last cut.
+
+### Links
+
+Every report has a link, which holds the stone's number, its three cuts in order, and a checksum. If the browser
+won't copy it, it's shown for copying by hand. Opening one does the first of these that applies, and the address
+then becomes the plain one.
+
+1. A link that's damaged, or has a cut that the saw would refuse, isn't used at all. It opens what its plain
+   address would, and the page says so. One that's cut short, or has a digit or its stone changed, is damaged.
+2. If the stone's present try has the link's three cuts, in any order and from either side, the link opens
+   that try as the plain address would, finished or not.
+3. An unfinished try with any cut refuses the link, even if it's practice. The page says to finish that try and
+   open the link again.
+4. The link starts a new try, as practice, with its cuts made, the rind on and every box empty.
+
+Of two links to one stone that are opened together, either may win, and the other's tab gives that refusal.
+A tab says so whenever it lacks its link's faces, until it sees an estimate made, the stone is tried again,
+or it's reloaded or goes to another stone.
+
+### Old and edited saves
+
+- An earlier version's ledger still opens, and its stones count as estimated. The earliest versions kept one save
+  for each tab, which is taken up if nothing is kept for its stone.
+- A try that an earlier version saved doesn't say who chose its cuts, so its verdict is worded as for the
+  player's own.
 - An old or edited save is replayed up to the first move that's refused, such as a cut of under 200
   cells. That cut is free. If a cut or an estimate came after it, the try becomes practice, since
   the player has seen what that showed. An edited save with an estimate and only some readings opens
   without them.
 
-### Where a try or a ledger entry can be lost
+## Limits
 
-The owner has accepted these limits.
+A try or a ledger entry can be lost in these ways, which the owner has accepted.
 
 - **A link with other cuts replaces a finished try,** without asking, and Back doesn't return to it. A first
   try's ledger entry stays, but nothing stays of a practice report.
@@ -139,13 +169,14 @@ The owner has accepted these limits.
 - **Two tabs that estimate different stones at the same instant enter only one.**
 - **A tab that's still on an earlier version can't save a ledger that has something newer in it,** such as readings.
   It says that its changes couldn't be saved, and leaves the ledger as it was. Its own estimate then never
-  enters, even after a reload. A tab from before the sender's verdict does save the ledger. But if it moves in a
-  link's try while no newer tab is open, that try's verdict is worded as for the player's own cuts.
+  enters, even after a reload. A version that has readings, but doesn't record who chose the cuts, does save the
+  ledger. But if it moves in a link's try while no newer tab is open, that try's verdict is worded as for the
+  player's own.
 
 One more follows from the rule that an entry comes from the only three cuts made. If a stone's first cut is made
 in one tab at the very moment that a link to it is opening in another, the link wins, and the try is practice.
 
-### Other limits
+These other limits lose neither a try nor an entry.
 
 - An address such as `?stone=4.` opens a random stone, and a link that's damaged before `cuts=` gets no message.
 - The seller's slice is the best of twelve directions, so a player's own face can beat it.
@@ -153,46 +184,33 @@ in one tab at the very moment that a link to it is opening in another, the link 
 
 ## What's proved
 
-These hold for every stone and every order of moves. The claims are in site/src, in the files named.
-
-They share two gaps. They don't rule out a panic. And they're about the rules, and not the page that
-uses them: what it draws or prints, and when it saves or loads a try, are only tested.
+These hold for every stone and every order of moves, and the claims are in the files named. They don't rule out
+a panic, and they're about the rules, and not the page that uses them.
 
 **The stone and its cuts** (attempt, boulder, grid, round, stone, tally)
 
 - The stone that's counted, and the one that's handed over for drawing, are the one that its number names.
   It never changes during a try.
-- The true share is an exact count of the green cells among all the stone's cells, rounded to a tenth of a
-  percent. Each face is counted exactly too, and all the parallel faces in a direction add up to the stone.
-- A face has the cells whose centers are within half a cell of its cut, give or take a thousandth of a
-  cell. So no cut bares a thick part of the stone.
+- The stone and each face are counted exactly, and all the parallel faces in a direction add up to the stone.
+  A face has the cells that the rules say, give or take a thousandth of a cell, so no cut bares a thick part.
 - A cut is refused only for the reasons above, or because three have been made. It then changes nothing,
   and the reason that's given is true.
-- There's no report without three different cuts and an estimate. Within a try, no move takes either back.
-- Only a cut face has a reading. An estimate is taken only with three readings or none, and no move
-  changes them afterward.
+- There's no report without three different cuts and an estimate, and no move within a try takes either back.
+  Only a cut face has a reading. An estimate is taken only with three readings or none, and fixes them.
 
 **The report** (reading, report, round, survey, wording)
 
-- The reading error and the sampling error add up to the miss. All three are within a tenth of a point of
-  the exact fractions.
-- The sampling error, the eye and the allowance add up to the miss too. They and the cost follow the rules above.
-- The estimate has no effect on the sampling error. With readings, it has none on the eye or the average slip.
-- Each reading is compared with its own face. What the readings come to, and the average slip, are weighed
-  by cells and rounded as the rules say. What they come to doesn't depend on how green the faces are.
-- The worst-read face has the largest slip, and is the earliest on a tie.
-- The verdict follows the rules above. It weighs the sampling error against the average slip, or against the
-  reading error if there are no readings. It blames neither at three points or less, and never only the
-  smaller. So the eye is never blamed if every slip is within three points.
-- The verdict is "Trust your readings" only if they were nearer the truth than the estimate.
-- When a green-hearted stone's sampling is blamed, the tip says to cut nearer the middle just if the faces were
-  too dull, and to try the ends just if they were too green. No other report gets either tip.
-- Errors are only said to hide each other if the eye and the sampling error are opposite, are both over
-  three points, and would have done so with no allowance.
-- A chart has every parallel slice of 50 cells or more, in order, with its true count. The charts' top is the
-  lowest multiple of 10%, from 10% up, that holds those slices and the stone's share.
-- The seller's slice is a real face of at least 1,000 cells, with its true count. That there is one, and
-  that it's the greenest of those tried, is only tested.
+- The errors add up to the miss. The miss, the reading error and the sampling error are within a tenth of a
+  point of the exact fractions. The estimate has no effect on the sampling error, nor, with readings, on the eye
+  or the average slip.
+- Each reading is compared with its own face. What the readings come to, the eye, the allowance, its cost, the
+  average slip and the worst-read face follow the rules. The first doesn't depend on how green the faces are.
+- The verdict follows the rules. The eye is never blamed if every slip is within three points, and the verdict is
+  "Trust your readings" only if they were nearer the truth than the estimate.
+- A green heart's two tips are given just when the rules say. Errors are only said to hide each other if the eye
+  and the sampling error are opposite, are both over three points, and would have done so with no allowance.
+- The charts' slices, their counts and their top follow the rules. The seller's slice is a real face of at least
+  1,000 cells, with its true count. That there is one, and that it's the greenest of those tried, is only tested.
 
 **The ledger** (attempt, ledger, practice)
 
@@ -204,78 +222,64 @@ uses them: what it draws or prints, and when it saves or loads a try, are only t
 **Resuming, tabs and the next stone** (attempt, joining, next_stone, practice)
 
 - A try that's resumed from its save has the same cuts, readings and estimate, and practice stays practice.
-- No edited save gives a try that breaks the rules for cuts and readings. But cuts do come back if their save
+  No edited save gives a try that breaks the rules for cuts and readings. But cuts do come back if their save
   is edited, deleted or lost.
-- *Try this stone again* works only on a finished try, and gives an uncut, unread stone, as practice.
-- If two tabs have different copies of one try, joining them keeps an estimate if either has one, with the
-  readings that it was made with. It also keeps every cut of both, unless the joined try is practice.
-- Before an estimate, joining gives each face the reading that was changed more often. Finding a face's reading
-  in each copy is only tested.
-- A later try at a stone replaces an earlier one. But two tries that start at the same moment count as one.
+- *Try this stone again* works only on a finished try, and gives an uncut, unread stone, as practice. A later try
+  replaces an earlier one, but two that start at the same moment count as one.
+- Joining two tabs' copies of a try keeps an estimate if either has one, with the readings that it was made with.
+  It keeps every cut of both, unless the joined try is practice. Before an estimate, it gives each face the
+  reading that was changed more often. Finding a face's reading in each copy is only tested.
 - The next stone is another unplayed one, or any other if all have been played. Finding which have been played
   is only tested.
 
 **Links** (attempt, link, opened_link)
 
-- A link holds only its stone and three cuts, in order, so readings and the estimate make no difference to it.
-- A link's cuts read back as they were written. That they and the checksum match letter for letter is checked
-  each time that a link is opened.
+- A link holds only its stone and three cuts, so readings and the estimate make no difference to it. Its cuts read
+  back as they were written. That they and the checksum match letter for letter is checked each time that it's opened.
 - A link changes nothing in an unfinished try that has a cut, or in a try on its own three faces.
-- A link that was copied from a report opens the present try if that has its cuts. If not, it's refused just
-  when that try is unfinished and has a cut.
-- Otherwise it starts a practice try with the sender's cells and faces, and no readings or estimate. That the
-  tab then shows this try, or says that it couldn't, is only tested.
+- A link that was copied from a report opens the present try, is refused, or starts a practice try, just as the
+  rules say. A try that it starts has the sender's cells and faces. Which message follows at that moment is
+  proved too. That the tab shows the try and the message, and when the message goes, are only tested.
 - A try that a link starts is marked as the sender's choice of cuts. No move, resuming or joining of its copies
   loses the mark, and *Try this stone again* doesn't keep it. The verdict's words for it are only tested.
 
 ## What's only tested
 
-- Growing a boulder from its number. One stone of each habit is pinned cell for cell, so that a new
-  version can't change it unnoticed. Generated numbers give a stone of a fair size, with no green
-  on its outside. One run over all 99,999 found 108,484 to 175,693 cells, from 4.7% to 70.6% green.
-- That the saw's direction is always a unit long, and that a cut goes where the saw's line showed, or
-  strays no further than the rule above says.
-- That a perfect eye is never blamed, on three parallel faces of 500 cells or more. With smaller
-  faces, the cards together can be three points from the count.
-- Everything that's drawn or shown. Tests read back the report, the charts and the ledger, and
-  compare a later stone with a fresh tab at its address.
-- What a box accepts, and the words and tips about the eye and the allowance.
-- That nothing is given away before the estimate, but for the dull specks on the rind that mark jade
-  just beneath. Two very different stones give the same words, with the same readings or with none, and
-  no bright green shows through. Good and bad readings of one stone give the same elements, attributes,
-  computed styles and pictures, apart from the figure that they come to (test/hints.mjs).
-- That a link's text has nothing of how green the stone is: one link is pinned letter for letter. That
-  the checksum catches damage, which it could miss about once in four billion times. Copying a link,
-  finding it in the address, and saving its try. The test browser always copies, so a stand-in refuses
-  for it, and a real refusal was checked by hand.
-- Links that are opened together, with the tabs hearing of each other in a chosen order, and in a real race
-  (test/links.mjs).
-- That the rind stays on, only real cuts are shown, and the address names the stone. `tested claim`s in
-  bench.stet and game.stet check these after each event of a page test, but not in the released page.
-- That a card's picture is within a tenth of a point of its counted share, on generated stones and
-  cuts, and that the opened stone is about as green. A picture is smoother than the cells, so the
-  edge of its green is moved to match the count, usually by a fraction of a cell.
-- That each move and reading is saved and each first estimate entered, so the two rules for what the
-  browser keeps are only tested as a whole. So is the rule that no reload or tab changes a reading after
-  the estimate. A player who wanders among tabs, stones and links is compared with a plain model.
-- Back and Forward, how a resumed stone lies, old saves and full storage. The test browser has no
-  back/forward cache, so a page that's restored from one was checked by hand.
-- The ledger's verdict and plots, and a phone's screen.
-- That every picture comes back after Chromium's GPU process is crashed (test/restart.mjs).
-- That scrolling changes nothing. Every slider is swiped at every stage on an emulated phone, and a flick is
-  stopped on a chart (test/coasting.mjs).
-- That evenly spaced cuts beat three through the middle, on average. That a tip will help is
-  otherwise a rule of thumb.
+- **Growing a boulder.** One stone of each habit is pinned cell for cell. Generated numbers give a stone of a fair
+  size, with no green on its outside.
+- **The saw.** Its direction is a unit long, and a cut goes where its line showed, or strays no further than the
+  rule says. A perfect eye is never blamed on three parallel faces of 500 cells or more. With smaller faces, the
+  cards together can be three points from the count.
+- **Everything that's drawn or shown,** on a phone too, with what a box accepts and the ledger's verdict. A card's
+  picture is within a tenth of a point of its count, and the opened stone is about as green. For that, the edge
+  of the green is moved, usually by a fraction of a cell.
+- **That nothing is given away before the estimate,** but for the dull specks that mark jade just beneath the rind.
+  Very different stones give the same words, and good and bad readings look alike (test/hints.mjs).
+  `tested claim`s check that the rind stays on, only real cuts show and the address names the stone, after each
+  event of a page test, but not in the released page.
+- **That each move is saved and each first estimate entered.** So it's only tested that no reload or tab gives a
+  move back, changes a reading after the estimate or spoils an entry. A player who wanders among tabs, stones and
+  links is compared with a plain model. Back and Forward, how a resumed stone lies, old saves and full storage
+  have tests too. The back/forward cache was only checked by hand.
+- **Copying and opening a link,** and two that are opened together, in a real race too (test/links.mjs). One link
+  is pinned letter for letter, to show that it has nothing of the jade. The checksum could miss damage about once
+  in four billion times. A stand-in refuses to copy, and a real refusal was checked by hand.
+- **That scrolling changes nothing** (test/coasting.mjs too), and that pictures survive a graphics restart
+  (test/restart.mjs).
+- **That evenly spaced cuts beat three through the middle,** on average. That a tip will help is otherwise a
+  rule of thumb.
 
 ## The code
 
 | In site/src | |
 |-|-|
-| The rules | grid, grain, tally, stone, reading, typed, round, attempt, practice, joining, link, opened_link, old_save, next_stone, report, survey, ledger, wording |
+| The rules of one try | grid, grain, tally, stone, reading, typed, round, attempt, report, survey, wording |
+| The rules beyond it | ledger, practice, joining, link, opened_link, old_save, next_stone |
 | Growing a boulder | boulder, deposit, field, noise, vector |
 | Painting, by rays in Wasm, onto a 2D canvas | scene, sheet, piece, ray, saw, colors, ghost, render, polish, painter, canvas |
 | The state | game, bench, saves, records, motion |
-| The views | app, masthead, stage, captions, sawing, estimating, reporting, sending, faces, boxes, profile, slider, reviewing |
+| The views | app, masthead, stage, captions, sawing, estimating, reporting, error_line, sending, faces, boxes, profile, slider, reviewing |
+| Helpers that the tests share | playing, planting, figures, pixels, samples |
 
 The page uses Stet's look, icons, dialogs, toasts, data table and gestures. It leaves out extra/zoomable,
 since a drag here turns the stone and doesn't pan a picture, and widgets/shortcuts, since the only
